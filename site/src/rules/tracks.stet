@@ -1,0 +1,53 @@
+// A recording, and the things that it counts toward.
+import json { Json }
+import ./names { Name }
+import ./times { Length }
+
+// One version of a song. A radio edit and an album version are two tracks.
+pub data Track {
+  key id: Int,
+  title: Name,
+  version: Text,
+  artists: List<Name>,
+  album: Name?,
+  seconds: Length,
+  is_explicit: Bool,
+} where artists.size > 0
+
+pub Track is Json
+
+// Something that the station limits. The texts are the keys of names.
+pub type Subject = song(title: Text, lead_artist: Text) | artist(Text) | album(Text) | explicit
+
+// Every version of a song has the same title and the same first artist.
+pub fn Track.song(self) -> Subject { :song(@title.key, @artists[0].key) }
+
+pub fn Track.counts_toward(self, subject: Subject) -> Bool {
+  match subject {
+    :song(title, lead_artist) => @title.key == title and @artists[0].key == lead_artist
+    :artist(key) => @artists.any(artist => artist.key == key)
+    :album(key) => @album is some(album) and album.key == key
+    :explicit => @is_explicit
+  }
+}
+
+// All that a play of this track counts toward.
+pub fn Track.subjects(self) -> List<Subject> {
+  claim every subject: Subject { result.has(subject) == @counts_toward(subject) }
+
+  // A collaboration counts toward every credited artist.
+  claim every artist in @artists { result.has(:artist(artist.key)) }
+
+  var subjects: List<Subject> = [@song()]
+  for artist in @artists { subjects.push(:artist(artist.key)) }
+  if @album is some(album) { subjects.push(:album(album.key)) }
+  if @is_explicit { subjects.push(:explicit) }
+  subjects
+}
+
+// The artists, as in "Mara Voss, Kid Meridian & Juno Park".
+pub fn Track.credit(self) -> Text {
+  names = @artists.map(artist => copy artist.written)
+  if names.size == 1 { return names[0] }
+  "{names[..names.size - 1].join(", ")} & {names[names.size - 1]}"
+}
