@@ -1,6 +1,8 @@
 // Short ways to write the values that the rules' tests need.
 import ./names { Name }
-import ./times { Length }
+import ./shows { Show }
+import ./slots { Announcement, Play }
+import ./times { Length, Time }
 import ./tracks { Track }
 
 pub fn name(text: Str) -> Name { Name.of(text) else panic("the name is blank") }
@@ -22,4 +24,23 @@ pub fn track(
     seconds,
     is_explicit,
   }
+}
+
+// A time on the first day, written as "21:07:45" or "21:07".
+pub fn at(text: Str) -> Time {
+  times.read_length(if text.size == 5 { "{text}:00" } else { text }) else panic("that's no time")
+}
+
+// A show from 21:00 to 23:00, with three minutes of news at 22:00, and these songs at these times.
+pub fn show_of(songs: [(Str, Track)]) -> Show {
+  news = Announcement { name: "News", start: at("22:00"), seconds: 180, is_news: true }
+  show = Show.of("Test", at("21:00"), at("23:00"), [news]) else panic("the news fits")
+  var plays = List<Play>()
+  for id, (start, song) in songs { plays.push(Play { id, track: song, start: at(start) }) }
+  show.with_plays(plays) catch _ { panic("the songs overrun") }
+}
+
+// Each song with its start, as in "21:07:45 Tide".
+pub fn listing(show: Show) -> List<Text> {
+  show.plays.map(play => "{times.to_the_second(play.start)} {play.track.title}")
 }

@@ -1,0 +1,83 @@
+// A show's schedule. Only this file can make one, so every schedule keeps the claims on Show.
+import json { Json }
+import ./slots { Announcement, Play, announcements_are_in_order, is_clear, plays_are_in_order }
+import ./times { Time }
+
+// The plays are all that has aired and all that's queued, and the clock decides which is which.
+// Some may be from before the show, since a limit looks back past its start.
+pub type Show {
+  pub readonly name: Text,
+  pub readonly start: Time,
+  pub readonly end: Time,
+  pub readonly announcements: List<Announcement>,
+  pub readonly plays: List<Play>,
+}
+  claim @start < @end
+  // Only one thing is on air at a time.
+  claim announcements_are_in_order(@announcements) and plays_are_in_order(@plays)
+  claim every play in @plays { is_clear(@announcements, play.start, play.track.seconds) }
+  // Nothing overruns the show.
+  claim every fixed in @announcements { @start <= fixed.start and fixed.end() <= @end }
+  claim every play in @plays { play.end() <= @end }
+
+pub Show is Json
+
+// A show with no songs yet. Returns none if the announcements overlap or fall outside it.
+pub fn Show.of(name: Str, start: Time, end: Time, announcements: [Announcement]) -> Show? {
+  claim if result is some(show) {
+    show.start == start and show.end == end and show.announcements == announcements
+  }
+
+  if start >= end or not announcements_are_in_order(announcements) { return none }
+  if announcements.any(fixed => fixed.start < start or fixed.end() > end) { return none }
+  Show { name, start, end, announcements, plays: [] }
+}
+
+// The songs wouldn't all end before the show does. This is the last of them.
+pub data Overrun { play: Play }
+
+// The same show with these songs, each pushed later if it has to be. Every change to the songs goes
+// through here, and so none can move an announcement.
+pub fn Show.with_plays(self, wanted: [Play]) -> Show fails Overrun {
+  claim if succeeds {
+    identical(result, Show { ..self, plays: result.plays })
+      and slots.is_laid_out(result.plays, wanted, @announcements)
+  }
+
+  plays = slots.lay_out(wanted, @announcements)
+  if plays.last() is some(last) and last.end() > @end { fail Overrun { play: last } }
+  Show { ..self, plays }
+}
+
+// How many songs start before this time, which is the position of one that's inserted there.
+pub fn Show.position_at(self, time: Int) -> Size {
+  claim result <= @plays.size
+  claim every i, play in @plays { (i < result) == (play.start < time) }
+
+  @plays.find_where(play => play.start >= time) else @plays.size
+}
+
+// A song that starts this very second is on air, and no longer in the queue.
+pub fn Show.queue(self, now: Time) -> [Play] { @plays[@position_at(now + 1)..] }
+
+pub fn Show.play_at(self, time: Int) -> read Play? {
+  @plays.first_where(play => play.start <= time < play.end())
+}
+
+pub fn Show.announcement_at(self, time: Int) -> read Announcement? {
+  @announcements.first_where(fixed => fixed.start <= time < fixed.end())
+}
+
+// The first moment at which another song could start without cutting off what's on air.
+pub fn Show.next_free(self, now: Time) -> Time {
+  claim now <= result
+  claim every play in @plays {
+    if play.start <= now { play.end() <= result }
+  }
+
+  if @play_at(now) is some(play) { return max(play.end(), @start) }
+  if @announcement_at(now) is some(fixed) { return fixed.end() }
+  max(now, @start)
+}
+
+pub fn Show.unused_id(self) -> Int { (@plays.map(play => play.id).max() else 0) + 1 }
