@@ -11,6 +11,7 @@ pub type Show {
   pub readonly end: Time,
   pub readonly announcements: List<Announcement>,
   pub readonly plays: List<Play>,
+  pub readonly next_id: Int = 0,
 }
   claim @start < @end
   // Only one thing is on air at a time.
@@ -33,6 +34,11 @@ pub fn Show.of(name: Str, start: Time, end: Time, announcements: [Announcement])
   Show { name, start, end, announcements, plays: [] }
 }
 
+// Whether two shows have the same hours, and the same announcements at the same times.
+pub spec fn Show.has_frame_of(self, other: Show) -> Bool {
+  @start == other.start and @end == other.end and @announcements == other.announcements
+}
+
 // The songs wouldn't all end before the show does. This is the last of them.
 pub data Overrun { play: Play }
 
@@ -40,13 +46,28 @@ pub data Overrun { play: Play }
 // through here, and so none can move an announcement.
 pub fn Show.with_plays(self, wanted: [Play]) -> Show fails Overrun {
   claim if succeeds {
-    identical(result, Show { ..self, plays: result.plays })
-      and slots.is_laid_out(result.plays, wanted, @announcements)
+    result.has_frame_of(self) and slots.is_laid_out(result.plays, wanted, @announcements)
+  }
+
+  claim every laid: List<Play> {
+    if slots.is_laid_out(laid, wanted, @announcements) {
+      if succeeds {
+        result.plays == laid
+      } else {
+        any play in laid { play.end() > @end }
+      }
+    }
   }
 
   plays = slots.lay_out(wanted, @announcements)
+  prove every laid: List<Play> {
+    if slots.is_laid_out(laid, wanted, @announcements) { laid == plays }
+  } by {
+    slots.layout_is_unique(laid, plays, wanted, @announcements)
+  }
+
   if plays.last() is some(last) and last.end() > @end { fail Overrun { play: last } }
-  Show { ..self, plays }
+  Show { ..self, plays, next_id: (plays.map(play => play.id).max() else 0) + 1 }
 }
 
 // How many songs start before this time, which is the position of one that's inserted there.
@@ -79,5 +100,3 @@ pub fn Show.next_free(self, now: Time) -> Time {
   if @announcement_at(now) is some(fixed) { return fixed.end() }
   max(now, @start)
 }
-
-pub fn Show.unused_id(self) -> Int { (@plays.map(play => play.id).max() else 0) + 1 }

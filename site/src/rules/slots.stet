@@ -3,6 +3,8 @@ import json { Json }
 import ./times { Length, Time, overlap }
 import ./tracks { Track }
 
+part proofs/slots
+
 // A song at its place in the show. It keeps its id when it moves.
 pub data Play { key id: Int, track: Track, start: Time, requested_by: Text? = none }
 pub Play is Json

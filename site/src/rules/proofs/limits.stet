@@ -36,3 +36,18 @@ proof fn window_is_within_limit(limits: Limits, subject: Subject, plays: [Play],
     prove limits.tally(plays, subject, time) <= limits.tally(plays, subject, plays[last].start)
   }
 }
+
+// Songs that start after a window has ended don't count in it.
+pub proof fn later_plays_dont_count(limits: Limits, plays: [Play], count: Size, time: Int) {
+  require count <= plays.size, every i in count..plays.size { plays[i].start > time }
+  claim every subject: Subject {
+    limits.tally(plays, subject, time) == limits.tally(plays[..count], subject, time)
+  }
+
+  prove every subject: Subject {
+    limits.tally(plays, subject, time) == limits.tally(plays[..count], subject, time)
+  } by {
+    count_join(plays[..count], plays[count..], play => limits.counts(play, subject, time))
+    prove plays[count..].count(play => limits.counts(play, subject, time)) == 0
+  }
+}

@@ -1,0 +1,109 @@
+part of requests
+
+// The songs before the request, and the request itself, are just where they were put.
+proof fn start_is_kept(question: Question, start: Time, after: [Play]) {
+  require question.is_free_at(start), question.lays_out(start, after)
+
+  spec position = question.show.position_at(start)
+  claim after.size == question.show.plays.size + 1
+  claim after[..position + 1] == question.show.plays[..position] + [question.play(start)]
+  claim after[position] == question.play(start)
+  claim every i in 0..position { after[i] == question.show.plays[i] }
+  claim every i in position + 1..after.size { after[i].start > start }
+
+  slots.layout_leaves_what_fits(
+    after,
+    question.wanted(start),
+    question.show.announcements,
+    position + 1,
+  )
+  slots.layout_is_in_order(after, question.wanted(start), question.show.announcements)
+}
+
+// So those can be judged without laying out the rest.
+proof fn looking_back_is_enough(question: Question, start: Time, after: [Play]) {
+  require question.is_free_at(start), question.lays_out(start, after)
+
+  spec position = question.show.position_at(start)
+  spec before = question.show.plays
+  spec play = question.play(start)
+  claim question.limits.are_kept_by(play, after)
+    == question.limits.are_kept_by(play, before[..position] + [play])
+  claim every i in 0..position { question.limits.spare(before[i], before, after[i], after) }
+
+  start_is_kept(question, start, after)
+  limits.later_plays_dont_count(question.limits, after, position + 1, start)
+  prove after[..position] == before[..position]
+  prove every i in 0..position { question.limits.spare(before[i], before, after[i], after) } by {
+    limits.later_plays_dont_count(question.limits, after, position, before[i].start)
+    limits.later_plays_dont_count(question.limits, before, position, before[i].start)
+  }
+}
+
+// The queue stays put just when the request ends before the next song starts.
+proof fn room_moves_nothing(question: Question, start: Time, after: [Play]) {
+  require question.is_free_at(start), question.lays_out(start, after)
+
+  spec position = question.show.position_at(start)
+  spec before = question.show.plays
+  claim if before.get(position) is some(next) and next.start < question.play(start).end() {
+    after[position + 1].start != next.start
+  } else {
+    every i in position..before.size { after[i + 1] == before[i] }
+  }
+
+  start_is_kept(question, start, after)
+  if position == before.size or before[position].start >= question.play(start).end() {
+    slots.layout_leaves_what_fits(
+      after,
+      question.wanted(start),
+      question.show.announcements,
+      after.size,
+    )
+  }
+}
+
+proof fn allowed_start_is_free(question: Question, start: Time, after: [Play]) {
+  require question.allows(start, after)
+  claim question.is_free_at(start)
+
+  spec position = question.show.position_at(start)
+  spec before = question.show.plays
+  slots.layout_leaves_what_fits(
+    after,
+    question.wanted(start),
+    question.show.announcements,
+    position,
+  )
+  slots.layout_is_in_order(after, question.wanted(start), question.show.announcements)
+  prove after[position].track == question.request.track
+  prove every i in 0..position { before[i].end() <= start } by { prove after[i] == before[i] }
+  prove every i in position..before.size { before[i].start > question.now } by {
+    prove after[shifted(i, position)].start > start
+  }
+}
+
+// Each test that `try_at` makes before laying out the queue is one that a good place passes.
+proof fn allowed_start_passes(question: Question, start: Time, after: [Play]) {
+  require question.allows(start, after)
+  claim question.passes_first_look(start)
+
+  allowed_start_is_free(question, start, after)
+  start_is_kept(question, start, after)
+  looking_back_is_enough(question, start, after)
+  room_moves_nothing(question, start, after)
+}
+
+proof fn passing_start_is_allowed(question: Question, start: Time, after: [Play]) {
+  require question.passes_first_look(start), question.lays_out(start, after)
+  require every play in after { play.end() <= question.show.end }
+  require every i in question.show.position_at(start)..question.show.plays.size {
+    question.limits.spare(question.show.plays[i], question.show.plays, after[i + 1], after)
+  }
+
+  claim question.allows(start, after)
+
+  start_is_kept(question, start, after)
+  looking_back_is_enough(question, start, after)
+  room_moves_nothing(question, start, after)
+}

@@ -1,0 +1,175 @@
+// Where a request can go. `Question.allows` says what a good place is, and the code below is proved
+// to find the first one.
+import json { Json }
+import ./limits { Limits, Rule }
+import ./shows { Show }
+import ./slots { Announcement, Play }
+import ./times { Time, overlap }
+import ./tracks { Subject, Track }
+
+part proofs/requests
+
+pub data Request { track: Track, listener: Text? = none, can_move_queue: Bool = true }
+pub Request is Json
+
+// All that the answer to a request depends on.
+pub data Question { request: Request, show: Show, limits: Limits, now: Time }
+
+// What stops a request from starting at some second.
+pub type Obstacle =
+  | occupied  // That second has gone, or something else is on air.
+  | runs_into(Announcement)
+  | overruns               // It wouldn't end before the show does.
+  | breaks(Rule)           // Looking back, it would break a rule itself.
+  | moves(Play)            // The queue can't move, and this song would have to.
+  | pushes_off(Play)       // This song would no longer end before the show does.
+  | endangers(Play, Rule)  // Looking forward, this song would break a rule.
+
+// The request as a play. Its id is given by the show.
+fn Question.play(self, start: Time) -> Play {
+  Play { id: @show.next_id, track: @request.track, start, requested_by: @request.listener }
+}
+
+// Where the song at position `i` is after another is inserted at `position`.
+spec fn shifted(i: Int, position: Int) -> Int {
+  if i < position { i } else { i + 1 }
+}
+
+// The songs with the request among them, before any has been pushed out of its way.
+spec fn Question.wanted(self, start: Time) -> [Play] {
+  position = @show.position_at(start)
+  @show.plays[..position] + [@play(start)] + @show.plays[position..]
+}
+
+spec fn Question.lays_out(self, start: Time, after: [Play]) -> Bool {
+  slots.is_laid_out(after, @wanted(start), @show.announcements)
+}
+
+// Whether the request may start then, leaving the show with the songs in `after`.
+pub spec fn Question.allows(self, start: Time, after: [Play]) -> Bool {
+  before = @show.plays
+  position = @show.position_at(start)
+
+  // The songs keep their order, move no more than they must, and end before the show does.
+  @lays_out(start, after)
+    and (every play in after { play.end() <= @show.end })
+    // The request starts on time and keeps every rule.
+    and start >= max(@now, @show.start)
+    and after[position].start == start
+    and @limits.are_kept_by(after[position], after)
+    // No other song is worse off, and none moves if it has started or the queue is locked.
+    and every i, was in before {
+      play = after[shifted(i, position)]
+      @limits.spare(was, before, play, after)
+        and if was.start <= @now or not @request.can_move_queue { play == was }
+    }
+}
+
+// Returns the show with the request in it, or else says what's in the way.
+pub fn Question.try_at(self, start: Time) -> Show fails Obstacle {
+  claim if succeeds { @allows(start, result.plays) and result.has_frame_of(@show) }
+  claim if fails {
+    every after: List<Play> { not @allows(start, after) }
+  }
+
+  prove every after: List<Play> {
+    if @allows(start, after) { @passes_first_look(start) }
+  } by {
+    allowed_start_passes(self, start, after)
+  }
+
+  if @first_look(start) is some(obstacle) { fail obstacle }
+
+  before = @show.plays
+  position = @show.position_at(start)
+  show = @show.with_plays(before[..position] + [@play(start)] + before[position..]) catch _ {
+    fail Obstacle.pushes_off(before[before.size - 1])
+  }
+
+  for i in position..before.size {
+    if @limits.worsened(before[i], before, show.plays[i + 1], show.plays) is some(rule) {
+      prove not @allows(start, show.plays)
+      fail Obstacle.endangers(before[i], rule)
+    }
+  }
+
+  proof passing_start_is_allowed(self, start, show.plays)
+  show
+}
+
+spec fn Question.passes_first_look(self, start: Time) -> Bool {
+  position = @show.position_at(start)
+  play = @play(start)
+  @is_free_at(start)
+    and @limits.are_kept_by(play, @show.plays[..position] + [play])
+    and if not @request.can_move_queue and @show.plays.get(position) is some(next) {
+      next.start >= play.end()
+    }
+}
+
+// What can be seen to be wrong with this start without laying out the queue again.
+fn Question.first_look(self, start: Time) -> Obstacle? {
+  claim (result is none) == @passes_first_look(start)
+
+  if @clash_at(start) is some(obstacle) { return obstacle }
+
+  position = @show.position_at(start)
+  play = @play(start)
+  if @limits.broken_by(play, @show.plays[..position] + [play]) is some(rule) {
+    return :breaks(rule)
+  }
+
+  next = try @show.plays.get(position)
+  if next.start < play.end() and not @request.can_move_queue { :moves(next) } else { none }
+}
+
+spec fn Question.is_free_at(self, start: Time) -> Bool {
+  seconds = @request.track.seconds
+  max(@now, @show.start) <= start
+    and start + seconds <= @show.end
+    and slots.is_clear(@show.announcements, start, seconds)
+    and every play in @show.plays {
+      play.end() <= start or (play.start >= start and play.start > @now)
+    }
+}
+
+// What's wrong with this start, going by the clock alone. A request may take the start of a queued
+// song, which then has to move.
+fn Question.clash_at(self, start: Time) -> Obstacle? {
+  claim (result is none) == @is_free_at(start)
+
+  if start < max(@now, @show.start) or @show.announcement_at(start) is not none { return :occupied }
+  if @show.play_at(start) is some(play) and (play.start < start or play.start <= @now) {
+    return :occupied
+  }
+
+  end = start + @request.track.seconds
+  for fixed in @show.announcements {
+    if overlap(start, end, fixed.start, fixed.end()) { return :runs_into(fixed) }
+  }
+
+  if end > @show.end { :overruns } else { none }
+}
+
+// A place for the request, with the show as it would then be.
+pub data Place { start: Time, show: Show }
+
+// Tries every second from `from` to the end of the show.
+pub fn Question.earliest(self, from: Time) -> Place? {
+  claim if result is some(place) {
+    place.start >= from
+      and @allows(place.start, place.show.plays)
+      and place.show.has_frame_of(@show)
+  }
+
+  claim every start: Time, after: List<Play> {
+    if start >= from and @allows(start, after) { result is some(place) and place.start <= start }
+  }
+
+  for start in max(from, @show.start)..@show.end {
+    show = @try_at(start) catch _ { continue }
+    return Place { start, show }
+  }
+
+  none
+}
