@@ -25,7 +25,7 @@ pub type Obstacle =
   | pushes_off(Play)       // This song would no longer end before the show does.
   | endangers(Play, Rule)  // Looking forward, this song would break a rule.
 
-// The request as a play. Its id is given by the show.
+// The request as a play.
 fn Question.play(self, start: Time) -> Play {
   Play { id: @show.next_id, track: @request.track, start, requested_by: @request.listener }
 }
@@ -36,7 +36,7 @@ spec fn shifted(i: Int, position: Int) -> Int {
 }
 
 // The songs with the request among them, before any has been pushed out of its way.
-spec fn Question.wanted(self, start: Time) -> [Play] {
+pub spec fn Question.wanted(self, start: Time) -> [Play] {
   position = @show.position_at(start)
   @show.plays[..position] + [@play(start)] + @show.plays[position..]
 }

@@ -36,3 +36,12 @@ pub proof fn layout_leaves_what_fits(
     layout_leaves_what_fits(laid, wanted, announcements, count - 1)
   }
 }
+
+pub proof fn layout_keeps_lengths(laid: List<Play>, wanted: [Play], announcements: [Announcement]) {
+  require is_laid_out(laid, wanted, announcements)
+  claim laid.sum(play => play.track.seconds) == wanted.sum(play => play.track.seconds)
+
+  prove every count in 0..=laid.size {
+    laid[..count].sum(play => play.track.seconds) == wanted[..count].sum(play => play.track.seconds)
+  }
+}

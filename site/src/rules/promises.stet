@@ -1,0 +1,85 @@
+// What must never happen when a request goes in, in the words of those it would hurt. These follow
+// from `Question.allows`, which every place that the page offers is proved to meet.
+import ./limits
+import ./requests { Question }
+import ./slots { Play }
+import ./times { Time }
+import ./tracks { Subject }
+
+// A song that kept every rule is still there, is no sooner, and still keeps every rule.
+pub proof fn no_song_is_put_in_breach(question: Question, start: Time, after: List<Play>) {
+  require question.allows(start, after)
+
+  spec before = question.show.plays
+  claim every i, was in before {
+    play = after[if was.start < start { i } else { i + 1 }]
+    play.id == was.id
+      and play.track == was.track
+      and play.start >= was.start
+      and if question.limits.are_kept_by(was, before) { question.limits.are_kept_by(play, after) }
+  }
+}
+
+// Someone who audits the log can put a window anywhere. If they'd have found no song, artist or
+// album over its limit without the request, they find none with it.
+pub proof fn no_window_goes_over(
+  question: Question,
+  start: Time,
+  after: List<Play>,
+  subject: Subject,
+) {
+  require question.allows(start, after), question.limits.hold_for(subject, question.show.plays)
+  claim question.limits.hold_for(subject, after)
+
+  spec position = question.show.position_at(start)
+  spec before = question.show.plays
+  spec most = question.limits.on(subject).plays
+  slots.layout_is_in_order(after, question.wanted(start), question.show.announcements)
+  prove every i, play in after {
+    if play.track.counts_toward(subject) {
+      question.limits.tally(after, subject, play.start) <= most
+    }
+  } by {
+    if i != position {
+      spec was = before[if i < position { i } else { i - 1 }]
+      prove question.limits.spare(was, before, play, after)
+      prove question.limits.tally(before, subject, was.start) <= most
+    }
+  }
+
+  limits.starts_are_enough(question.limits, subject, after)
+}
+
+// A guest can't slip through. Each artist on the request, with every play that credits them
+// anywhere, is within the artist limit.
+pub proof fn every_credit_counts(question: Question, start: Time, after: List<Play>) {
+  require question.allows(start, after)
+
+  spec limit = question.limits.artist
+  claim every artist in question.request.track.artists {
+    after.count(
+      play => start - limit.minutes * 60 < play.start <= start
+        and play.track.artists.any(credited => credited.key == artist.key)
+    ) <= limit.plays
+  }
+
+  prove after[question.show.position_at(start)].track == question.request.track
+  prove every artist in question.request.track.artists {
+    question.limits.tally(after, :artist(artist.key), start) <= limit.plays
+  }
+}
+
+// The music grows by the request's length, to the second, so no song was trimmed to make room.
+pub proof fn no_song_is_cut(question: Question, start: Time, after: List<Play>) {
+  require question.allows(start, after)
+  claim after.sum(play => play.track.seconds)
+    == question.show.plays.sum(play => play.track.seconds) + question.request.track.seconds
+
+  slots.layout_keeps_lengths(after, question.wanted(start), question.show.announcements)
+  spec position = question.show.position_at(start)
+  sum_join(
+    question.show.plays[..position],
+    question.show.plays[position..],
+    play => play.track.seconds,
+  )
+}
