@@ -1,0 +1,92 @@
+// The show as a list of lines that accounts for every second of it.
+import ./shows { Show }
+import ./slots { Announcement, Play }
+import ./times { Time }
+
+// Open time is whatever nothing is scheduled in, which the DJ fills by talking.
+pub type Content = song(Play) | announcement(Announcement) | open
+
+pub data Line { start: Time, end: Time, content: Content } where start < end
+
+pub fn Line.seconds(self) -> Int { @end - @start }
+
+// Whether a line is just what the schedule has at that time. A song from the show before may run
+// into this one, and only its part in this one is listed.
+spec fn Line.is_true_of(self, show: Show) -> Bool {
+  match @content {
+    :song(play) =>
+      show.plays.has(play) and @start == max(play.start, show.start) and @end == play.end()
+    :announcement(fixed) =>
+      show.announcements.has(fixed) and @start == fixed.start and @end == fixed.end()
+    :open => (every play in show.plays { play.end() <= @start or @end <= play.start })
+      and every fixed in show.announcements { fixed.end() <= @start or @end <= fixed.start }
+  }
+}
+
+pub fn lines(show: Show) -> List<Line> {
+  claim every line in result { line.is_true_of(show) }
+
+  // Each line starts on the second that the one before it ends, and they add up to the whole show.
+  claim result.size > 0
+    and result[0].start == show.start
+    and result[result.size - 1].end == show.end
+  claim every i in 1..result.size { result[i].start == result[i - 1].end }
+  claim result.sum(line => line.seconds()) == show.end - show.start
+
+  var found = List<Line>(), time: Time = show.start
+  while time < show.end {
+    invariant show.start <= time <= show.end and is_boundary(show, time)
+    invariant time == (found.last()?.end else show.start)
+
+    line = line_from(show, time)
+    time = line.end
+    found.push(line)
+  }
+
+  found
+}
+
+// Whether nothing in the show is halfway through at this time.
+spec fn is_boundary(show: Show, time: Time) -> Bool {
+  (every fixed in show.announcements { not (fixed.start < time < fixed.end()) })
+    and (time == show.start or every play in show.plays { not (play.start < time < play.end()) })
+}
+
+fn line_from(show: Show, start: Time) -> Line {
+  proved require show.start <= start < show.end and is_boundary(show, start)
+  claim result.start == start and result.end <= show.end
+  claim result.is_true_of(show) and is_boundary(show, result.end)
+
+  if show.play_at(start) is some(play) {
+    return Line { start, end: play.end(), content: :song(play) }
+  }
+
+  if show.announcement_at(start) is some(fixed) {
+    return Line { start, end: fixed.end(), content: :announcement(fixed) }
+  }
+
+  next_song = show.plays.first_where(play => play.start > start)?.start else show.end
+  next_fixed = show.announcements.first_where(fixed => fixed.start > start)?.start else show.end
+  Line { start, end: min(next_song, next_fixed), content: :open }
+}
+
+// The show's seconds, by what they're spent on.
+pub data Totals { music: Int = 0, announcements: Int = 0, open: Int = 0 }
+
+pub fn totals(show: Show) -> Totals {
+  claim result.music + result.announcements + result.open == show.end - show.start
+
+  var spent = Totals {}
+  all = lines(show)
+  for i, line in all {
+    invariant spent.music + spent.announcements + spent.open == all[..i].sum(it => it.seconds())
+
+    match line.content {
+      :song(_) => spent.music += line.seconds()
+      :announcement(_) => spent.announcements += line.seconds()
+      :open => spent.open += line.seconds()
+    }
+  }
+
+  spent
+}
