@@ -21,7 +21,7 @@ pub type Obstacle =
   | runs_into(Announcement)
   | overruns               // It wouldn't end before the show does.
   | breaks(Rule)           // Looking back, it would break a rule itself.
-  | moves(Play)            // The queue can't move, and this song would have to.
+  | queue_is_locked        // The next song would have to move, and it may not.
   | pushes_off(Play)       // This song would no longer end before the show does.
   | endangers(Play, Rule)  // Looking forward, this song would break a rule.
 
@@ -120,7 +120,7 @@ fn Question.first_look(self, start: Time) -> Obstacle? {
   }
 
   next = try @show.plays.get(position)
-  if next.start < play.end() and not @request.can_move_queue { :moves(next) } else { none }
+  if next.start < play.end() and not @request.can_move_queue { :queue_is_locked } else { none }
 }
 
 spec fn Question.is_free_at(self, start: Time) -> Bool {

@@ -1,0 +1,95 @@
+// What the DJ is told to do with a request, and why it can't go any sooner.
+import ./requests { Obstacle, Place, Question }
+import ./running_order { Content }
+import ./slots { Play }
+import ./times { Time }
+
+pub type Verdict = play_now(Place) | play_later(Place) | pass_on
+
+// "Now" never cuts off what's on air. It means that the request is the very next thing.
+pub fn verdict(question: Question) -> Verdict {
+  claim match result {
+    :play_now(place) | :play_later(place) => question.allows(place.start, place.show.plays)
+      and every start: Time, after: List<Play> {
+        if question.allows(start, after) { place.start <= start }
+      }
+    :pass_on => every start: Time, after: List<Play> { not question.allows(start, after) }
+  }
+
+  place = question.earliest(question.now) else return :pass_on
+  has_begun = question.now >= question.show.start
+  if has_begun and place.start == question.show.next_free(question.now) {
+    :play_now(place)
+  } else {
+    :play_later(place)
+  }
+}
+
+pub fn Verdict.place(self) -> Place? {
+  match self {
+    :play_now(place) | :play_later(place) => place
+    :pass_on => none
+  }
+}
+
+// The song or announcement that a request follows, and the open time between them.
+pub data Cue { after: Content, wait: Int }
+
+// Returns none if nothing that's on air or still to come goes before the request.
+pub fn cue(place: Place, now: Time) -> Cue? {
+  ahead = running_order.lines(place.show).filter(line => now < line.end <= place.start)
+  line = try ahead.last_where(line => line.content is not :open)
+  Cue { after: line.content, wait: place.start - line.end }
+}
+
+// A queued song that a request would push later.
+pub data Shift { play: Play, from: Time, crosses_announcement: Bool }
+
+pub fn shifts(question: Question, place: Place) -> List<Shift> {
+  var found = List<Shift>()
+  before = question.show.plays
+  for i in question.show.position_at(place.start)..before.size {
+    (from, play) = (before[i].start, place.show.plays[i + 1])
+    if play.start == from { continue }
+    crosses_announcement = place.show.announcements.any(fixed => from < fixed.start < play.start)
+    found.push(Shift { play, from, crosses_announcement })
+  }
+
+  found
+}
+
+// A start that was tried, and what was wrong with it.
+pub data Attempt { start: Time, obstacle: Obstacle }
+
+// The places before `until` that don't work. Open time counts as one place for as long as the
+// obstacle stays the same.
+pub fn attempts(question: Question, until: Time) -> List<Attempt> {
+  var found = List<Attempt>(), previous = Obstacle.occupied
+  for start in max(question.now, question.show.start)..until {
+    _ = question.try_at(start) catch obstacle {
+      if obstacle is not :occupied and obstacle != previous {
+        found.push(Attempt { start, obstacle })
+      }
+
+      previous = obstacle
+    }
+  }
+
+  found
+}
+
+// One obstacle, with every place that it rules out.
+pub data Reason { obstacle: Obstacle, starts: List<Time> }
+
+pub fn reasons(tried: [Attempt]) -> List<Reason> {
+  var found = List<Reason>()
+  for attempt in tried {
+    if edit found.first_where(reason => reason.obstacle == attempt.obstacle) is some(reason) {
+      reason.starts.push(attempt.start)
+    } else {
+      found.push(Reason { obstacle: attempt.obstacle, starts: [attempt.start] })
+    }
+  }
+
+  found
+}
