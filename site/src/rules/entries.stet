@@ -1,0 +1,157 @@
+// A track as someone typed it, in a form or a spreadsheet, and how that becomes a Track.
+import csv
+import ./names { Name }
+import ./times
+import ./tracks { Track }
+
+pub data Entry {
+  title: Text = "",
+  version: Text = "",
+  artists: List<Text> = [],
+  album: Text = "",
+  length: Text = "",
+  is_explicit: Bool = false,
+}
+
+pub table Mistake | advice: Str {
+  no_title        | "Give the track a title."
+  no_artist       | "Credit at least one artist."
+  bad_length      | "Give the length in minutes and seconds, as in 3:45."
+  bad_explicit    | "Say yes or no in the explicit column."
+}
+
+pub fn Entry.of(track: Track) -> Entry {
+  Entry {
+    title: track.title.written,
+    version: track.version,
+    artists: track.artists.map(artist => copy artist.written),
+    album: track.album?.written else "",
+    length: times.length_text(track.seconds),
+    is_explicit: track.is_explicit,
+  }
+}
+
+pub fn Entry.to_track(self, id: Int) -> Track fails Mistake {
+  (title, guests) = without_guests(@title)
+  name = Name.of(title) else fail Mistake.no_title
+
+  var artists = List<Name>()
+  for credit in @artists + guests {
+    for artist in credited(credit) {
+      if not artists.any(other => other.key == artist.key) { artists.push(artist) }
+    }
+  }
+
+  if artists.is_empty() { fail Mistake.no_artist }
+  Track {
+    id,
+    title: name,
+    version: if @version.is_blank() { "Original" } else { @version.trim() },
+    artists,
+    album: Name.of(@album),
+    seconds: times.read_length(@length) else fail Mistake.bad_length,
+    is_explicit: @is_explicit,
+  }
+}
+
+const guest_words: List<Text> = ["featuring", "feat.", "feat", "ft.", "ft"]
+
+// Splits a credit at semicolons and at "feat.", so that a guest isn't hidden in another's name.
+fn credited(credit: Str) -> List<Name> {
+  (main, guests) = without_guests(credit)
+  words = ([main] + guests).join(";").words().list().map(word => "{word}")
+
+  var marked = ""
+  for i, word in words {
+    is_joint = 0 < i < words.size - 1 and guest_words.has(word.lower_ascii())
+    marked.add(if is_joint { ";" } else { " {word}" })
+  }
+
+  marked.split(';').list().filter_map(name => Name.of(name))
+}
+
+// Takes the guests out of a title or a credit such as "Tide (feat. Bo)".
+fn without_guests(text: Str) -> (Text, List<Text>) {
+  for word in guest_words {
+    for (open, close) in [("(", ")"), ("[", "]")] {
+      marker = "{open}{word} "
+      start = text.lower_ascii().find_bytes(marker) else continue
+      (guests, rest) = text[start + marker.size..].cut_text(close)
+      return ("{text[..start]}{rest else ""}", [guests])
+    }
+  }
+
+  (text, [])
+}
+
+// Whether a name might be several artists, as "Ann & Bo" might. Only a person can tell.
+pub fn may_be_several(artist: Str) -> Bool {
+  [" & ", " and ", " x ", " with ", ", "].any(joint => artist.lower_ascii().contains(joint))
+}
+
+const columns: List<Text> = ["title", "version", "artists", "album", "length", "explicit"]
+
+// What's wrong with a spreadsheet, as a sentence.
+pub data BadSheet { message: Text }
+
+// Reads every row of a CSV file, or none of them. The tracks' ids are left for the library to give.
+pub fn read_sheet(text: Str) -> List<Track> fails BadSheet {
+  var found = List<Track>()
+  {
+    var sheet = csv.named_reader(text, csv.guess_separator(text))
+    sheet.rename_columns(name => name.trim().lower_ascii())
+    for needed in ["title", "artists", "length", "explicit"] {
+      if not sheet.names.has(needed) { fail BadSheet { message: "It has no “{needed}” column." } }
+    }
+
+    while sheet.next() {
+      found.push(read_row(sheet) catch mistake {
+        fail BadSheet { message: "Line {sheet.line}: {mistake.advice}" }
+      })
+    }
+  } catch csv.ParseError(error) {
+    fail BadSheet { message: "Line {error.line} can't be read as CSV." }
+  }
+
+  found
+}
+
+fn read_row(sheet: csv.Reader) -> Track fails Mistake {
+  is_explicit = match cell(sheet, "explicit").trim().lower_ascii() {
+    "yes" | "y" | "true" | "1" => true
+    "no" | "n" | "false" | "0" | "" => false
+    else => fail Mistake.bad_explicit
+  }
+
+  entry = Entry {
+    title: cell(sheet, "title"),
+    version: cell(sheet, "version"),
+    artists: [cell(sheet, "artists")],
+    album: cell(sheet, "album"),
+    length: cell(sheet, "length"),
+    is_explicit,
+  }
+
+  entry.to_track(0)
+}
+
+fn cell(sheet: csv.Reader, column: Str) -> Text { csv.unescape_formula(sheet.get(column) else "") }
+
+pub fn write_sheet(all: [Track]) -> Text {
+  var sheet = csv.Writer.for_people(',')
+  sheet.write_row(columns)
+  for track in all {
+    entry = Entry.of(track)
+    explicit = if entry.is_explicit { "yes" } else { "no" }
+    sheet.write_row([
+      entry.title,
+      entry.version,
+      entry.artists.join("; "),
+      entry.album,
+      entry.length,
+      explicit,
+    ])
+  }
+
+  sheet.take_text()
+}

@@ -1,0 +1,64 @@
+import ./fixtures { track }
+
+fn artists_of(title: Str, credit: Str) -> List<Text> {
+  made = Entry { title, artists: [credit], length: "3:00" }.to_track(1) catch _ {
+    panic("it's valid")
+  }
+
+  made.artists.map(artist => copy artist.written)
+}
+
+test "a guest is credited wherever they're written" {
+  expect artists_of("Tide", "Ann; Bo") == ["Ann", "Bo"]
+  expect artists_of("Tide", "Ann Feat. Bo ft. Cy") == ["Ann", "Bo", "Cy"]
+  expect artists_of("Tide", "Ann (featuring Bo)") == ["Ann", "Bo"]
+  expect artists_of("Tide (feat. Bo)", "Ann") == ["Ann", "Bo"]
+  expect artists_of("Tide (feat. Bo)", "Ann; bo") == ["Ann", "bo"]
+  expect Entry { title: "Tide (Ft. Bo)", artists: ["Ann"], length: "3:00" }.to_track(
+    1
+  ).title.written == "Tide"
+}
+
+test "a band's own name is left whole" {
+  for band in ["Salt & Static", "Little Feat", "Ft. Worth Five", "Sunn O)))"] {
+    expect artists_of("Tide", band) == [band]
+  }
+
+  expect may_be_several("Salt & Static") and not may_be_several("Sandy")
+}
+
+test "an entry needs a title, an artist and a length" {
+  expect Entry { artists: ["Ann"], length: "3:00" }.to_track(1) fails Mistake.no_title
+  expect Entry { title: "Tide", artists: [" ; "], length: "3:00" }.to_track(
+    1
+  ) fails Mistake.no_artist
+  expect Entry { title: "Tide", artists: ["Ann"], length: "3" }.to_track(1) fails Mistake.bad_length
+}
+
+test "no text makes an entry or a sheet panic" (entry: Entry, text: Text) {
+  _ = entry.to_track(1) catch _ {}
+  _ = read_sheet(text) catch _ {}
+}
+
+test "a sheet that was written reads back" {
+  all = [
+    Track {
+      ..track("=Tide, \"live\"", "Ann+Bo", album: "Shore", is_explicit: true),
+      version: "Live",
+    },
+    Track { ..track("Étude", "Cy", seconds: 3601), version: "Original" },
+  ]
+  expect read_sheet(write_sheet(all)) == all
+}
+
+test "a bad sheet says where it's wrong" {
+  header = "Title,Artists,Length,Explicit\n"
+  expect read_sheet("{header}A,Ann,3:00,no\nB,Bo,3:00,maybe\n") fails BadSheet {
+    message: "Line 3: Say yes or no in the explicit column.",
+  }
+
+  expect read_sheet("{header}A,Ann\n") fails BadSheet { message: "Line 2 can't be read as CSV." }
+  expect read_sheet("title,artists,length\n") fails BadSheet {
+    message: "It has no “explicit” column.",
+  }
+}
