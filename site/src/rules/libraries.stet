@@ -1,0 +1,75 @@
+// The tracks that the station has.
+import json { Json }
+import text_search
+import ./tracks { Subject, Track }
+import ./names
+
+pub type Library { pub readonly tracks: List<Track> = [], pub readonly next_id: Int = 1 }
+pub Library is Json
+
+pub fn Library.new() -> Library { Library {} }
+
+pub fn Library.track(self, id: Int) -> Track? { @tracks.first_where(track => track.id == id) }
+
+// The track that's the same version of the same song as this one.
+pub fn Library.twin_of(self, track: Track) -> Track? {
+  @tracks.first_where(
+    other => other.title.key == track.title.key
+      and other.song() == track.song()
+      and text_search.equals_no_case(other.version, track.version)
+  )
+}
+
+// Adds a track under an id of its own, and returns it with that id.
+pub fn Library.add(edit self, track: Track) -> Track {
+  added = Track { ..track, id: @next_id }
+  @tracks.push(added)
+  @next_id += 1
+  added
+}
+
+// Replaces the track that has this one's id.
+pub fn Library.correct(edit self, track: Track) {
+  if edit @tracks.first_where(other => other.id == track.id) is some(found) { found = copy track }
+}
+
+pub fn Library.remove(edit self, id: Int) { @tracks.retain(track => track.id != id) }
+
+// Ids aren't used again, since the show's log may still have the tracks that had them.
+pub fn Library.clear(edit self) { @tracks.clear() }
+
+// Adds the tracks that it doesn't have yet, and returns those.
+pub fn Library.add_new(edit self, tracks: [Track]) -> List<Track> {
+  var added = List<Track>()
+  for track in tracks {
+    if @twin_of(track) is none { added.push(@add(track)) }
+  }
+
+  added
+}
+
+pub fn Library.versions(self, song: Subject) -> List<Track> {
+  @tracks.filter(track => track.counts_toward(song))
+}
+
+// Up to `most` songs with every typed word in their title, artists or album. Each song is given
+// once, by its first version that matches, and those whose title starts with the text come first.
+pub fn Library.search(self, typed: Str, most: Size) -> List<Track> {
+  wanted = names.Name.of(typed)?.key else ""
+  var found = List<Track>(), songs = Set<Subject>()
+  for track in @tracks {
+    if has_words(track, wanted) and songs.add(track.song()) { found.push(track) }
+  }
+
+  found.sort_by(track => (not track.title.key.starts_with(wanted), track.title.key[..]))
+  found.truncate(min(most, found.size))
+  found
+}
+
+fn has_words(track: Track, wanted: Str) -> Bool {
+  artists = track.artists.map(artist => copy artist.key).join(" ")
+  text = "{track.title.key} {artists} {track.album?.key else ""}"
+
+  // A listener says "Tide by Ann and the Waves", and those joining words aren't in any key.
+  wanted.words().all(word => word is "by" | "and" | "the" or text.contains(word))
+}

@@ -1,0 +1,32 @@
+import ./fixtures { track }
+
+fn shelf() -> Library {
+  var library = Library()
+  _ = library.add_new([
+    track("Low Tide", "Ann", album: "Shore"),
+    track("Tide", "Bo+Inés"),
+    Track { ..track("Tide", "Bo"), version: "Live" },
+  ])
+  library
+}
+
+fn found(typed: Str) -> List<Int> { shelf().search(typed, 8).map(it => it.id) }
+
+test "a search gives each song once, and the closest title first" {
+  expect found("tide") == [2, 1]
+  expect found("tide by INES") == [2]
+  expect found("shore") == [1]
+  expect found("waves") == []
+  expect shelf().search("", 1).size == 1
+}
+
+test "a song's versions are found together" {
+  expect shelf().versions(track("Tide", "Bo").song()).map(it => it.id) == [2, 3]
+}
+
+test "a version that it already has isn't added again, and an id is never reused" {
+  var library = shelf()
+  expect library.add_new([Track { ..track("tide", "BO"), version: "live" }]).is_empty()
+  library.clear()
+  expect library.add(track("New", "Cy")).id == 4
+}

@@ -1,0 +1,72 @@
+// The made-up show that a first visit opens on. Every artist and song in it is invented.
+import ../rules/entries
+import ../rules/libraries { Library }
+import ../rules/shows { Show }
+import ../rules/slots { Announcement, Play }
+import ../rules/times { Time, day }
+import ../rules/tracks { Track }
+
+const records: [u8] = embed "records.csv"
+
+// The sample is on a day long ago, so that none of it can count against a real show.
+fn at(time: Str) -> Time { day + (times.read_length(time) else panic("that's no time")) }
+
+pub fn now() -> Time { at("21:41:30") }
+
+pub fn tracks() -> List<Track> {
+  entries.read_sheet(records.utf8_lossy()) catch _ { panic("the sample's records can't be read") }
+}
+
+pub fn library() -> Library {
+  var shelf = Library()
+  _ = shelf.add_new(tracks())
+  shelf
+}
+
+const schedule: List<(Text, Text)> = [
+  ("20:52:10", "Harbour Lights"),
+  ("20:56:15", "Tin Roof Choir"),
+  ("21:03:00", "Neon Orchard"),
+  ("21:07:27", "Paper Lanterns"),
+  ("21:10:48", "Kettle Logic"),
+  ("21:13:45", "Low Tide Disco"),
+  ("21:18:11", "Cold Chips"),
+  ("21:22:00", "Slow Satellite"),
+  ("21:26:12", "Marigold"),
+  ("21:30:45", "Library Fines"),
+  ("21:33:54", "Fog Machine"),
+  ("21:38:56", "Window Seat"),
+  ("21:42:50", "Sodium Light"),
+  ("21:46:58", "Pocket Money"),
+  ("21:49:49", "Northbound"),
+  ("21:54:20", "Small Hours"),
+  ("22:03:00", "Satsuma"),
+  ("22:06:26", "Last Orders"),
+  ("22:09:28", "Night Swimming Club"),
+  ("22:13:43", "Static Bloom"),
+  ("22:18:23", "Rent Day"),
+  ("22:21:40", "Porch Light"),
+  ("22:30:45", "Long Way Round"),
+  ("22:36:57", "Apricot Sky"),
+  ("22:40:41", "Goodnight, Car Park"),
+]
+
+// The show, with its songs taken from a library that has the sample's tracks.
+pub fn show(shelf: Library) -> Show {
+  announcements = [
+    Announcement { name: "News", start: at("21:00:00"), seconds: 180, is_news: true },
+    Announcement { name: "Campus notices", start: at("21:30:00"), seconds: 45 },
+    Announcement { name: "News", start: at("22:00:00"), seconds: 180, is_news: true },
+    Announcement { name: "Campus notices", start: at("22:30:00"), seconds: 45 },
+  ]
+
+  var plays = List<Play>()
+  for id, (start, title) in schedule {
+    track = shelf.tracks.first_where(it => it.title.written == title) else panic("no such track")
+    plays.push(Play { id, track, start: at(start) })
+  }
+
+  empty = Show.of("The Night Bus", at("21:00:00"), at("23:00:00"), announcements)
+    else panic("the sample's announcements overlap")
+  empty.with_plays(plays) catch _ { panic("the sample overruns") }
+}
