@@ -1,0 +1,7 @@
+// The station's limits, which are saved in the browser.
+import storage
+import ../rules/limits { usual_limits }
+
+live store = storage.slot("limits", usual_limits)
+
+pub live limits = @store.value

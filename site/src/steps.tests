@@ -1,0 +1,17 @@
+// Steps that the page's tests share. Their answers were worked out by hand from sample/sample.stet,
+// where it's 21:41:30 and “Window Seat” is on air until 21:42:50.
+import test_tabs { BrowserTab, css, open_tab }
+
+pub fn ask(tab: BrowserTab, song: Str) {
+  tab.type("Which song?", song)
+  tab.press_in("Which song?", "enter")
+}
+
+pub fn open_with(song: Str) -> BrowserTab {
+  tab = open_tab("/")
+  ask(tab, song)
+  tab
+}
+
+// The headline, the timing, and what it does to the queue.
+pub fn answer(tab: BrowserTab) -> List<Text> { tab.texts(css(".answer > header > *")) }

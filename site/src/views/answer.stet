@@ -1,0 +1,71 @@
+// Tells the DJ what to do with the request, and why.
+import icons { Icon }
+import ../rules/advice { Reason, Verdict }
+import ../rules/requests { Obstacle, Question }
+import ../state/desk
+import ../words
+import ./parts { tone }
+
+pub view Answer() {
+  if desk.question is some(question) and desk.verdict is some(verdict) {
+    <section class="panel answer {tone(verdict)}" aria-label="The answer">
+      <header>
+        <h2 class="headline" aria-live="polite">{words.headline(verdict, question.now)}</h2>
+        <p class="timing">{words.timing(verdict, question)}</p>
+        if verdict.place() is some(place) { <p class="effect">{words.effect(question, place)}</p> }
+      </header>
+      <Reasons question={question} verdict={verdict}/>
+    </section>
+  } else {
+    <section class="panel answer waiting" aria-label="The answer">
+      <header>
+        <h2 class="headline">"Can I play this request?"</h2>
+        <p class="timing">
+          "Pick the song. It's checked against all that has aired and all that's queued, and you get the earliest place that it can go."
+        </p>
+      </header>
+    </section>
+  }
+}
+
+view Reasons(question: Question, verdict: Verdict) {
+  live reasons = advice.reasons(desk.attempts)
+
+  if not @reasons.is_empty() {
+    <div class="reasons">
+      <h3>
+        if verdict is :pass_on { "Why not?" } else { "Why not sooner?" }
+      </h3>
+      <ul>
+        for i, reason in @reasons key i { <ReasonRow reason={reason} question={question}/> }
+      </ul>
+    </div>
+  } else if verdict is not :pass_on {
+    <p class="all-clear">
+      <Icon name={icons.circle_check}/>
+      "It keeps every limit, puts no queued song in breach, and is clear of the announcements."
+    </p>
+  }
+}
+
+view ReasonRow(reason: Reason, question: Question) {
+  <li>
+    <Icon name={icon_for(reason.obstacle)}/>
+    <div>
+      <b>{words.label(reason.obstacle, question.request.track)}</b>
+      <small>{words.places(reason)}</small>
+      <p>{words.explanation(reason, question)}</p>
+    </div>
+  </li>
+}
+
+fn icon_for(obstacle: Obstacle) -> icons.Drawing {
+  match obstacle {
+    :breaks(:limit(_)) => icons.rewind
+    :breaks(:clean_hours) => icons.ear_off
+    :endangers(_, _) => icons.fast_forward
+    :runs_into(_) => icons.megaphone
+    :queue_is_locked | :occupied => icons.lock
+    :overruns | :pushes_off(_) => icons.flag
+  }
+}

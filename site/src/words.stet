@@ -1,0 +1,160 @@
+// The sentences that the page says about a request.
+import ./rules/advice { Reason, Verdict }
+import ./rules/limits { Limit, Limits, Rule }
+import ./rules/requests { Place, Question }
+import ./rules/slots { Play }
+import ./rules/times { Time, length_text, to_the_minute, to_the_second }
+import ./rules/tracks { Subject, Track }
+
+pub fn quoted(track: Track) -> Text { "“{track.title}”" }
+
+// The name of a subject that this track counts toward.
+pub fn subject_name(track: Track, subject: Subject) -> Text {
+  match subject {
+    :song(_, _) => "this song"
+    :artist(key) => track.artists.first_where(artist => artist.key == key)?.written else key
+    :album(key) => "the album {track.album?.written else key}"
+    :explicit => "explicit lyrics"
+  }
+}
+
+pub fn limit_text(limit: Limit) -> Text {
+  if limit.plays == 0 { return "none at all" }
+  "{limit.plays} in {limit.minutes.with_noun("minute", "minutes")}"
+}
+
+// How a song stands with a rule that it breaks, as in "over the limit for Ann (2 in 60 minutes)".
+pub fn breach(track: Track, rule: Rule, limits: Limits) -> Text {
+  match rule {
+    :limit(subject) =>
+      "over the limit for {subject_name(track, subject)} ({limit_text(limits.on(subject))})"
+    :clean_hours => "explicit in the clean hours"
+  }
+}
+
+pub fn headline(verdict: Verdict, now: Time) -> Text {
+  match verdict {
+    :play_now(_) => "Play it now"
+    :play_later(place) => match advice.cue(place, now)?.after {
+      some(:song(play)) => "Play it after {quoted(play.track)}"
+      some(:announcement(fixed)) if fixed.is_news =>
+        "Play it after the {to_the_minute(fixed.start)} news"
+      some(:announcement(fixed)) => "Play it after {fixed.name}"
+      else => "Play it at {to_the_second(place.start)}"
+    }
+    :pass_on => "Pass it on"
+  }
+}
+
+// The line under the headline, which says exactly when.
+pub fn timing(verdict: Verdict, question: Question) -> Text {
+  place = verdict.place() else {
+    if question.now >= question.show.end { return "This show is over." }
+    return "There's no place for it before the show ends at {to_the_minute(question.show.end)}."
+  }
+
+  if place.start == question.now { return "Nothing is on air, so it can start this second." }
+  wait = length_text(place.start - question.now)
+  start = to_the_second(place.start)
+  cue = advice.cue(place, question.now) else return "That's {wait} from now."
+  if cue.wait > 0 {
+    return "Not straight after: fill {length_text(cue.wait)} first, and start it at {start}."
+  }
+
+  match (verdict, cue.after) {
+    (:play_now(_), :song(play)) => "It's next. Start it as {quoted(play.track)} ends, at {start}."
+    (:play_now(_), :announcement(fixed)) => "It's next. Start it after {fixed.name}, at {start}."
+    else => "It starts at {start}, which is {wait} from now."
+  }
+}
+
+// What saying yes does to the rest of the queue.
+pub fn effect(question: Question, place: Place) -> Text {
+  moved = advice.shifts(question, place)
+  if moved.is_empty() { return "Nothing else moves." }
+
+  most = length_text(moved.map(shift => shift.play.start - shift.from).max() else 0)
+  var text = if moved.size == 1 {
+    "1 queued song starts {most} later."
+  } else {
+    "{moved.size} queued songs start later, by up to {most}."
+  }
+
+  for shift in moved {
+    if shift.crosses_announcement {
+      text.add(" {quoted(shift.play.track)} has to wait until after an announcement.")
+    }
+  }
+
+  text
+}
+
+// A few words for an obstacle, to go beside the place that it rules out.
+pub fn label(obstacle: requests.Obstacle, track: Track) -> Text {
+  match obstacle {
+    :occupied => "Something else is on air"
+    :runs_into(fixed) => "Runs into {fixed.name}"
+    :overruns => "Overruns the show"
+    :breaks(:limit(subject)) => "Too soon for {subject_name(track, subject)}"
+    :breaks(:clean_hours) => "Clean hours"
+    :queue_is_locked => "The queue can't move"
+    :pushes_off(play) => "Pushes {quoted(play.track)} off the end"
+    :endangers(play, _) => "Puts {quoted(play.track)} in breach"
+  }
+}
+
+// A reason in full. Its figures are for the first place that it rules out.
+pub fn explanation(reason: Reason, question: Question) -> Text {
+  (start, track) = (reason.starts[0], question.request.track)
+  end = start + track.seconds
+  match reason.obstacle {
+    :occupied => "Something else is on air."
+    :runs_into(fixed) => "It would run {length_text(end - fixed.start)} past {to_the_second(fixed.start)}, and {fixed.name} never moves."
+    :overruns => "It would run {length_text(end - question.show.end)} past the end of the show."
+    :breaks(:limit(subject)) => too_soon(question, subject, start)
+    :breaks(:clean_hours) => clean_hours(question.limits)
+    :queue_is_locked => "The next song would have to start later."
+    :pushes_off(play) => "{quoted(play.track)} would no longer end before the show does."
+    :endangers(play, rule) => "{quoted(play.track)}, queued for {to_the_minute(play.start)}, would then be {breach(play.track, rule, question.limits)}."
+  }
+}
+
+fn too_soon(question: Question, subject: Subject, start: Time) -> Text {
+  limit = "The limit is {limit_text(question.limits.on(subject))}."
+  counted = question.show.plays.filter(
+    play => play.start < start and question.limits.counts(play, subject, start)
+  )
+  if counted.is_empty() { return limit }
+  "{limit} It would come after {listed(counted)}."
+}
+
+fn listed(plays: [Play]) -> Text {
+  parts = plays.map(play => "{quoted(play.track)} at {to_the_minute(play.start)}")
+  if parts.size == 1 { return parts[0] }
+  "{parts[..parts.size - 1].join(", ")} and {parts[parts.size - 1]}"
+}
+
+fn clean_hours(limits: Limits) -> Text {
+  hours = limits.clean_hours else panic("only clean hours can be broken")
+  if hours.from == hours.until {
+    return "This version is explicit, and the station is clean all day."
+  }
+
+  "This version is explicit, and the station is clean from {to_the_minute(hours.from)} to {to_the_minute(hours.until)}."
+}
+
+// The places that a reason rules out.
+pub fn places(reason: Reason) -> Text {
+  first = to_the_second(reason.starts[0])
+  if reason.starts.size == 1 { return "at {first}" }
+  "{reason.starts.size} places, {first} to {to_the_second(reason.starts[reason.starts.size - 1])}"
+}
+
+// A verdict in a word or two, to compare versions by.
+pub fn summary(verdict: Verdict) -> Text {
+  match verdict {
+    :play_now(_) => "Now"
+    :play_later(place) => to_the_minute(place.start)
+    :pass_on => "No room"
+  }
+}
