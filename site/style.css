@@ -39,10 +39,15 @@ main { max-width: 100rem; margin: 0 auto; padding: 1rem 1.25rem 2rem }
 .panel { min-width: 0; padding: var(--panel-padding); border: 1px solid var(--border); border-radius: 14px; background: var(--panel) }
 .panel h2 { margin: 0; color: var(--muted-foreground); font-size: .76rem; font-weight: 700; letter-spacing: .09em; text-transform: uppercase }
 
+.studio { display: grid; grid-template-columns: minmax(0, 1fr) clamp(23rem, 29vw, 28rem); align-items: start; gap: 1rem }
 .desk { display: grid; grid-template-columns: minmax(0, 5fr) minmax(0, 7fr); gap: 1rem }
 
 .pill { padding: .1rem .55rem; border-radius: 1rem; background: var(--tone-fill); color: #17130d; font-size: .78rem; font-weight: 700; white-space: nowrap }
 .explicit { margin-left: .4rem; padding: 0 .28rem; border-radius: 3px; background: var(--muted-foreground); color: var(--panel); font-size: .68rem; font-weight: 700; text-decoration: none; vertical-align: .1em }
+
+@media (max-width: 71.99rem) {
+  .studio { grid-template-columns: minmax(0, 1fr) }
+}
 
 @media (max-width: 44rem) {
   main { padding: .75rem .75rem 2rem }

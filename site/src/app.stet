@@ -1,5 +1,6 @@
 import icons { Icon }
 import ./views/answer { Answer }
+import ./views/order { RunningOrder }
 import ./views/request { RequestForm }
 
 view Page() {
@@ -8,9 +9,12 @@ view Page() {
       <h1><Icon name={icons.radio_tower}/>"Can I Play This Request"</h1>
     </header>
     <main>
-      <div class="desk">
-        <RequestForm/>
-        <Answer/>
+      <div class="studio">
+        <div class="desk">
+          <RequestForm/>
+          <Answer/>
+        </div>
+        <RunningOrder/>
       </div>
     </main>
   </div>

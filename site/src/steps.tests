@@ -15,3 +15,11 @@ pub fn open_with(song: Str) -> BrowserTab {
 
 // The headline, the timing, and what it does to the queue.
 pub fn answer(tab: BrowserTab) -> List<Text> { tab.texts(css(".answer > header > *")) }
+
+// What's on air and still to come, as in "21:42:50 Sodium Light 4:08".
+pub fn order(tab: BrowserTab) -> List<Text> {
+  starts = tab.texts(css(".to-come .start"))
+  names = tab.texts(css(".to-come .what b"))
+  lengths = tab.texts(css(".to-come .length"))
+  List.filled_by(starts.size, i => "{starts[i]} {names[i]} {lengths[i]}")
+}

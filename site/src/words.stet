@@ -1,5 +1,6 @@
 // The sentences that the page says about a request.
 import ./rules/advice { Reason, Verdict }
+import ./rules/entries
 import ./rules/limits { Limit, Limits, Rule }
 import ./rules/requests { Place, Question }
 import ./rules/slots { Play }
@@ -157,4 +158,12 @@ pub fn summary(verdict: Verdict) -> Text {
     :play_later(place) => to_the_minute(place.start)
     :pass_on => "No room"
   }
+}
+
+// Who a play is by, which version it is, and who asked for it.
+pub fn byline(play: Play) -> Text {
+  var text = play.track.credit()
+  if play.track.version != entries.usual_version { text.add(" · {play.track.version}") }
+  if play.requested_by is some(listener) { text.add(" · for {listener}") }
+  text
 }

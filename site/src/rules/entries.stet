@@ -4,6 +4,9 @@ import ./names { Name }
 import ./times
 import ./tracks { Track }
 
+// What a version is called if it has no name of its own.
+pub const usual_version = "Original"
+
 pub data Entry {
   title: Text = "",
   version: Text = "",
@@ -46,7 +49,7 @@ pub fn Entry.to_track(self, id: Int) -> Track fails Mistake {
   Track {
     id,
     title: name,
-    version: if @version.is_blank() { "Original" } else { @version.trim() },
+    version: if @version.is_blank() { usual_version } else { @version.trim() },
     artists,
     album: Name.of(@album),
     seconds: times.read_length(@length) else fail Mistake.bad_length,

@@ -1,6 +1,7 @@
 // The request that the DJ is looking at, and the answer to it.
 import ../rules/advice
 import ../rules/requests { Question, Request }
+import ../rules/slots { Play }
 import ../rules/tracks { Track }
 import ./shelf
 import ./station
@@ -23,9 +24,14 @@ pub live question = if @track is some(chosen) {
 
 pub live verdict = @question.map(asked => advice.verdict(asked))
 
+pub live place = @verdict?.place()
+
+// The show as it would be if the DJ said yes.
+pub live preview = @place?.show else studio.show
+
 // The places that come before the answer, and don't work.
-pub live attempts = if @question is some(asked) and @verdict is some(answer) {
-  advice.attempts(asked, answer.place()?.start else asked.show.end)
+pub live attempts = if @question is some(asked) {
+  advice.attempts(asked, @place?.start else asked.show.end)
 } else {
   []
 }
@@ -38,6 +44,8 @@ pub fn question_about(track: Track, can_move_queue: Bool) -> Question {
     now: studio.now,
   }
 }
+
+pub fn is_request(play: Play) -> Bool { @place?.start == play.start }
 
 // An answer about the last song mustn't stay up beside the name of another.
 pub fn search(text: Str) {

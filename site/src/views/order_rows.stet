@@ -1,0 +1,97 @@
+// The rows of the running order.
+import icons { Icon }
+import ../rules/running_order { Line }
+import ../rules/slots { Announcement, Play }
+import ../rules/times { length_text, to_the_second }
+import ../state/desk
+import ../state/station
+import ../state/studio
+import ../words
+import ./parts { ExplicitMark, tone }
+
+pub view LineRow(line: Line) {
+  <Refusals line={line}/>
+  match line.content {
+    :song(play) => if desk.is_request(play) {
+      <RequestRow play={play}/>
+    } else {
+      <SongRow play={play}/>
+    }
+    :announcement(fixed) => <AnnouncementRow fixed={fixed}/>
+    :open => <OpenRow line={line}/>
+  }
+}
+
+// Marks the places in this line that the request was tried at.
+view Refusals(line: Line) {
+  track = desk.track else return
+
+  for attempt in desk.attempts if line.start <= attempt.start < line.end key attempt.start {
+    <p class="refusal">
+      <Icon name={icons.x} aria-label="Not here"/>{words.label(attempt.obstacle, track)}
+    </p>
+  }
+}
+
+view SongRow(play: Play) {
+  live was = studio.show.plays.first_where(other => other.id == play.id)?.start else play.start
+
+  <div class="line song" class.on-air={play.start <= studio.now}>
+    <span class="when">
+      <span class="start">{to_the_second(play.start)}</span>
+      if play.start <= studio.now { <small class="lamp">"On air"</small> }
+      if @was < play.start {
+        <small class="shift">"+{length_text(play.start - @was)}"</small>
+      }
+    </span>
+    <Song play={play}/>
+  </div>
+}
+
+view RequestRow(play: Play) {
+  verdict = desk.verdict else return
+
+  <div class="line song requested {tone(verdict)}">
+    <span class="when">
+      <span class="start">{to_the_second(play.start)}</span><small>"Request"</small>
+    </span>
+    <Song play={play}/>
+  </div>
+}
+
+pub view AiredRow(play: Play) {
+  <div class="line song">
+    <span class="when"><span class="start">{to_the_second(play.start)}</span></span>
+    <Song play={play}/>
+  </div>
+}
+
+view Song(play: Play) {
+  live broken = station.limits.broken_by(play, desk.preview.plays)
+
+  <span class="what">
+    <b>"{play.track.title}"</b>
+    <ExplicitMark track={play.track}/>
+    <small class="credit">{words.byline(play)}</small>
+    if @broken is some(rule) {
+      <small class="breach">"In breach: {words.breach(play.track, rule, station.limits)}"</small>
+    }
+  </span>
+  <span class="length">{length_text(play.track.seconds)}</span>
+}
+
+view AnnouncementRow(fixed: Announcement) {
+  <div class="line fixed">
+    <span class="when"><span class="start">{to_the_second(fixed.start)}</span></span>
+    <span class="what"><Icon name={icons.pin} aria-label="Fixed"/><b>{fixed.name}</b></span>
+    <span class="length">{length_text(fixed.seconds)}</span>
+  </div>
+}
+
+view OpenRow(line: Line) {
+  <div class="line open">
+    <span class="when"><span class="start">{to_the_second(line.start)}</span></span>
+    <span class="what"><b>"Open time"</b></span>
+    <span class="length">{length_text(line.seconds())}</span>
+  </div>
+}
