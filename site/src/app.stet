@@ -1,5 +1,7 @@
 import icons { Icon }
+import widgets/tooltips
 import ./views/answer { Answer }
+import ./views/on_air { OnAir }
 import ./views/order { RunningOrder }
 import ./views/request { RequestForm }
 
@@ -8,6 +10,7 @@ view Page() {
     <header class="masthead dark">
       <h1><Icon name={icons.radio_tower}/>"Can I Play This Request"</h1>
     </header>
+    <OnAir/>
     <main>
       <div class="studio">
         <div class="desk">
@@ -17,5 +20,6 @@ view Page() {
         <RunningOrder/>
       </div>
     </main>
+    <tooltips.Tooltips/>
   </div>
 }

@@ -15,7 +15,7 @@ test "a song that breaks nothing plays now" {
 test "a guest artist holds a request back, looking forward and then back" {
   tab = open_with("afterglow")
   expect answer(tab)[..2]
-    == ["Play it after “Last Orders”", "It starts at 22:09:28, which is 27:58 from now."]
+    == ["Play it after “Last Orders”", "It starts at 22:09:28, which is 27 min 58 s from now."]
   expect tab.texts(css(".reasons b"))
     == ["Puts “Pocket Money” in breach", "Too soon for The Lido Kids", "Runs into News"]
   expect tab.texts(css(".reasons small"))
@@ -41,7 +41,7 @@ test "a locked queue leaves only open time" {
   tab.click("No: Only use open time")
   expect answer(tab) == [
     "Play it after “Small Hours”",
-    "It starts at 21:56:40, which is 15:10 from now.",
+    "It starts at 21:56:40, which is 15 min 10 s from now.",
     "Nothing else moves.",
   ]
 }
@@ -50,7 +50,7 @@ test "an album's window reaches back into the show before" {
   tab = open_with("seagull")
   expect answer(tab)[..2] == [
     "Play it after “Goodnight, Car Park”",
-    "Not straight after: fill 7:26 first, and start it at 22:52:10.",
+    "Not straight after: fill 7 min 26 s first, and start it at 22:52:10.",
   ]
 }
 

@@ -3,6 +3,7 @@ import ./rules/advice { Reason, Verdict }
 import ./rules/entries
 import ./rules/limits { Limit, Limits, Rule }
 import ./rules/requests { Place, Question }
+import ./rules/running_order { Content }
 import ./rules/slots { Play }
 import ./rules/times { Time, length_text, to_the_minute, to_the_second }
 import ./rules/tracks { Subject, Track }
@@ -55,11 +56,11 @@ pub fn timing(verdict: Verdict, question: Question) -> Text {
   }
 
   if place.start == question.now { return "Nothing is on air, so it can start this second." }
-  wait = length_text(place.start - question.now)
+  wait = times.in_words(place.start - question.now)
   start = to_the_second(place.start)
   cue = advice.cue(place, question.now) else return "That's {wait} from now."
   if cue.wait > 0 {
-    return "Not straight after: fill {length_text(cue.wait)} first, and start it at {start}."
+    return "Not straight after: fill {times.in_words(cue.wait)} first, and start it at {start}."
   }
 
   match (verdict, cue.after) {
@@ -166,4 +167,12 @@ pub fn byline(play: Play) -> Text {
   if play.track.version != entries.usual_version { text.add(" · {play.track.version}") }
   if play.requested_by is some(listener) { text.add(" · for {listener}") }
   text
+}
+
+pub fn content_name(content: Content) -> Text {
+  match content {
+    :song(play) => "{quoted(play.track)} by {play.track.credit()}"
+    :announcement(fixed) => fixed.name
+    :open => "Open time"
+  }
 }

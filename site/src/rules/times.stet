@@ -34,6 +34,12 @@ pub fn length_text(seconds: Int) -> Text {
   "{seconds / hour}:{(seconds % hour / minute).zero_pad(2)}:{rest}"
 }
 
+// Writes a wait as "27 min 58 s", where 27:58 could be taken for a time of day.
+pub fn in_words(seconds: Int) -> Text {
+  parts = [(seconds / hour, "h"), (seconds % hour / minute, "min"), (seconds % minute, "s")]
+  parts.filter(((count, _)) => count > 0).map(((count, unit)) => "{count} {unit}").join(" ")
+}
+
 // Reads a length such as 3:05 or 1:03:05. A bare number could mean minutes or seconds, so it's
 // refused.
 pub fn read_length(text: Str) -> Length? {

@@ -26,3 +26,8 @@ test "a time of day falls on the nearer side of midnight" {
   expect nearest(10 * minute, 5 * day - 10 * minute) == 5 * day + 10 * minute
   expect nearest(23 * hour, 5 * day + hour) == 5 * day - hour
 }
+
+test "a wait leaves out the units that it has none of" {
+  expect in_words(1678) == "27 min 58 s"
+  expect in_words(3601) == "1 h 1 s"
+}

@@ -20,5 +20,5 @@ header { display: flex; flex-wrap: wrap; align-items: center; gap: .25rem .6rem;
 
 /* Beside the desk, it fills the window's height and scrolls by itself. */
 @media screen and (min-width: 72rem) {
-  .order { position: sticky; top: 1rem; max-height: calc(100dvh - 5.75rem) }
+  .order { position: sticky; top: 1rem; max-height: calc(100dvh - 8.5rem) }
 }
