@@ -33,6 +33,7 @@ body { background: var(--desk) }
 }
 .masthead h1 { display: flex; align-items: center; gap: .55rem; margin: 0; font-size: 1.15rem; font-weight: 800; letter-spacing: -.02em }
 .masthead h1 svg { color: #ffc857 }
+.masthead .undo { margin-left: auto; color: inherit }
 
 main { max-width: 100rem; margin: 0 auto; padding: 1rem 1.25rem 2rem }
 
@@ -41,6 +42,7 @@ main { max-width: 100rem; margin: 0 auto; padding: 1rem 1.25rem 2rem }
 
 .studio { display: grid; grid-template-columns: minmax(0, 1fr) clamp(23rem, 29vw, 28rem); align-items: start; gap: 1rem }
 .desk { display: grid; grid-template-columns: minmax(0, 5fr) minmax(0, 7fr); gap: 1rem }
+.desk > .whole-row { grid-column: 1 / -1 }
 
 .pill { padding: .1rem .55rem; border-radius: 1rem; background: var(--tone-fill); color: #17130d; font-size: .78rem; font-weight: 700; white-space: nowrap }
 .explicit { margin-left: .4rem; padding: 0 .28rem; border-radius: 3px; background: var(--muted-foreground); color: var(--panel); font-size: .68rem; font-weight: 700; text-decoration: none; vertical-align: .1em }

@@ -176,3 +176,10 @@ pub fn content_name(content: Content) -> Text {
     :open => "Open time"
   }
 }
+
+// A request as a line of a note to the next DJ.
+pub fn note(request: requests.Request) -> Text {
+  track = request.track
+  who = if request.listener is some(name) { ", for {name}" } else { "" }
+  "{quoted(track)} by {track.credit()} ({track.version}){who}"
+}

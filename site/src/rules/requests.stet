@@ -12,6 +12,11 @@ part proofs/requests
 pub data Request { track: Track, listener: Text? = none, can_move_queue: Bool = true }
 pub Request is Json
 
+// Whether the same listener is asking for the same song, in any version.
+pub fn Request.is_same_as(self, other: Request) -> Bool {
+  @track.song() == other.track.song() and @listener == other.listener
+}
+
 // All that the answer to a request depends on.
 pub data Question { request: Request, show: Show, limits: Limits, now: Time }
 

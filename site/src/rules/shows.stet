@@ -81,6 +81,11 @@ pub fn Show.position_at(self, time: Int) -> Size {
 // A song that starts this very second is on air, and no longer in the queue.
 pub fn Show.queue(self, now: Time) -> [Play] { @plays[@position_at(now + 1)..] }
 
+// The songs that start after one time, and no later than another.
+pub fn Show.started_between(self, after: Time, until: Time) -> List<Play> {
+  @plays.filter(play => after < play.start <= until)
+}
+
 pub fn Show.play_at(self, time: Int) -> read Play? {
   @plays.first_where(play => play.start <= time < play.end())
 }

@@ -1,8 +1,11 @@
 // The request that the DJ is looking at, and the answer to it.
+import widgets/toasts
 import ../rules/advice
 import ../rules/requests { Question, Request }
 import ../rules/slots { Play }
+import ../rules/times { Time, to_the_second }
 import ../rules/tracks { Track }
+import ../words
 import ./shelf
 import ./station
 import ./studio
@@ -36,6 +39,13 @@ pub live attempts = if @question is some(asked) {
   []
 }
 
+// When the request would start if a locked queue could move, if that's any better.
+pub fn start_if_unlocked() -> Time? {
+  if @can_move_queue { return none }
+  start = (try question_about(try @track, true).earliest(studio.now)).start
+  if @place is some(locked) and locked.start <= start { none } else { start }
+}
+
 pub fn question_about(track: Track, can_move_queue: Bool) -> Question {
   Question {
     request: Request { track, can_move_queue },
@@ -59,3 +69,41 @@ pub fn choose(track: Track) {
 }
 
 pub fn set_can_move_queue(can_move: Bool) { @can_move_queue = can_move }
+
+pub fn set_listener(name: Str) { @listener = name }
+
+// The listener's name has no bearing on the answer, so it's only added once that's acted on.
+fn request() -> Request? {
+  name: Text? = if @listener.is_blank() { none } else { @listener.trim() }
+  Request { ..(try @question).request, listener: name }
+}
+
+pub fn accept() {
+  asked = request() else return
+  start = @place?.start else return
+  studio.insert(asked, start) catch _ {
+    toasts.show("The show has just changed. Here's the new answer.", kind: :warning)
+    return
+  }
+
+  toasts.show("{words.quoted(asked.track)} goes on at {to_the_second(start)}.", kind: :success)
+  clear()
+}
+
+pub fn pass_on() {
+  asked = request() else return
+  studio.pass_on(asked)
+  toasts.show("{words.quoted(asked.track)} is on the list for the next DJ.")
+  clear()
+}
+
+fn clear() {
+  search("")
+  @listener = ""
+}
+
+// Puts an earlier request back on the desk.
+pub fn reopen(track: Track, name: Str) {
+  choose(track)
+  @listener = name
+}

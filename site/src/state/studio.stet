@@ -1,23 +1,35 @@
 // The show that's going out and its clock, which are saved in the browser.
 import json { Json }
 import storage
+import extra/undo
 import ../rules/clocks { StudioClock }
+import ../rules/requests { Obstacle, Question, Request }
 import ../rules/shows { Show }
 import ../rules/times { Time }
 import ../sample/sample
+import ./station
 
-data Session { show: Show, clock: StudioClock }
+// `passed` has the requests that were passed on, for the next DJ.
+data Session { show: Show, clock: StudioClock, passed: List<Request> = [] }
 Session is Json
 
-live store = storage.slot("session", Session {
-  show: sample.show(sample.library()),
-  clock: :paused(sample.now()),
-})
+// The session as it was before a change, and when that change was made.
+data Step { session: Session, time: Time }
+
+var history = undo.History<Step>.new(max_steps: 50)
+
+live store = storage.slot(
+  "session",
+  Session { show: sample.show(sample.library()), clock: :paused(sample.now()) },
+  on.outside_change: @history.clear(),
+)
 
 var device_time = read_device()
 
 pub live show = @store.value.show
 pub live clock = @store.value.clock
+pub live passed = @store.value.passed
+pub live can_undo = @history.can_undo()
 pub live now = @clock.read(@device_time)
 pub live is_live = @clock is :live(_)
 
@@ -43,4 +55,46 @@ pub fn wind_to(time: Time) {
   device = read_device()
   @device_time = device
   @store.change(session => session.clock = session.clock.wound_to(time, device))
+}
+
+// Makes a change that can be undone.
+fn change<E>(make_change: pure fn(edit Session) fails E) fails E {
+  before = Step { session: @store.value, time: @now }
+  @store.change(session => make_change(edit session))
+  if @store.value != before.session { @history.record(before) }
+}
+
+// Returns false if it's too late, because a live show has since aired something that the undoing
+// would change.
+pub fn undo_change() -> Bool {
+  var step = Step { session: @store.value, time: @now }
+  if not @history.undo(edit step) { return true }
+  would_have_aired = step.session.show.started_between(step.time, @now)
+  if @is_live and would_have_aired != @show.started_between(step.time, @now) {
+    @history.clear()
+    return false
+  }
+
+  @store.set(Session { ..step.session, clock: @clock })
+  true
+}
+
+// The place is checked again, in case another tab has just changed the show.
+pub fn insert(request: Request, start: Time) fails Obstacle {
+  (limits, time) = (station.limits, @now)
+  change(session => {
+    session.show = Question { request, show: session.show, limits, now: time }.try_at(start)
+    session.passed.retain(other => not other.is_same_as(request))
+  })
+}
+
+pub fn pass_on(request: Request) {
+  change(session => {
+    session.passed.retain(other => not other.is_same_as(request))
+    session.passed.push(request)
+  })
+}
+
+pub fn forget_passed(request: Request) {
+  change(session => session.passed.retain(other => not other.is_same_as(request)))
 }

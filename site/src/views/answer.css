@@ -33,3 +33,8 @@ li :global(svg), .all-clear :global(svg) { margin-top: .2rem; color: var(--muted
 li b { margin-right: .5rem; font-weight: 600 }
 li small { display: inline-block; color: var(--muted-foreground); font-variant-numeric: tabular-nums }
 li p, .all-clear { color: var(--muted-foreground); line-height: 1.35 }
+
+.hint { padding: .5rem .7rem; border-radius: var(--radius); background: var(--desk); font-size: .88rem }
+
+footer { display: flex; flex-wrap: wrap; gap: .5rem; margin-top: auto }
+footer input { flex: 1 1 7rem; width: 7rem }

@@ -2,6 +2,7 @@
 import icons { Icon }
 import ../rules/advice { Reason, Verdict }
 import ../rules/requests { Obstacle, Question }
+import ../rules/times { to_the_second }
 import ../state/desk
 import ../words
 import ./parts { tone }
@@ -15,6 +16,8 @@ pub view Answer() {
         if verdict.place() is some(place) { <p class="effect">{words.effect(question, place)}</p> }
       </header>
       <Reasons question={question} verdict={verdict}/>
+      <UnlockHint/>
+      <Decision verdict={verdict}/>
     </section>
   } else {
     <section class="panel answer waiting" aria-label="The answer">
@@ -26,6 +29,50 @@ pub view Answer() {
       </header>
     </section>
   }
+}
+
+view UnlockHint() {
+  live if_unlocked = desk.start_if_unlocked()
+
+  start = @if_unlocked else return
+
+  <p class="hint">
+    "If the queue could move, it would go on at {to_the_second(start)}. "
+    <button class="link" on.click={desk.set_can_move_queue(true)}>"Let it move"</button>
+  </p>
+}
+
+view Decision(verdict: Verdict) {
+  fn accept() {
+    desk.accept()
+    Window.focus("song")
+  }
+
+  fn pass_on() {
+    desk.pass_on()
+    Window.focus("song")
+  }
+
+  <footer>
+    <input
+      aria-label="Who asked?"
+      placeholder="Who asked?"
+      maxlength="60"
+      autocomplete="off"
+      value={desk.listener}
+      on.input={desk.set_listener(value)}
+    />
+    if verdict.place() is some(place) {
+      <button class="primary" on.click={accept()}>
+        if verdict is :play_now(_) {
+          "Play it next"
+        } else {
+          "Queue it for {to_the_second(place.start)}"
+        }
+      </button>
+    }
+    <button class.primary={verdict is :pass_on} on.click={pass_on()}>"Pass to the next DJ"</button>
+  </footer>
 }
 
 view Reasons(question: Question, verdict: Verdict) {

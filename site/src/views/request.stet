@@ -43,7 +43,7 @@ pub view RequestForm() {
     <fieldset class="question">
       <legend>"Can the queue move?"</legend>
       <div class="pair">
-        <QueueChoice can_move={true} title="Yes" detail="Songs may start later"/>
+        <QueueChoice can_move={true} title="Yes" detail="Songs can shift"/>
         <QueueChoice can_move={false} title="No" detail="Only use open time"/>
       </div>
     </fieldset>

@@ -1,0 +1,74 @@
+import test_tabs { css, open_tab }
+import ../steps { answer, ask, open_with, order }
+
+with test_tabs
+
+test "saying yes gives the running order that was shown, and it outlasts a reload" {
+  tab = open_with("afterglow")
+  shown = order(tab)
+  tab.type("Who asked?", " Priya ")
+  tab.click("Queue it for 22:09:28")
+  expect tab.count(css(".requested")) == 0 and tab.value("Which song?") == ""
+  tab.reload()
+  expect order(tab) == shown and shown.has("22:09:28 Afterglow Avenue 3:37")
+  expect tab.is_visible("Tomo Reyes & The Lido Kids · Album version · for Priya")
+}
+
+test "a request that's made twice is only played once" {
+  tab = open_with("heron")
+  tab.double_click("Play it next")
+  expect order(tab).count(line => line.contains("Heron")) == 1
+  ask(tab, "heron")
+  expect answer(tab)[0] == "Pass it on"
+}
+
+test "Undo puts every song back" {
+  tab = open_tab("/")
+  before = order(tab)
+  expect tab.is_disabled("Undo")
+  ask(tab, "heron")
+  tab.click("Play it next")
+  expect order(tab) != before
+  tab.click("Undo")
+  expect order(tab) == before and tab.is_disabled("Undo")
+}
+
+test "a locked queue says what unlocking it would gain, if anything" {
+  tab = open_with("heron")
+  tab.click("No: Only use open time")
+  expect answer(tab)[0] == "Play it after “Porch Light”"
+  expect tab.texts(css(".hint"))
+    == ["If the queue could move, it would go on at 21:42:50. Let it move"]
+  ask(tab, "seagull")
+  expect tab.count(css(".hint")) == 0
+  ask(tab, "heron")
+  tab.click("Let it move")
+  expect answer(tab)[0] == "Play it now"
+}
+
+test "a request that's passed on is listed once, and leaves the list when it's played" {
+  tab = open_tab("/")
+  for _ in 0..2 {
+    ask(tab, "heron")
+    tab.type("Who asked?", "Sam")
+    tab.click("Pass to the next DJ")
+  }
+
+  expect tab.texts(css(".passed li > span")) == ["“Heron” by Wren Adeyemi (Original), for Sam"]
+  tab.click("Copy as a note")
+  expect tab.copied() == "Requests passed on:\n- “Heron” by Wren Adeyemi (Original), for Sam"
+  tab.click("Check Heron again")
+  expect tab.value("Who asked?") == "Sam"
+  tab.click("Play it next")
+  expect tab.count(css(".passed")) == 0
+}
+
+test "two tabs can't both queue the same request" {
+  (first, second) = (open_with("deadline"), open_with("deadline"))
+  first.click("Queue it for 22:36:57")
+  expect answer(second)[0] == "Pass it on"
+  second.click("Pass to the next DJ")
+
+  // An Undo in the first would now erase the second's work.
+  expect first.is_disabled("Undo")
+}
