@@ -7,6 +7,7 @@ import ./views/on_air { OnAir }
 import ./views/order { RunningOrder }
 import ./views/passed { PassedOn }
 import ./views/request { RequestForm }
+import ./views/timeline { Timeline }
 
 view Page() {
   <div class="page">
@@ -22,6 +23,7 @@ view Page() {
         <div class="desk">
           <RequestForm/>
           <Answer/>
+          <Timeline/>
           <PassedOn/>
         </div>
         <RunningOrder/>
