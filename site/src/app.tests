@@ -23,7 +23,7 @@ test "a guest artist holds a request back, looking forward and then back" {
   expect tab.texts(css(".reasons p")) == [
     "“Pocket Money”, queued for 21:46, would then be over the limit for The Lido Kids (2 in 60 minutes).",
     "The limit is 2 in 60 minutes. It would come after “Paper Lanterns” at 21:07 and “Pocket Money” at 21:46.",
-    "It would run 0:17 past 22:00:00, and News never moves.",
+    "It would run 0:17 past 22:00:00, and an announcement never moves.",
   ]
 }
 

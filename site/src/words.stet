@@ -111,7 +111,7 @@ pub fn explanation(reason: Reason, question: Question) -> Text {
   end = start + track.seconds
   match reason.obstacle {
     :occupied => "Something else is on air."
-    :runs_into(fixed) => "It would run {length_text(end - fixed.start)} past {to_the_second(fixed.start)}, and {fixed.name} never moves."
+    :runs_into(fixed) => "It would run {length_text(end - fixed.start)} past {to_the_second(fixed.start)}, and an announcement never moves."
     :overruns => "It would run {length_text(end - question.show.end)} past the end of the show."
     :breaks(:limit(subject)) => too_soon(question, subject, start)
     :breaks(:clean_hours) => clean_hours(question.limits)

@@ -67,15 +67,21 @@ pub fn attempts(question: Question, until: Time) -> List<Attempt> {
   var found = List<Attempt>(), previous = Obstacle.occupied
   for start in max(question.now, question.show.start)..until {
     _ = question.try_at(start) catch obstacle {
-      if obstacle is not :occupied and obstacle != previous {
-        found.push(Attempt { start, obstacle })
-      }
-
+      if is_worth_telling(obstacle, previous) { found.push(Attempt { start, obstacle }) }
       previous = obstacle
     }
   }
 
   found
+}
+
+// Open time always gets too short near its end, which is no news if the rest was ruled out anyway.
+fn is_worth_telling(obstacle: Obstacle, previous: Obstacle) -> Bool {
+  match obstacle {
+    :occupied => false
+    :runs_into(_) | :overruns => previous is :occupied
+    else => obstacle != previous
+  }
 }
 
 // One obstacle, with every place that it rules out.

@@ -3,6 +3,7 @@ import json { Json }
 import storage
 import extra/undo
 import ../rules/clocks { StudioClock }
+import ../rules/edits
 import ../rules/requests { Obstacle, Question, Request }
 import ../rules/shows { Show }
 import ../rules/times { Time }
@@ -97,4 +98,9 @@ pub fn pass_on(request: Request) {
 
 pub fn forget_passed(request: Request) {
   change(session => session.passed.retain(other => not other.is_same_as(request)))
+}
+
+pub fn apply(wanted: edits.Edit) fails edits.Refusal {
+  time = @now
+  change(session => session.show = edits.edited(session.show, time, wanted))
 }

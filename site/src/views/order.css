@@ -2,6 +2,9 @@
 header { display: flex; flex-wrap: wrap; align-items: center; gap: .25rem .6rem; padding-inline: var(--panel-padding) }
 .with-request { color: var(--muted-foreground); font-size: .8rem; font-style: italic }
 
+.hold { margin: -.4rem -.5rem -.4rem auto }
+.breaches { margin: 0; padding-inline: var(--panel-padding); color: var(--alarm); font-size: .85rem; font-weight: 600 }
+
 .scroller { position: relative; flex: 1; min-height: 0; padding-inline: .6rem; overflow-y: auto; outline: 0 }
 .lines { margin: 0; padding: 0; list-style: none }
 .lines > li { margin: 0 }

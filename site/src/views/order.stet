@@ -1,30 +1,62 @@
 // The running order. While a request has a place, it's shown as it would be with the request in it.
+import page
 import ../rules/running_order
 import ../rules/times { length_text, to_the_minute }
 import ../state/desk
+import ../state/editing
 import ../state/studio
-import ./order_rows { AiredRow, LineRow }
+import ./order_rows { AiredRow }
+import ./queue { Queue }
 
 pub view RunningOrder() {
-  live to_come = running_order.lines(desk.preview).filter(line => line.end > studio.now)
+  live has_queue = not studio.show.queue(studio.now).is_empty()
+
+  task follow_the_request {
+    restart on desk.track, desk.can_move_queue
+
+    await next_draw()
+    reveal_request()
+  }
 
   <section class="panel order" aria-labelledby="order-heading">
     <header>
       <h2 id="order-heading">"Running order"</h2>
       if desk.place is not none { <span class="with-request">"with the request in it"</span> }
+      <button
+        class="ghost small hold"
+        disabled={not @has_queue}
+        data-tip="Running late? Start the next song 15 seconds later."
+        on.click={editing.apply(:hold(15))}
+      >
+        "Hold 15 s"
+      </button>
     </header>
-    <div class="scroller" tabindex="-1">
+    if not editing.in_breach.is_empty() {
+      <p class="breaches" role="status">
+        "{editing.in_breach.size.with_noun("song is", "songs are")} in breach of a limit."
+      </p>
+    }
+    <div id="order-scroller" class="scroller" tabindex="-1">
       <Aired/>
-      <ol class="lines to-come">
-        for line in @to_come key line.start { <li><LineRow line={line}/></li> }
-      </ol>
+      <Queue/>
       <p class="show-end">
-        if @to_come.is_empty() { "The show ended at " } else { "The show ends at " }
+        if studio.now >= studio.show.end { "The show ended at " } else { "The show ends at " }
         {to_the_minute(studio.show.end)}
       </p>
     </div>
     <Sum/>
   </section>
+}
+
+// Scrolls the list, and never the page, which on a phone would carry the answer out of sight.
+fn reveal_request() {
+  if desk.place is none { return Window.scroll("order-scroller", 0, 0) }
+  row = page.rect(".line.requested") else return
+  frame = page.rect("#order-scroller") else return
+  top = page.rect("#order-scroller > :first-child") else return
+  if frame.y <= row.y and row.y + row.height <= frame.y + frame.height { return }
+  offset = row.y - top.y - frame.height * 0.6
+  Window.scroll("order-scroller", 0, offset.to_int_clamped(0, 1_000_000))
 }
 
 view Aired() {

@@ -54,3 +54,11 @@ test "each place that was tried is marked with its reason" {
     "Too soon for The Lido Kids",
   ]
 }
+
+test "a request that's far down the list is scrolled into sight" {
+  tab = open_tab("/")
+  tab.resize(1360, 800)
+  steps.ask(tab, "seagull")
+  (row, frame) = (tab.bounding_box(css(".line.requested")), tab.bounding_box(css(".scroller")))
+  expect frame.y <= row.y and row.y + row.height <= frame.y + frame.height
+}

@@ -3,7 +3,7 @@
   grid-template-columns: 4.1rem minmax(0, 1fr) auto 1.75rem;
   align-items: center;
   gap: .5rem;
-  padding: .28rem .2rem .28rem .5rem;
+  padding: .28rem .2rem .28rem 1.4rem;
   border-radius: var(--radius);
   line-height: 1.25;
 }
@@ -29,5 +29,8 @@
 
 .refusal { display: flex; align-items: center; gap: .25rem; margin: 0 .5rem; color: var(--alarm); font-size: .72rem; line-height: 1.3 }
 .refusal::before, .refusal::after { content: ""; border-top: 1px dashed color-mix(in srgb, var(--alarm) 50%, transparent) }
-.refusal::before { flex: 0 0 3.4rem }
+.refusal::before { flex: 0 0 4.3rem }
 .refusal::after { flex: 1 }
+
+.open .link { margin-left: .6rem; font-size: .82rem }
+.remove { width: 1.75rem; min-width: 0; height: 1.75rem; color: var(--muted-foreground) }

@@ -4,6 +4,7 @@ import ../rules/running_order { Line }
 import ../rules/slots { Announcement, Play }
 import ../rules/times { length_text, to_the_second }
 import ../state/desk
+import ../state/editing
 import ../state/station
 import ../state/studio
 import ../words
@@ -45,7 +46,19 @@ view SongRow(play: Play) {
       }
     </span>
     <Song play={play}/>
+    <RemoveButton play={play}/>
   </div>
+}
+
+view RemoveButton(play: Play) {
+  <button
+    class="ghost icon small remove"
+    aria-label="Remove {play.track.title}"
+    data-tip={if play.start <= studio.now { "It didn't air" } else { "Take it out of the queue" }}
+    on.click={editing.apply(:remove(play.id))}
+  >
+    <Icon name={icons.x}/>
+  </button>
 }
 
 view RequestRow(play: Play) {
@@ -63,6 +76,7 @@ pub view AiredRow(play: Play) {
   <div class="line song">
     <span class="when"><span class="start">{to_the_second(play.start)}</span></span>
     <Song play={play}/>
+    <RemoveButton play={play}/>
   </div>
 }
 
@@ -89,9 +103,23 @@ view AnnouncementRow(fixed: Announcement) {
 }
 
 view OpenRow(line: Line) {
+  // With a request shown in it, the open time isn't what the queue really has.
+  live next = if desk.place is none { studio.show.play_at(line.end)?.id } else { none }
+
   <div class="line open">
     <span class="when"><span class="start">{to_the_second(line.start)}</span></span>
-    <span class="what"><b>"Open time"</b></span>
+    <span class="what">
+      <b>"Open time"</b>
+      if @next is some(id) {
+        <button
+          class="link"
+          aria-label="Close up at {to_the_second(line.start)}"
+          on.click={editing.apply(:close_up(id))}
+        >
+          "Close up"
+        </button>
+      }
+    </span>
     <span class="length">{length_text(line.seconds())}</span>
   </div>
 }

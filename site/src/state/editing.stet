@@ -1,0 +1,27 @@
+// Makes an edit by hand, and tells the DJ if it was refused or has left a song in breach.
+import widgets/toasts
+import ../rules/edits { Edit }
+import ../rules/slots { Play }
+import ../words
+import ./station
+import ./studio
+
+pub live in_breach = studio.show.plays.filter(play => is_in_breach(play))
+
+fn is_in_breach(play: Play) -> Bool {
+  station.limits.broken_by(play, studio.show.plays) is not none
+}
+
+pub fn apply(change: Edit) {
+  try_to_apply(change) catch refusal { toasts.show(refusal.reason, kind: :error) }
+}
+
+pub fn try_to_apply(change: Edit) fails edits.Refusal {
+  known = @in_breach.map(play => play.id)
+  studio.apply(change)
+  for play in @in_breach {
+    if not known.has(play.id) {
+      toasts.show("That puts {words.quoted(play.track)} in breach.", kind: :warning)
+    }
+  }
+}

@@ -1,0 +1,77 @@
+// What's on air and still to come. Queued songs can be dragged, and the lines between them can't.
+import extra/sortable
+import ../rules/running_order { Line }
+import ../rules/slots { Play }
+import ../state/desk
+import ../state/editing
+import ../state/studio
+import ./order_rows { LineRow }
+
+// The queued songs are in runs, each of which is a list that a song can be dropped in.
+type Part = line(Line) | run(Size)
+data Layout { parts: List<Part> = [], runs: List<List<Play>> = [] }
+
+fn queued_song(line: Line) -> Play? {
+  :song(play) = line.content else return none
+  if play.start > studio.now and not desk.is_request(play) { play } else { none }
+}
+
+fn lay_out(lines: [Line]) -> Layout {
+  var layout = Layout {}
+  for line in lines {
+    play = queued_song(line) else {
+      layout.parts.push(:line(line))
+      continue
+    }
+
+    if layout.parts.last() is not some(:run(_)) {
+      layout.parts.push(:run(layout.runs.size))
+      layout.runs.push([])
+    }
+
+    layout.runs[layout.runs.size - 1].push(play)
+  }
+
+  layout
+}
+
+// A run is known by its number, so that it keeps the focus when the lines around it change.
+fn Part.key(self) -> Int {
+  match self {
+    :line(line) => line.start
+    :run(index) => -1 - index
+  }
+}
+
+pub view Queue() {
+  live layout = lay_out(running_order.lines(desk.preview).filter(line => line.end > studio.now))
+  live board = sortable.board(
+    @layout.runs,
+    play => play.id,
+    play => "{play.track.title}",
+    on.move: move(value),
+  )
+
+  fn move(drop: sortable.Move<Int>) {
+    if drop.before is some(next) { return editing.apply(:move(drop.id, :before(next))) }
+    last = @layout.runs[drop.to.list].filter(play => play.id != drop.id).last()?.id else return
+    editing.apply(:move(drop.id, :after(last)))
+  }
+
+  <div class="to-come">
+    for part in @layout.parts key part.key() {
+      match part {
+        :line(line) => <LineRow line={line}/>
+        :run(index) => <sortable.Column
+          board={@board}
+          index={index}
+          label="Queued songs, part {index + 1}"
+        >
+          view row(play) {
+            <LineRow line={Line { start: play.start, end: play.end(), content: :song(play) }}/>
+          }
+        </sortable.Column>
+      }
+    }
+  </div>
+}
