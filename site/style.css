@@ -44,6 +44,11 @@ main { max-width: 100rem; margin: 0 auto; padding: 1rem 1.25rem 2rem }
 .desk { display: grid; grid-template-columns: minmax(0, 5fr) minmax(0, 7fr); gap: 1rem }
 .desk > .whole-row { grid-column: 1 / -1 }
 
+.field { display: grid; gap: .4rem }
+.field > small:not(.warning) { color: var(--muted-foreground) }
+.side-by-side { display: grid; grid-auto-columns: minmax(0, 1fr); grid-auto-flow: column; gap: .75rem }
+.side-by-side input { width: 100% }
+
 .pill { padding: .1rem .55rem; border-radius: 1rem; background: var(--tone-fill); color: #17130d; font-size: .78rem; font-weight: 700; white-space: nowrap }
 .explicit { margin-left: .4rem; padding: 0 .28rem; border-radius: 3px; background: var(--muted-foreground); color: var(--panel); font-size: .68rem; font-weight: 700; text-decoration: none; vertical-align: .1em }
 

@@ -66,6 +66,22 @@ pub fn Library.search(self, typed: Str, most: Size) -> List<Track> {
   found
 }
 
+// Up to `most` of the artists whose names have this text in them, so that one can be spelled as
+// before.
+pub fn Library.artists(self, typed: Str, most: Size) -> List<Text> {
+  wanted = names.Name.of(typed)?.key else return []
+  var found = Map<Text, Text>()
+  for track in @tracks {
+    for artist in track.artists {
+      if artist.key.contains(wanted) and found.size < most {
+        found[artist.key] = copy artist.written
+      }
+    }
+  }
+
+  found.values()
+}
+
 fn has_words(track: Track, wanted: Str) -> Bool {
   artists = track.artists.map(artist => copy artist.key).join(" ")
   text = "{track.title.key} {artists} {track.album?.key else ""}"

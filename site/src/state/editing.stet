@@ -2,7 +2,9 @@
 import widgets/toasts
 import ../rules/edits { Edit }
 import ../rules/slots { Play }
+import ../rules/tracks { Track }
 import ../words
+import ./shelf
 import ./station
 import ./studio
 
@@ -24,4 +26,13 @@ pub fn try_to_apply(change: Edit) fails edits.Refusal {
       toasts.show("That puts {words.quoted(play.track)} in breach.", kind: :warning)
     }
   }
+}
+
+// Corrects a track in the library and wherever it's in the show.
+pub fn correct(track: Track) fails edits.Refusal {
+  try_to_apply(:correct(track))
+  shelf.correct(track)
+
+  // Undoing an earlier change would bring the uncorrected track back.
+  studio.forget_history()
 }

@@ -1,7 +1,13 @@
 // The station's library, which is saved in the browser.
 import storage
+import ../rules/tracks { Track }
 import ../sample/sample
 
 live store = storage.slot("library", sample.library())
 
 pub live library = @store.value
+
+// Returns the track with the id that it was given.
+pub fn add(track: Track) -> Track { @store.change(it => it.add(track)) }
+
+pub fn correct(track: Track) { @store.change(it => it.correct(track)) }

@@ -65,6 +65,8 @@ fn change<E>(make_change: pure fn(edit Session) fails E) fails E {
   if @store.value != before.session { @history.record(before) }
 }
 
+pub fn forget_history() { @history.clear() }
+
 // Returns false if it's too late, because a live show has since aired something that the undoing
 // would change.
 pub fn undo_change() -> Bool {

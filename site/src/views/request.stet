@@ -1,22 +1,31 @@
 // Asks which song it is, which version, and whether the queue can move.
 import widgets/combobox
 import ../rules/advice
+import ../rules/entries { Entry }
 import ../rules/times { length_text }
 import ../rules/tracks { Track }
 import ../state/desk
 import ../state/shelf
 import ../words
 import ./parts { ExplicitMark, tone }
+import ./track_dialog { TrackDialog }
 
 const most_suggestions = 8
 
 pub view RequestForm() {
+  var adding: Entry? = none
+
   live matches = shelf.library.search(desk.typed, most_suggestions)
 
   <section class="panel request" aria-labelledby="request-heading">
     <h2 id="request-heading">"The request"</h2>
     <div class="question">
-      <label for="song">"Which song?"</label>
+      <div class="asking">
+        <label for="song">"Which song?"</label>
+        <button class="link" on.click={@adding = starting_point()}>
+          if desk.track is none { "Add a new song" } else { "Add another version" }
+        </button>
+      </div>
       <combobox.Combobox
         id="song"
         placeholder="Title, artist or album"
@@ -47,7 +56,24 @@ pub view RequestForm() {
         <QueueChoice can_move={false} title="No" detail="Only use open time"/>
       </div>
     </fieldset>
+    if @adding is some(entry) {
+      <TrackDialog
+        initial={entry}
+        id={none}
+        on.close={@adding = none}
+        on.save={
+          desk.choose(value)
+          @adding = none
+        }
+      />
+    }
   </section>
+}
+
+// Whatever is already known of a track that isn't in the library yet.
+fn starting_point() -> Entry {
+  track = desk.track else return Entry { title: desk.typed }
+  Entry { ..Entry.of(track), version: "", length: "" }
 }
 
 // Each version has its own answer beside it, since a radio edit often fits where another can't.

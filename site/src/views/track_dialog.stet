@@ -1,0 +1,94 @@
+// The form for adding a track to the library, or correcting one.
+import widgets/combobox { Option }
+import widgets/dialog
+import ../rules/entries { Entry }
+import ../rules/tracks { Track }
+import ../state/editing
+import ../state/shelf
+
+// `id` is that of the track to correct, or none for a new one.
+pub view TrackDialog(initial: Entry, id: Int?, on.save: Track, on.close) {
+  var entry = initial
+  var problem = ""
+
+  fn save() {
+    track = @entry.to_track(id else 0) catch mistake {
+      @problem = mistake.advice
+      return
+    }
+
+    if shelf.library.twin_of(track) is some(twin) and twin.id != id {
+      @problem = "The library already has that version. Give this one another name."
+      return
+    }
+
+    if id is none { return on.save(shelf.add(track)) }
+    editing.correct(track) catch refusal {
+      @problem = "It's in the queue, and can't be that long. {refusal.reason}"
+      return
+    }
+
+    on.save(track)
+  }
+
+  live title = if id is none { "Add a track" } else { "Edit the track" }
+
+  // A click outside doesn't close it, since that would lose what has been typed.
+  <dialog.AlertDialog aria-label={@title} on.close={on.close()}>
+    <form on.submit={save()} on.input={@problem = ""}>
+      <h2>{@title}</h2>
+      <label>"Title" <input autofocus autocomplete="off" value={edit @entry.title}/></label>
+      <Artists names={edit @entry.artists}/>
+      <label>
+        "Album"
+        <input autocomplete="off" value={edit @entry.album}/>
+        <small>"Leave it blank for a single. Albums with the same name count as one."</small>
+      </label>
+      <div class="side-by-side">
+        <label>
+          "Version" <input autocomplete="off" placeholder="Radio edit" value={edit @entry.version}/>
+        </label>
+        <label>
+          "Length" <input autocomplete="off" placeholder="3:45" value={edit @entry.length}/>
+        </label>
+      </div>
+      <label>
+        <input type="checkbox" checked={edit @entry.is_explicit}/>"It has explicit lyrics"
+      </label>
+      if not @problem.is_empty() { <p class="alert danger" role="alert">{@problem}</p> }
+      <footer>
+        <button type="button" on.click={on.close()}>"Cancel"</button>
+        <button class="primary">"Save"</button>
+      </footer>
+    </form>
+  </dialog.AlertDialog>
+}
+
+view Artists(edit names: List<Text>) {
+  var typed = ""
+
+  live known = shelf.library.artists(@typed, 6).map(name => option(name))
+  live doubtful = @names.first_where(name => entries.may_be_several(name))
+
+  <div class="field">
+    <label for="artists">"Artists"</label>
+    <combobox.MultiSelect
+      id="artists"
+      allows_custom={true}
+      no_options=""
+      chosen={@names.map(name => option(name))}
+      options={@known}
+      on.search={@typed = value}
+      on.change={@names = value.map(it => copy it.label)}
+    />
+    if @doubtful is some(name) {
+      <small class="warning">
+        "“{name}” counts as one artist. If it's several, enter them one at a time."
+      </small>
+    } else {
+      <small>"Put a comma after each. The song counts toward all of them."</small>
+    }
+  </div>
+}
+
+fn option(name: Str) -> Option { Option { value: name, label: name } }
