@@ -27,20 +27,23 @@ body { background: var(--desk) }
   flex-wrap: wrap;
   align-items: center;
   gap: .5rem 2rem;
-  padding: .55rem 1.25rem;
+  padding: .3rem 1.25rem;
   background: #1b1722;
   color: #f5f1ea;
 }
 .masthead h1 { display: flex; align-items: center; gap: .55rem; margin: 0; font-size: 1.15rem; font-weight: 800; letter-spacing: -.02em }
 .masthead h1 svg { color: #ffc857 }
-.masthead .undo { margin-left: auto; color: inherit }
+.masthead [role=tablist] { border: 0; box-shadow: none }
+.masthead .tools { display: flex; gap: .4rem; margin-left: auto }
+.masthead .ghost { color: inherit }
 
 main { max-width: 100rem; margin: 0 auto; padding: 1rem 1.25rem 2rem }
 
 .panel { min-width: 0; padding: var(--panel-padding); border: 1px solid var(--border); border-radius: 14px; background: var(--panel) }
-.panel h2 { margin: 0; color: var(--muted-foreground); font-size: .76rem; font-weight: 700; letter-spacing: .09em; text-transform: uppercase }
+:where(.panel, .panel > header) > h2 { margin: 0; color: var(--muted-foreground); font-size: .76rem; font-weight: 700; letter-spacing: .09em; text-transform: uppercase }
 
 .studio { display: grid; grid-template-columns: minmax(0, 1fr) clamp(23rem, 29vw, 28rem); align-items: start; gap: 1rem }
+.studio > [role=tabpanel] { min-width: 0; margin: 0; padding: 0 }
 .desk { display: grid; grid-template-columns: minmax(0, 5fr) minmax(0, 7fr); gap: 1rem }
 .desk > .whole-row { grid-column: 1 / -1 }
 

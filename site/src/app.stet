@@ -1,36 +1,74 @@
 import icons { Icon }
+import widgets/dialog
+import widgets/tabs
 import widgets/toasts
 import widgets/tooltips
 import ./state/studio
 import ./views/answer { Answer }
+import ./views/library { LibraryPanel }
 import ./views/on_air { OnAir }
 import ./views/order { RunningOrder }
 import ./views/passed { PassedOn }
 import ./views/request { RequestForm }
 import ./views/timeline { Timeline }
 
+table Screen | label: Str {
+  requests   | "Requests"
+  library    | "Library"
+}
+
+var screen = Screen.requests
+
 view Page() {
   <div class="page">
-    <header class="masthead dark">
-      <h1><Icon name={icons.radio_tower}/>"Can I Play This Request"</h1>
-      <button class="ghost small undo" disabled={not studio.can_undo} on.click={undo()}>
-        <Icon name={icons.undo_2}/>"Undo"
-      </button>
-    </header>
+    <Masthead/>
     <OnAir/>
-    <main>
-      <div class="studio">
-        <div class="desk">
-          <RequestForm/>
-          <Answer/>
-          <Timeline/>
-          <PassedOn/>
-        </div>
-        <RunningOrder/>
-      </div>
+    <main class="studio">
+      <tabs.Panel id="screens">
+        match @screen {
+          :requests => <Desk/>
+          :library => <LibraryPanel/>
+        }
+      </tabs.Panel>
+      <RunningOrder/>
     </main>
+    <dialog.ConfirmDialog/>
     <tooltips.Tooltips/>
     <toasts.ToastList/>
+  </div>
+}
+
+view Masthead() {
+  <header class="masthead dark">
+    <h1><Icon name={icons.radio_tower}/>"Can I Play This Request"</h1>
+    <tabs.Tabs
+      id="screens"
+      aria-label="Screens"
+      items={Screen.all}
+      selected={@screen}
+      on.select={@screen = value}
+    >
+      view label(tab) { {tab.label} }
+    </tabs.Tabs>
+    <div class="tools">
+      <button
+        class="ghost small"
+        disabled={not studio.can_undo}
+        data-tip="Undo the last change to the running order"
+        on.click={undo()}
+      >
+        <Icon name={icons.undo_2}/>"Undo"
+      </button>
+    </div>
+  </header>
+}
+
+view Desk() {
+  <div class="desk">
+    <RequestForm/>
+    <Answer/>
+    <Timeline/>
+    <PassedOn/>
   </div>
 }
 

@@ -67,7 +67,7 @@ pub fn Show.with_plays(self, wanted: [Play]) -> Show fails Overrun {
   }
 
   if plays.last() is some(last) and last.end() > @end { fail Overrun { play: last } }
-  Show { ..self, plays, next_id: (plays.map(play => play.id).max() else 0) + 1 }
+  Show { ..copy self, plays, next_id: (plays.map(play => play.id).max() else 0) + 1 }
 }
 
 // How many songs start before this time, which is the position of one that's inserted there.

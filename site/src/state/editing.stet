@@ -1,7 +1,9 @@
 // Makes an edit by hand, and tells the DJ if it was refused or has left a song in breach.
 import widgets/toasts
 import ../rules/edits { Edit }
+import ../rules/requests { Question, Request }
 import ../rules/slots { Play }
+import ../rules/times { to_the_second }
 import ../rules/tracks { Track }
 import ../words
 import ./shelf
@@ -35,4 +37,24 @@ pub fn correct(track: Track) fails edits.Refusal {
 
   // Undoing an earlier change would bring the uncorrected track back.
   studio.forget_history()
+}
+
+// The DJ's own choice is checked just as a listener's is, but goes after all that's queued.
+pub fn queue_last(track: Track) {
+  request = Request { track }
+  question = Question { request, show: studio.show, limits: station.limits, now: studio.now }
+  from = studio.show.plays.last().map(play => play.end()) else studio.now
+  place = question.earliest(from) else {
+    toasts.show(
+      "{words.quoted(track)} has no place after the last song. Check it as a request to see why.",
+      kind: :error,
+    )
+    return
+  }
+
+  studio.insert(request, place.start) catch _ {
+    return toasts.show("The show has just changed. Try again.", kind: :warning)
+  }
+
+  toasts.show("{words.quoted(track)} goes on at {to_the_second(place.start)}.", kind: :success)
 }

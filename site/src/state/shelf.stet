@@ -11,3 +11,9 @@ pub live library = @store.value
 pub fn add(track: Track) -> Track { @store.change(it => it.add(track)) }
 
 pub fn correct(track: Track) { @store.change(it => it.correct(track)) }
+
+pub fn add_new(tracks: [Track]) -> List<Track> { @store.change(it => it.add_new(tracks)) }
+
+pub fn remove(id: Int) { @store.change(it => it.remove(id)) }
+
+pub fn clear() { @store.change(it => it.clear()) }

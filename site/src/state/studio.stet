@@ -86,7 +86,7 @@ pub fn undo_change() -> Bool {
 pub fn insert(request: Request, start: Time) fails Obstacle {
   (limits, time) = (station.limits, @now)
   change(session => {
-    session.show = Question { request, show: session.show, limits, now: time }.try_at(start)
+    session.show = Question { request, show: copy session.show, limits, now: time }.try_at(start)
     session.passed.retain(other => not other.is_same_as(request))
   })
 }

@@ -115,7 +115,7 @@ view PlayBlock(play: Play, is_low: Bool = false) {
     until={play.end()}
     class={@kind}
     class.low={is_low}
-    data-tip="{to_the_second(play.start)} {words.content_name(:song(play))}"
+    data-tip="{to_the_second(play.start)} {words.content_name(:song(copy play))}"
   />
 }
 

@@ -1,0 +1,86 @@
+import test_tabs { BrowserTab, css, open_tab, role }
+import ../steps { answer, ask, order }
+
+with test_tabs
+
+fn open_library(search: Str) -> BrowserTab {
+  tab = open_tab("/")
+  tab.click(role(:tab, "Library"))
+  tab.type(css(".library input[type=search]"), search)
+  test_tabs.wait(1s)
+  tab
+}
+
+fn import_file(tab: BrowserTab, text: Str) {
+  tab.add_file("tracks.csv", "text/csv", text.bytes)
+  tab.type(css("input[type=file]"), "tracks.csv")
+}
+
+test "a queued track goes after the last song, and waits for its limits" {
+  tab = open_library("saltmarsh")
+  expect tab.texts(css(".library .title b"))
+    == ["Harbour Lights", "Low Tide Disco", "Seagull Summer"]
+  tab.click("Queue Seagull Summer (Original)")
+  expect order(tab).last_items(3)
+    == ["22:44:44 Open time 7:26", "22:52:10 Seagull Summer 4:30", "22:56:40 Open time 3:20"]
+  tab.click("Queue Seagull Summer (Original)")
+  expect tab.is_visible(
+    "“Seagull Summer” has no place after the last song. Check it as a request to see why."
+  )
+}
+
+test "correcting a queued track changes the running order, and marks a breach" {
+  tab = open_library("sodium")
+  tab.click("Edit Sodium Light (Original)")
+  tab.type("Length", "4:18")
+  tab.click("It has explicit lyrics")
+  tab.click("Save")
+  expect order(tab)[1..3] == ["21:42:50 Sodium Light 4:18", "21:47:08 Pocket Money 2:51"]
+  expect tab.texts(css(".breach")) == ["In breach: explicit in the clean hours"]
+  expect tab.is_disabled("Undo")
+}
+
+test "a correction that would overrun the show changes nothing" {
+  tab = open_library("sodium")
+  tab.click("Edit Sodium Light (Original)")
+  tab.type("Length", "40:00")
+  tab.click("Save")
+  expect tab.has_text(css("dialog .alert"), "The last song wouldn't end before the show does.")
+  tab.click("Cancel")
+  expect order(tab)[1] == "21:42:50 Sodium Light 4:08"
+  expect tab.has_text(css(".library tbody"), "4:08")
+}
+
+test "a deleted track stays in the queue, and still counts" {
+  tab = open_library("pocket")
+  tab.click("Delete Pocket Money (Original)")
+  tab.click("Delete")
+  expect tab.texts(css(".library .title b")).is_empty()
+  tab.click(role(:tab, "Requests"))
+  ask(tab, "afterglow")
+  expect answer(tab)[0] == "Play it after “Last Orders”"
+}
+
+test "an exported library can be imported after everything is deleted" {
+  tab = open_library("")
+  tab.click("Export")
+  saved = tab.downloads()[0].text()
+  tab.click("Delete all")
+  tab.click("Delete them")
+  expect tab.is_visible("There are no tracks yet. Add one, or import a spreadsheet.")
+  import_file(tab, saved)
+  expect tab.is_visible("Added 37 tracks.")
+  import_file(
+    tab,
+    "title,artists,length,explicit\nHeron,Wren Adeyemi,3:29,no\nNew,Ann & Bo,3:00,no",
+  )
+  expect tab.is_visible("Added 1 track. Skipped 1 that the library already had.")
+  expect tab.has_text(css(".toasts"), "“Ann & Bo” counts as one artist.")
+}
+
+test "a sheet with one bad row imports nothing" {
+  tab = open_library("ann")
+  import_file(tab, "title,artists,length,explicit\nGood,Ann,3:00,no\nBad,Ann,soon,no")
+  expect tab.has_text(css(".toasts"), "Nothing was imported. Line 3: Give the length")
+  expect not tab.texts(css(".library .title b")).has("Good")
+}

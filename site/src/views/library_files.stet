@@ -1,0 +1,72 @@
+// Takes the whole library in from a spreadsheet, or out to one.
+import browser
+import icons { Icon }
+import uploads
+import widgets/dialog
+import widgets/toasts
+import ../rules/entries
+import ../state/shelf
+
+pub view FileButtons() {
+  <uploads.FileButton
+    class="ghost small"
+    accept=".csv,text/csv"
+    multiple={false}
+    data-tip="A CSV file with the columns title, version, artists, album, length and explicit"
+    on.files={for file in value { import_sheet(file) }}
+  >
+    <Icon name={icons.upload}/>"Import"
+  </uploads.FileButton>
+  <button class="ghost small" on.click={export_sheet()}>
+    <Icon name={icons.download}/>"Export"
+  </button>
+  <button class="ghost small" disabled={shelf.library.tracks.is_empty()} on.click={delete_all()}>
+    "Delete all"
+  </button>
+}
+
+action import_sheet(file: File) {
+  queue if running
+
+  text = await Files.read_text(file) else return refuse("Save it as CSV in UTF-8.")
+  found = entries.read_sheet(text) catch bad { return refuse(bad.message) }
+  added = shelf.add_new(found)
+
+  var news = "Added {added.size.with_noun("track", "tracks")}."
+  if added.size < found.size {
+    news.add(" Skipped {found.size - added.size} that the library already had.")
+  }
+
+  toasts.show(news, kind: :success)
+
+  for artist in added.flat_map(track => copy track.artists) {
+    if entries.may_be_several(artist.written) {
+      warning =
+        "“{artist}” counts as one artist. Wherever a name is several, edit the track to part them."
+      return toasts.show(warning, kind: :warning, duration: 0s)
+    }
+  }
+}
+
+fn refuse(reason: Str) {
+  toasts.show("Nothing was imported. {reason}", kind: :error, duration: 0s)
+}
+
+// Excel needs the mark at the start to read the file as UTF-8.
+fn export_sheet() {
+  Files.download(File(["\u{feff}{entries.write_sheet(shelf.library.tracks)}"], "library.csv"))
+}
+
+action delete_all() {
+  skip if running
+
+  detail = "Export them first if you might want them back. The running order keeps its songs."
+  if await dialog.confirm(
+    "Delete every track?",
+    detail: detail,
+    accept: "Delete them",
+    is_destructive: true,
+  ) {
+    shelf.clear()
+  }
+}
