@@ -6,6 +6,7 @@ import widgets/tooltips
 import ./state/studio
 import ./views/answer { Answer }
 import ./views/library { LibraryPanel }
+import ./views/limits { LimitsPanel }
 import ./views/on_air { OnAir }
 import ./views/order { RunningOrder }
 import ./views/passed { PassedOn }
@@ -15,6 +16,7 @@ import ./views/timeline { Timeline }
 table Screen | label: Str {
   requests   | "Requests"
   library    | "Library"
+  limits     | "Limits"
 }
 
 var screen = Screen.requests
@@ -28,6 +30,7 @@ view Page() {
         match @screen {
           :requests => <Desk/>
           :library => <LibraryPanel/>
+          :limits => <LimitsPanel/>
         }
       </tabs.Panel>
       <RunningOrder/>

@@ -1,0 +1,118 @@
+// The station's limits. A change applies at once, so its effect shows in the running order.
+import time { TimeOfDay }
+import ../rules/limits { CleanHours, Limit, Limits, usual_limits }
+import ../state/station
+
+pub view LimitsPanel() {
+  live current = station.limits
+
+  <section class="panel limits" aria-labelledby="limits-heading">
+    <header>
+      <h2 id="limits-heading">"Your station's limits"</h2>
+      <button
+        class="ghost small"
+        disabled={@current == usual_limits}
+        on.click={station.set(usual_limits)}
+      >
+        "Reset"
+      </button>
+    </header>
+    <p class="muted">
+      "A window rolls with the clock, and doesn't start again on the hour. It holds the songs that start in it, whichever show they were in."
+    </p>
+    <LimitRow
+      name="Same artist"
+      hint="A collaboration counts toward every credited artist."
+      limit={@current.artist}
+      on.change={station.set(Limits { ..@current, artist: value })}
+    />
+    <LimitRow
+      name="Same album"
+      hint="A single with no album doesn't count."
+      limit={@current.album}
+      on.change={station.set(Limits { ..@current, album: value })}
+    />
+    <LimitRow
+      name="Same song"
+      hint="Every version counts as the same song."
+      limit={@current.song}
+      on.change={station.set(Limits { ..@current, song: value })}
+    />
+    <LimitRow
+      name="Explicit lyrics"
+      hint="Enter 0 plays to allow none."
+      limit={@current.explicit}
+      on.change={station.set(Limits { ..@current, explicit: value })}
+    />
+    <CleanHoursRow
+      hours={@current.clean_hours}
+      on.change={station.set(Limits { ..@current, clean_hours: value })}
+    />
+  </section>
+}
+
+view LimitRow(name: Str, hint: Str, limit: Limit, on.change: Limit) {
+  <div class="rule" role="group" aria-label={name}>
+    <div><b>{name}</b><small>{hint}</small></div>
+    <div class="sentence">
+      "At most"
+      <input
+        inputmode="numeric"
+        aria-label="{name}: plays"
+        value={limit.plays}
+        on.change={on.change(Limit { ..limit, plays: value })}
+      />
+      if limit.plays == 1 { "play in any" } else { "plays in any" }
+      <input
+        inputmode="numeric"
+        aria-label="{name}: minutes"
+        value={limit.minutes}
+        on.change={on.change(Limit { ..limit, minutes: value })}
+      />
+      "minutes"
+    </div>
+  </div>
+}
+
+view CleanHoursRow(hours: CleanHours?, on.change: CleanHours?) {
+  <div class="rule" role="group" aria-label="Explicit lyrics by time of day">
+    <div>
+      <label>
+        <input
+          type="checkbox"
+          role="switch"
+          checked={hours is not none}
+          on.change={on.change(if checked { usual_limits.clean_hours } else { none })}
+        />
+        <b>"Clean hours"</b>
+      </label>
+      <small>"Not one second of an explicit song airs in them."</small>
+    </div>
+    if hours is some(kept) {
+      <div class="sentence">
+        "From"
+        <TimeField
+          label="Clean from"
+          second={kept.from}
+          on.change={on.change(CleanHours { ..kept, from: value })}
+        />
+        "until"
+        <TimeField
+          label="Clean until"
+          second={kept.until}
+          on.change={on.change(CleanHours { ..kept, until: value })}
+        />
+        if kept.from == kept.until { "(all day)" }
+      </div>
+    }
+  </div>
+}
+
+view TimeField(label: Str, second: Int, on.change: Int) {
+  <input
+    type="time"
+    aria-label={label}
+    value={TimeOfDay.from_ms_since_midnight(second * 1000)}
+    on.change={on.change(value.ms_since_midnight() / 1000)}
+  />
+}

@@ -1,0 +1,60 @@
+import test_tabs { BrowserTab, css, role }
+import ../steps { answer, open_with }
+
+with test_tabs
+
+fn set(tab: BrowserTab, field: Str, text: Str) {
+  tab.click(role(:tab, "Limits"))
+  tab.type(field, text)
+  tab.click(role(:tab, "Requests"))
+}
+
+test "each limit changes the answer, and is kept" {
+  tab = open_with("afterglow")
+  set(tab, "Same artist: minutes", "56")
+  expect answer(tab)[0] == "Play it after “Satsuma”"
+  set(tab, "Same artist: plays", "3")
+  expect answer(tab)[0] == "Play it now"
+  set(tab, "Same album: plays", "1")
+  expect answer(tab)[0] == "Pass it on"
+  tab.reload()
+  tab.click(role(:tab, "Limits"))
+  expect tab.value("Same artist: minutes") == "56" and tab.value("Same album: plays") == "1"
+  tab.click("Reset")
+  expect tab.value("Same artist: minutes") == "60"
+}
+
+test "the song limit can be loosened" {
+  tab = open_with("kettle logic")
+  set(tab, "Same artist: plays", "9")
+  set(tab, "Same album: plays", "9")
+  expect answer(tab)[0] == "Pass it on"
+  set(tab, "Same song: minutes", "30")
+  expect answer(tab)[0] == "Play it now"
+}
+
+test "the clean hours can be moved or turned off" {
+  tab = open_with("bad influence")
+  set(tab, "Explicit lyrics: plays", "3")
+  expect answer(tab)[0] == "Play it after the 22:00 news"
+  set(tab, "Clean until", "21:45")
+  expect answer(tab)[0] == "Play it after “Sodium Light”"
+  tab.click(role(:tab, "Limits"))
+  tab.click("Clean hours")
+  tab.click(role(:tab, "Requests"))
+  expect answer(tab)[0] == "Play it now"
+}
+
+test "a tighter limit marks the songs that break it" {
+  tab = test_tabs.open_tab("/")
+  set(tab, "Explicit lyrics: plays", "1")
+  expect tab.texts(css(".breach"))
+    == ["In breach: over the limit for explicit lyrics (1 in 30 minutes)"]
+}
+
+test "a window of no minutes isn't taken" {
+  tab = open_with("afterglow")
+  set(tab, "Same artist: minutes", "0")
+  tab.click(role(:tab, "Limits"))
+  expect tab.value("Same artist: minutes") == "60"
+}
