@@ -62,8 +62,5 @@ fn under_sixty(digits: Str) -> Int? {
   if digits.size == 2 and number < 60 { number } else { none }
 }
 
-// The time closest to `near` at which the clock shows `of_day`. At 23:50, 00:10 is tomorrow.
-pub fn nearest(of_day: Int, near: Time) -> Time {
-  ahead = (of_day - near).floor_mod(day)
-  if ahead <= day / 2 { near + ahead } else { near + ahead - day }
-}
+// The last time that the clock showed `of_day`, up to and including now.
+pub fn latest(of_day: Int, now: Time) -> Time { now - (now - of_day).floor_mod(day) }

@@ -22,9 +22,9 @@ test "what isn't plainly a length is refused" {
   expect read_length(" 75:00 ") == 4500
 }
 
-test "a time of day falls on the nearer side of midnight" {
-  expect nearest(10 * minute, 5 * day - 10 * minute) == 5 * day + 10 * minute
-  expect nearest(23 * hour, 5 * day + hour) == 5 * day - hour
+test "just after midnight, 23:00 was yesterday" {
+  expect latest(23 * hour, 5 * day + hour) == 5 * day - hour
+  expect latest(hour, 5 * day + hour) == 5 * day + hour
 }
 
 test "a wait leaves out the units that it has none of" {
