@@ -37,7 +37,8 @@ body { background: var(--desk) }
 .masthead .tools { display: flex; gap: .4rem; margin-left: auto }
 .masthead .ghost { color: inherit }
 
-main { max-width: 100rem; margin: 0 auto; padding: 1rem 1.25rem 2rem }
+main { max-width: 100rem; margin: 0 auto; padding: 1rem 1.25rem }
+.colophon { padding: 0 1.25rem 1.25rem; color: var(--muted-foreground); font-size: .82rem; text-align: center }
 
 .panel { min-width: 0; padding: var(--panel-padding); border: 1px solid var(--border); border-radius: 14px; background: var(--panel) }
 :where(.panel, .panel > header) > h2 { margin: 0; color: var(--muted-foreground); font-size: .76rem; font-weight: 700; letter-spacing: .09em; text-transform: uppercase }
@@ -60,6 +61,6 @@ main { max-width: 100rem; margin: 0 auto; padding: 1rem 1.25rem 2rem }
 }
 
 @media (max-width: 44rem) {
-  main { padding: .75rem .75rem 2rem }
+  main { padding: .75rem }
   .desk { grid-template-columns: minmax(0, 1fr) }
 }

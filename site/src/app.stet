@@ -11,6 +11,7 @@ import ./views/on_air { OnAir }
 import ./views/order { RunningOrder }
 import ./views/passed { PassedOn }
 import ./views/request { RequestForm }
+import ./views/show_dialog { ShowDialog }
 import ./views/timeline { Timeline }
 
 table Screen | label: Str {
@@ -20,6 +21,7 @@ table Screen | label: Str {
 }
 
 var screen = Screen.requests
+var is_starting_show = false
 
 view Page() {
   <div class="page">
@@ -35,6 +37,13 @@ view Page() {
       </tabs.Panel>
       <RunningOrder/>
     </main>
+    <footer class="colophon">
+      "Everything stays in this browser. "
+      <button class="link" on.click={open_sample()}>
+        if studio.is_live { "Open the sample show" } else { "Reset the sample show" }
+      </button>
+    </footer>
+    if @is_starting_show { <ShowDialog on.close={@is_starting_show = false}/> }
     <dialog.ConfirmDialog/>
     <tooltips.Tooltips/>
     <toasts.ToastList/>
@@ -62,6 +71,9 @@ view Masthead() {
       >
         <Icon name={icons.undo_2}/>"Undo"
       </button>
+      <button class="small" class.primary={not studio.is_live} on.click={@is_starting_show = true}>
+        if studio.is_live { "New show" } else { "Start your show" }
+      </button>
     </div>
   </header>
 }
@@ -79,4 +91,22 @@ fn undo() {
   if not studio.undo_change() {
     toasts.show("It's too late to undo that, since it would change what has aired.", kind: :warning)
   }
+}
+
+action open_sample() {
+  skip if running
+
+  if studio.is_live {
+    detail = "Its queue and its log of what has aired will be lost."
+    if not await dialog.confirm(
+      "Replace your show with the sample?",
+      detail: detail,
+      accept: "Replace it",
+      is_destructive: true,
+    ) {
+      return
+    }
+  }
+
+  studio.open_sample()
 }

@@ -23,3 +23,11 @@ pub fn order(tab: BrowserTab) -> List<Text> {
   lengths = tab.texts(css(".to-come .length"))
   List.filled_by(starts.size, i => "{starts[i]} {names[i]} {lengths[i]}")
 }
+
+// Starts a two-hour show at 09:00, which on a test's clock has just begun.
+pub fn open_live() -> BrowserTab {
+  tab = open_tab("/")
+  tab.click("Start your show")
+  tab.click("Start")
+  tab
+}

@@ -51,7 +51,7 @@ const schedule: List<(Text, Text)> = [
   ("22:40:41", "Goodnight, Car Park"),
 ]
 
-// The show, with its songs taken from a library that has the sample's tracks.
+// The library has to have the sample's tracks, and gives them their ids.
 pub fn show(shelf: Library) -> Show {
   announcements = [
     Announcement { name: "News", start: at("21:00:00"), seconds: 180, is_news: true },
@@ -60,10 +60,12 @@ pub fn show(shelf: Library) -> Show {
     Announcement { name: "Campus notices", start: at("22:30:00"), seconds: 45 },
   ]
 
+  originals = tracks()
   var plays = List<Play>()
   for id, (start, title) in schedule {
-    track = shelf.tracks.first_where(it => it.title.written == title) else panic("no such track")
-    plays.push(Play { id, track, start: at(start) })
+    track = originals.first_where(it => it.title.written == title) else panic("no such track")
+    shelved = shelf.twin_of(track) else panic("the library lacks a track of the sample's")
+    plays.push(Play { id, track: Track { ..copy track, id: shelved.id }, start: at(start) })
   }
 
   empty = Show.of("The Night Bus", at("21:00:00"), at("23:00:00"), announcements)

@@ -1,14 +1,18 @@
 // The show that's going out and its clock, which are saved in the browser.
 import json { Json }
+import locale
 import storage
 import extra/undo
 import ../rules/clocks { StudioClock }
 import ../rules/edits
+import ../rules/planning
 import ../rules/requests { Obstacle, Question, Request }
 import ../rules/shows { Show }
 import ../rules/times { Time }
 import ../sample/sample
+import ./shelf
 import ./station
+import ../rules/libraries
 
 // `passed` has the requests that were passed on, for the next DJ.
 data Session { show: Show, clock: StudioClock, passed: List<Request> = [] }
@@ -19,11 +23,8 @@ data Step { session: Session, time: Time }
 
 var history = undo.History<Step>.new(max_steps: 50)
 
-live store = storage.slot(
-  "session",
-  Session { show: sample.show(sample.library()), clock: :paused(sample.now()) },
-  on.outside_change: @history.clear(),
-)
+live store =
+  storage.slot("session", sample_session(sample.library()), on.outside_change: @history.clear())
 
 var device_time = read_device()
 
@@ -34,7 +35,17 @@ pub live can_undo = @history.can_undo()
 pub live now = @clock.read(@device_time)
 pub live is_live = @clock is :live(_)
 
+fn sample_session(library: libraries.Library) -> Session {
+  Session { show: sample.show(library), clock: :paused(sample.now()) }
+}
+
 fn read_device() -> Int { Clock.now().ms() / 1000 }
+
+fn utc_offset() -> Int {
+  (locale.utc_offset(Clock.now()) else panic("the device has no time zone")).ms() / 1000
+}
+
+pub fn wall_clock() -> Time { read_device() + utc_offset() }
 
 // It wakes as each second turns, and reads the time afresh, so a sleeping tab doesn't fall behind.
 task tick {
@@ -105,4 +116,27 @@ pub fn forget_passed(request: Request) {
 pub fn apply(wanted: edits.Edit) fails edits.Refusal {
   time = @now
   change(session => session.show = edits.edited(session.show, time, wanted))
+}
+
+// Starts a real show. What a rehearsal played never aired, so only a live show leaves it anything.
+pub fn go_live(format: planning.Format, of_day: Int) fails planning.Problem {
+  @device_time = read_device()
+  offset = utc_offset()
+  start = planning.start_for(of_day, format.seconds, @device_time + offset)
+  aired = if @clock is :live(was) { planning.carried_over(@show, @now, offset - was) } else { [] }
+  begin(Session {
+    show: planning.new_show(format, start, aired),
+    clock: :live(offset),
+    passed: if @is_live { @passed } else { [] },
+  })
+}
+
+pub fn open_sample() {
+  _ = shelf.add_new(sample.tracks())
+  begin(sample_session(shelf.library))
+}
+
+fn begin(session: Session) {
+  @store.set(session)
+  @history.clear()
 }

@@ -31,6 +31,7 @@ pub view OnAir() {
       }
     </div>
     <p class="show">
+      if not studio.is_live { "A sample show: " }
       <b>{studio.show.name}</b>
       " {to_the_minute(studio.show.start)}–{to_the_minute(studio.show.end)}"
     </p>
