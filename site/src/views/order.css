@@ -11,6 +11,7 @@ header { display: flex; flex-wrap: wrap; align-items: center; gap: .25rem .6rem;
 
 .aired { margin: 0 0 .3rem; padding: 0; border: 0 }
 .aired summary { padding: .35rem .5rem; color: var(--muted-foreground); font-size: .85rem; font-weight: 500 }
+.log { margin: .3rem 0 .5rem 1.4rem; font-size: .85rem }
 .show-end { margin: .5rem 0; color: var(--muted-foreground); font-size: .85rem; text-align: center }
 
 .sum { display: flex; justify-content: space-between; gap: .5rem; margin: 0; padding: .6rem var(--panel-padding); border-top: 1px solid var(--border) }

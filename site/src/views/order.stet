@@ -5,6 +5,7 @@ import ../rules/times { length_text, to_the_minute }
 import ../state/desk
 import ../state/editing
 import ../state/studio
+import ./log_dialog { LogDialog }
 import ./order_rows { AiredRow }
 import ./queue { Queue }
 
@@ -60,6 +61,8 @@ fn reveal_request() {
 }
 
 view Aired() {
+  var is_logging = false
+
   live aired = studio.show.plays.filter(play => play.end() <= studio.now)
 
   <details class="aired">
@@ -67,7 +70,9 @@ view Aired() {
     <ol class="lines">
       for play in @aired { <li><AiredRow play={play}/></li> }
     </ol>
+    <button class="link log" on.click={@is_logging = true}>"Log a song that aired"</button>
   </details>
+  if @is_logging { <LogDialog on.close={@is_logging = false}/> }
 }
 
 view Sum() {

@@ -1,0 +1,33 @@
+import test_tabs { BrowserTab, css }
+import ../steps { answer, open_with }
+
+with test_tabs
+
+fn log(tab: BrowserTab, song: Str, start: Str) {
+  tab.click("Log a song that aired")
+  tab.type("Track", song)
+  tab.press("enter")
+  tab.type("Started at", start)
+  tab.click("Log it")
+}
+
+test "a song from the show before counts once it's logged, and not once it's removed" {
+  tab = open_with("heron")
+  tab.click("11 songs have aired")
+  log(tab, "heron", "19:10:05")
+  expect answer(tab)[0] == "Play it after “Night Swimming Club”"
+  expect tab.texts(css(".aired .start"))[0] == "19:10:05"
+  tab.click("Remove Heron")
+  expect answer(tab)[0] == "Play it now"
+}
+
+test "two songs can't have aired at once" {
+  tab = open_with("heron")
+  tab.click("11 songs have aired")
+  log(tab, "heron", "20:50:00")
+  expect tab.texts(css(".alert")) == ["Something else was on air for part of that time."]
+  tab.type("Track", "her")
+  tab.press("escape")
+  tab.click("Log it")
+  expect tab.texts(css(".alert")) == ["Pick a track from the list, and say when it started."]
+}
