@@ -70,3 +70,35 @@ test "typing another name takes the old answer away" {
   ask(tab, "heron")
   expect answer(tab)[0] == "Play it now"
 }
+
+test "the sample's callers get the three kinds of answer" {
+  tab = test_tabs.open_tab("/")
+  var headlines = List<Text>()
+  for listener in ["Priya", "Callum", "Noor", "Jonah"] {
+    tab.click("Take {listener}'s call")
+    expect tab.value("Who asked?") == listener
+    headlines.push(answer(tab)[0])
+    tab.click("Pass to the next DJ")
+  }
+
+  expect headlines == [
+    "Play it after “Last Orders”",
+    "Play it after “Long Way Round”",
+    "Play it now",
+    "Pass it on",
+  ]
+}
+
+test "every screen fits a small phone" {
+  tab = open_with("afterglow")
+  tab.resize(360, 740)
+  for name in ["Requests", "Library", "Limits"] {
+    tab.click(test_tabs.role(:tab, name))
+    expect not tab.overflows_horizontally(css("html"))
+  }
+}
+
+test "no run of random steps makes the page panic" {
+  set_time_limit(120s)
+  open_with("afterglow").run_random_steps(120)
+}

@@ -72,3 +72,25 @@ pub fn show(shelf: Library) -> Show {
     else panic("the sample's announcements overlap")
   empty.with_plays(plays) catch _ { panic("the sample overruns") }
 }
+
+pub data Call { listener: Text, title: Text, says: Text }
+
+// Each of these gets a different kind of answer.
+pub const calls: List<Call> = [
+  Call {
+    listener: "Priya",
+    title: "Afterglow Avenue",
+    says: "“Afterglow Avenue, please. It's our flat's song.”",
+  },
+  Call { listener: "Callum", title: "Bad Influence", says: "“Bad Influence! The proper version.”" },
+  Call {
+    listener: "Noor",
+    title: "Borrowed Bicycle",
+    says: "“Could I have Borrowed Bicycle while I revise?”",
+  },
+  Call {
+    listener: "Jonah",
+    title: "Neon Orchard",
+    says: "“I've just tuned in. Any chance of Neon Orchard?”",
+  },
+]

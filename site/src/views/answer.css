@@ -1,4 +1,4 @@
-.answer { display: flex; flex-direction: column; gap: .9rem; padding-top: 0; overflow: hidden }
+.answer { display: flex; flex-direction: column; gap: .9rem; padding-top: 0; overflow: hidden; outline: 0 }
 
 /* The band reaches the panel's edges, and has the verdict's color. */
 header {

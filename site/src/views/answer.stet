@@ -4,12 +4,14 @@ import ../rules/advice { Reason, Verdict }
 import ../rules/requests { Obstacle, Question }
 import ../rules/times { to_the_second }
 import ../state/desk
+import ../state/studio
 import ../words
+import ./callers { Callers }
 import ./parts { tone }
 
 pub view Answer() {
   if desk.question is some(question) and desk.verdict is some(verdict) {
-    <section class="panel answer {tone(verdict)}" aria-label="The answer">
+    <section id="answer" tabindex="-1" class="panel answer {tone(verdict)}" aria-label="The answer">
       <header>
         <h2 class="headline" aria-live="polite">{words.headline(verdict, question.now)}</h2>
         <p class="timing">{words.timing(verdict, question)}</p>
@@ -20,15 +22,24 @@ pub view Answer() {
       <Decision verdict={verdict}/>
     </section>
   } else {
-    <section class="panel answer waiting" aria-label="The answer">
-      <header>
-        <h2 class="headline">"Can I play this request?"</h2>
-        <p class="timing">
-          "Pick the song. It's checked against all that has aired and all that's queued, and you get the earliest place that it can go."
-        </p>
-      </header>
-    </section>
+    <Waiting/>
   }
+}
+
+view Waiting() {
+  <section class="panel answer waiting" aria-label="The answer">
+    <header>
+      <h2 class="headline">"Can I play this request?"</h2>
+      <p class="timing">
+        if studio.is_live {
+          "Pick the song. It's checked against all that has aired and all that's queued, and you get the earliest place that it can go."
+        } else {
+          "You're on air, and the phones are ringing. Take a call to find the earliest place that its song can go without breaking a limit."
+        }
+      </p>
+    </header>
+    if not studio.is_live { <Callers/> }
+  </section>
 }
 
 view UnlockHint() {

@@ -40,6 +40,9 @@ pub view RunningOrder() {
     <div id="order-scroller" class="scroller" tabindex="-1">
       <Aired/>
       <Queue/>
+      if not @has_queue and studio.now < studio.show.end and desk.place is none {
+        <p class="show-end">"Nothing is queued. Add songs from the Library, or take a request."</p>
+      }
       <p class="show-end">
         if studio.now >= studio.show.end { "The show ended at " } else { "The show ends at " }
         {to_the_minute(studio.show.end)}
