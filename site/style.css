@@ -50,6 +50,7 @@ main { max-width: 100rem; margin: 0 auto; padding: 1rem 1.25rem }
 
 .field { display: grid; gap: .4rem }
 .field > small:not(.warning) { color: var(--muted-foreground) }
+dialog p { margin: 0 }
 .side-by-side { display: grid; grid-auto-columns: minmax(0, 1fr); grid-auto-flow: column; gap: .75rem }
 .side-by-side input { width: 100% }
 
@@ -61,6 +62,9 @@ main { max-width: 100rem; margin: 0 auto; padding: 1rem 1.25rem }
 }
 
 @media (max-width: 44rem) {
+  .masthead { gap: .2rem .5rem; padding: .6rem .75rem .2rem }
+  .masthead h1 { flex-basis: 100% }
+  .masthead .tools { gap: 0 }
   main { padding: .75rem }
   .desk { grid-template-columns: minmax(0, 1fr) }
 }

@@ -38,7 +38,7 @@ test "each version has its own answer" {
 
 test "a locked queue leaves only open time" {
   tab = open_with("borrowed bicycle")
-  tab.click("No: Only use open time")
+  tab.click("No: Open time only")
   expect answer(tab) == [
     "Play it after “Small Hours”",
     "It starts at 21:56:40, which is 15 min 10 s from now.",

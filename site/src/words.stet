@@ -157,7 +157,7 @@ pub fn summary(verdict: Verdict) -> Text {
   match verdict {
     :play_now(_) => "Now"
     :play_later(place) => to_the_minute(place.start)
-    :pass_on => "No room"
+    :pass_on => "Pass on"
   }
 }
 

@@ -35,7 +35,7 @@ test "Undo puts every song back" {
 
 test "a locked queue says what unlocking it would gain, if anything" {
   tab = open_with("heron")
-  tab.click("No: Only use open time")
+  tab.click("No: Open time only")
   expect answer(tab)[0] == "Play it after “Porch Light”"
   expect tab.texts(css(".hint"))
     == ["If the queue could move, it would go on at 21:42:50. Let it move"]

@@ -3,6 +3,7 @@ header { display: flex; align-items: center; justify-content: space-between }
 
 .rule { display: flex; flex-wrap: wrap; align-items: center; gap: .5rem 1.5rem; padding-block: 1rem; border-top: 1px solid var(--border) }
 .rule > :first-child { flex: 0 1 22rem }
+.rule label { display: flex; align-items: center; gap: .6rem }
 .rule b { font-size: 1.05rem; font-weight: 600 }
 .rule small { display: block; color: var(--muted-foreground) }
 

@@ -8,7 +8,7 @@ test "removing a song leaves open time, which a locked queue can use or the DJ c
   tab.click("Remove Northbound")
   expect order(tab)[3..5] == ["21:49:49 Open time 4:31", "21:54:20 Small Hours 2:20"]
   ask(tab, "heron")
-  tab.click("No: Only use open time")
+  tab.click("No: Open time only")
   expect answer(tab)[0] == "Play it after “Pocket Money”"
   tab.type("Which song?", "")
   tab.press("escape")

@@ -53,7 +53,7 @@ pub view RequestForm() {
       <legend>"Can the queue move?"</legend>
       <div class="pair">
         <QueueChoice can_move={true} title="Yes" detail="Songs can shift"/>
-        <QueueChoice can_move={false} title="No" detail="Only use open time"/>
+        <QueueChoice can_move={false} title="No" detail="Open time only"/>
       </div>
     </fieldset>
     if @adding is some(entry) {

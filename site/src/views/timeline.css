@@ -1,4 +1,4 @@
-.timeline { --names: 10rem; --behind: light-dark(#f8c3ba, #6b2d29); --ahead: light-dark(#fbe3df, #3d2426) }
+.timeline { --names: 11.5rem; --behind: light-dark(#f8c3ba, #6b2d29); --ahead: light-dark(#fbe3df, #3d2426) }
 header { display: flex; flex-wrap: wrap; align-items: baseline; justify-content: space-between; gap: .3rem 1rem }
 
 .legend { display: flex; flex-wrap: wrap; gap: .1rem 1rem; margin: 0; padding: 0; color: var(--muted-foreground); font-size: .78rem; list-style: none }
