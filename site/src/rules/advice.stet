@@ -61,18 +61,31 @@ pub fn shifts(question: Question, place: Place) -> List<Shift> {
 // A start that was tried, and what was wrong with it.
 pub data Attempt { start: Time, obstacle: Obstacle }
 
-// The places before `until` that don't work. Open time counts as one place for as long as the
-// obstacle stays the same.
+// The places before `until`, which is the earliest that works or else the show's end. Open time
+// counts as one place for as long as the obstacle stays the same.
 pub fn attempts(question: Question, until: Time) -> List<Attempt> {
   var found = List<Attempt>(), previous = Obstacle.occupied
-  for start in max(question.now, question.show.start)..until {
-    _ = question.try_at(start) catch obstacle {
+  for line in running_order.lines(question.show) {
+    var start: Int = max(question.now, line.start)
+    while start < min(line.end, until) {
+      obstacle = obstacle_at(question, start)
       if is_worth_telling(obstacle, previous) { found.push(Attempt { start, obstacle }) }
       previous = obstacle
+
+      // Only open time has more than one second to start at.
+      if line.content is not :open { break }
+      start = question.next_chance(start, obstacle)
     }
+
+    if line.content is not :open { previous = :occupied }
   }
 
   found
+}
+
+fn obstacle_at(question: Question, start: Time) -> Obstacle {
+  _ = question.try_at(start) catch obstacle { return obstacle }
+  panic("a place before the earliest one works")
 }
 
 // Open time always gets too short near its end, which is no news if the rest was ruled out anyway.

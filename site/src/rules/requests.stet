@@ -8,6 +8,7 @@ import ./times { Time, overlap }
 import ./tracks { Subject, Track }
 
 part proofs/requests
+part skipping
 
 pub data Request { track: Track, listener: Text? = none, can_move_queue: Bool = true }
 pub Request is Json
@@ -120,6 +121,9 @@ fn Question.first_look(self, start: Time) -> Obstacle? {
 
   position = @show.position_at(start)
   play = @play(start)
+
+  // The clean hours can rule out thousands of seconds, so they're tried before any list is built.
+  if @limits.is_indecent(play) { return :breaks(:clean_hours) }
   if @limits.broken_by(play, @show.plays[..position] + [play]) is some(rule) {
     return :breaks(rule)
   }
@@ -159,7 +163,7 @@ fn Question.clash_at(self, start: Time) -> Obstacle? {
 // A place for the request, with the show as it would then be.
 pub data Place { start: Time, show: Show }
 
-// Tries every second from `from` to the end of the show.
+// Goes through every second from `from` to the end of the show, past those that can't work.
 pub fn Question.earliest(self, from: Time) -> Place? {
   claim if result is some(place) {
     place.start >= from
@@ -171,8 +175,18 @@ pub fn Question.earliest(self, from: Time) -> Place? {
     if start >= from and @allows(start, after) { result is some(place) and place.start <= start }
   }
 
-  for start in max(from, @show.start)..@show.end {
-    show = @try_at(start) catch _ { continue }
+  var start: Int = max(from, @show.start)
+  while start < @show.end {
+    invariant start >= from
+    invariant every sooner: Time, after: List<Play> {
+      if from <= sooner < start { not @allows(sooner, after) }
+    }
+
+    show = @try_at(start) catch obstacle {
+      start = @next_chance(start, obstacle)
+      continue
+    }
+
     return Place { start, show }
   }
 

@@ -78,7 +78,11 @@ fn starting_point() -> Entry {
 
 // Each version has its own answer beside it, since a radio edit often fits where another can't.
 view Version(track: Track, is_chosen: Bool) {
-  live verdict = advice.verdict(desk.question_about(track, desk.can_move_queue))
+  live verdict = if is_chosen and desk.verdict is some(known) {
+    known
+  } else {
+    advice.verdict(desk.question_about(track, desk.can_move_queue))
+  }
 
   <label class="choice version">
     <input

@@ -107,3 +107,62 @@ proof fn passing_start_is_allowed(question: Question, start: Time, after: [Play]
   looking_back_is_enough(question, start, after)
   room_moves_nothing(question, start, after)
 }
+
+proof fn used_up_limit_blocks(question: Question, start: Time, later: Time, subject: Subject) {
+  spec rules = question.limits
+  spec earlier = question.show.plays[..question.show.position_at(start)]
+
+  require start < later, question.request.track.counts_toward(subject)
+  require question.show.plays.size < Size.max_items()
+  require rules.tally(earlier, subject, start) >= rules.on(subject).plays
+  require every play in earlier {
+    if rules.counts(play, subject, start) { rules.counts(play, subject, later) }
+  }
+
+  claim not question.passes_first_look(later)
+
+  spec since =
+    question.show.plays[question.show.position_at(start)..question.show.position_at(later)]
+  spec by_then = question.show.plays[..question.show.position_at(later)]
+  prove rules.tally(earlier, subject, later) >= rules.tally(earlier, subject, start)
+  prove by_then == earlier + since
+  count_join(earlier, since, play => rules.counts(play, subject, later))
+  count_join(by_then, [question.play(later)], play => rules.counts(play, subject, later))
+  prove (by_then + [question.play(later)]).count(play => rules.counts(play, subject, later))
+    > rules.on(subject).plays
+}
+
+proof fn crowded_song_blocks(
+  question: Question,
+  start: Time,
+  later: Time,
+  after: List<Play>,
+  index: Size,
+  subject: Subject,
+) {
+  spec before = question.show.plays
+  spec position = question.show.position_at(start)
+
+  require position <= index < before.size, question.crowds(before[index], subject, start)
+  require start < later <= before[position].start - question.request.track.seconds
+  require question.is_free_at(later), question.lays_out(later, after)
+
+  claim not question.limits.spare(before[index], before, after[index + 1], after)
+  claim question.show.position_at(later) == position
+
+  spec time = before[index].start
+  prove question.show.position_at(later) == position
+  start_is_kept(question, later, after)
+  room_moves_nothing(question, later, after)
+  prove after[index + 1] == before[index]
+  prove every i in position + 1..after.size { after[i] == before[i - 1] }
+  prove after == before[..position] + [question.play(later)] + before[position..]
+  prove question.limits.counts(question.play(later), subject, time)
+  count_join(
+    before[..position],
+    before[position..],
+    play => question.limits.counts(play, subject, time),
+  )
+  prove question.limits.tally(after, subject, time)
+    == question.limits.tally(before, subject, time) + 1
+}
