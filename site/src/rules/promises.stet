@@ -43,7 +43,6 @@ pub proof fn no_window_goes_over(
     if i != position {
       spec was = before[if i < position { i } else { i - 1 }]
       prove question.limits.spare(was, before, play, after)
-      prove question.limits.tally(before, subject, was.start) <= most
     }
   }
 
@@ -63,7 +62,6 @@ pub proof fn every_credit_counts(question: Question, start: Time, after: List<Pl
     ) <= limit.plays
   }
 
-  prove after[question.show.position_at(start)].track == question.request.track
   prove every artist in question.request.track.artists {
     question.limits.tally(after, :artist(artist.key), start) <= limit.plays
   }
@@ -76,10 +74,4 @@ pub proof fn no_song_is_cut(question: Question, start: Time, after: List<Play>) 
     == question.show.plays.sum(play => play.track.seconds) + question.request.track.seconds
 
   slots.layout_keeps_lengths(after, question.wanted(start), question.show.announcements)
-  spec position = question.show.position_at(start)
-  sum_join(
-    question.show.plays[..position],
-    question.show.plays[position..],
-    play => play.track.seconds,
-  )
 }

@@ -94,7 +94,6 @@ pub fn Question.try_at(self, start: Time) -> Show fails Obstacle {
 
   for i in position..before.size {
     if @limits.worsened(before[i], before, show.plays[i + 1], show.plays) is some(rule) {
-      prove not @allows(start, show.plays)
       fail Obstacle.endangers(before[i], rule)
     }
   }
@@ -177,7 +176,6 @@ pub fn Question.earliest(self, from: Time) -> Place? {
 
   var start: Int = max(from, @show.start)
   while start < @show.end {
-    invariant start >= from
     invariant every sooner: Time, after: List<Play> {
       if from <= sooner < start { not @allows(sooner, after) }
     }

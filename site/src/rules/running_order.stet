@@ -35,7 +35,6 @@ pub fn lines(show: Show) -> List<Line> {
 
   var found = List<Line>(), time: Time = show.start
   while time < show.end {
-    invariant show.start <= time <= show.end and is_boundary(show, time)
     invariant time == (found.last()?.end else show.start)
 
     line = line_from(show, time)

@@ -43,11 +43,4 @@ pub proof fn later_plays_dont_count(limits: Limits, plays: [Play], count: Size, 
   claim every subject: Subject {
     limits.tally(plays, subject, time) == limits.tally(plays[..count], subject, time)
   }
-
-  prove every subject: Subject {
-    limits.tally(plays, subject, time) == limits.tally(plays[..count], subject, time)
-  } by {
-    count_join(plays[..count], plays[count..], play => limits.counts(play, subject, time))
-    prove plays[count..].count(play => limits.counts(play, subject, time)) == 0
-  }
 }

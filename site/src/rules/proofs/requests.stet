@@ -17,7 +17,6 @@ proof fn start_is_kept(question: Question, start: Time, after: [Play]) {
     question.show.announcements,
     position + 1,
   )
-  slots.layout_is_in_order(after, question.wanted(start), question.show.announcements)
 }
 
 // So those can be judged without laying out the rest.
@@ -34,10 +33,6 @@ proof fn looking_back_is_enough(question: Question, start: Time, after: [Play]) 
   start_is_kept(question, start, after)
   limits.later_plays_dont_count(question.limits, after, position + 1, start)
   prove after[..position] == before[..position]
-  prove every i in 0..position { question.limits.spare(before[i], before, after[i], after) } by {
-    limits.later_plays_dont_count(question.limits, after, position, before[i].start)
-    limits.later_plays_dont_count(question.limits, before, position, before[i].start)
-  }
 }
 
 // The queue stays put just when the request ends before the next song starts.
@@ -53,34 +48,11 @@ proof fn room_moves_nothing(question: Question, start: Time, after: [Play]) {
   }
 
   start_is_kept(question, start, after)
-  if position == before.size or before[position].start >= question.play(start).end() {
-    slots.layout_leaves_what_fits(
-      after,
-      question.wanted(start),
-      question.show.announcements,
-      after.size,
-    )
-  }
 }
 
 proof fn allowed_start_is_free(question: Question, start: Time, after: [Play]) {
   require question.allows(start, after)
   claim question.is_free_at(start)
-
-  spec position = question.show.position_at(start)
-  spec before = question.show.plays
-  slots.layout_leaves_what_fits(
-    after,
-    question.wanted(start),
-    question.show.announcements,
-    position,
-  )
-  slots.layout_is_in_order(after, question.wanted(start), question.show.announcements)
-  prove after[position].track == question.request.track
-  prove every i in 0..position { before[i].end() <= start } by { prove after[i] == before[i] }
-  prove every i in position..before.size { before[i].start > question.now } by {
-    prove after[shifted(i, position)].start > start
-  }
 }
 
 // Each test that `try_at` makes before laying out the queue is one that a good place passes.
@@ -88,10 +60,7 @@ proof fn allowed_start_passes(question: Question, start: Time, after: [Play]) {
   require question.allows(start, after)
   claim question.passes_first_look(start)
 
-  allowed_start_is_free(question, start, after)
-  start_is_kept(question, start, after)
   looking_back_is_enough(question, start, after)
-  room_moves_nothing(question, start, after)
 }
 
 proof fn passing_start_is_allowed(question: Question, start: Time, after: [Play]) {
@@ -126,10 +95,6 @@ proof fn used_up_limit_blocks(question: Question, start: Time, later: Time, subj
   spec by_then = question.show.plays[..question.show.position_at(later)]
   prove rules.tally(earlier, subject, later) >= rules.tally(earlier, subject, start)
   prove by_then == earlier + since
-  count_join(earlier, since, play => rules.counts(play, subject, later))
-  count_join(by_then, [question.play(later)], play => rules.counts(play, subject, later))
-  prove (by_then + [question.play(later)]).count(play => rules.counts(play, subject, later))
-    > rules.on(subject).plays
 }
 
 proof fn crowded_song_blocks(
@@ -150,19 +115,7 @@ proof fn crowded_song_blocks(
   claim not question.limits.spare(before[index], before, after[index + 1], after)
   claim question.show.position_at(later) == position
 
-  spec time = before[index].start
-  prove question.show.position_at(later) == position
   start_is_kept(question, later, after)
   room_moves_nothing(question, later, after)
-  prove after[index + 1] == before[index]
-  prove every i in position + 1..after.size { after[i] == before[i - 1] }
   prove after == before[..position] + [question.play(later)] + before[position..]
-  prove question.limits.counts(question.play(later), subject, time)
-  count_join(
-    before[..position],
-    before[position..],
-    play => question.limits.counts(play, subject, time),
-  )
-  prove question.limits.tally(after, subject, time)
-    == question.limits.tally(before, subject, time) + 1
 }

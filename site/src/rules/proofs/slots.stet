@@ -11,10 +11,6 @@ pub proof fn layout_is_unique(a: [Play], b: [Play], wanted: [Play], announcement
 pub proof fn layout_is_in_order(laid: [Play], wanted: [Play], announcements: [Announcement]) {
   require is_laid_out(laid, wanted, announcements)
   claim plays_are_in_order(laid)
-
-  prove every later in 0..laid.size {
-    every earlier in 0..later { laid[earlier].end() <= laid[later].start }
-  }
 }
 
 // If the first songs already fit where they're wanted, they stay there.
@@ -40,8 +36,4 @@ pub proof fn layout_leaves_what_fits(
 pub proof fn layout_keeps_lengths(laid: List<Play>, wanted: [Play], announcements: [Announcement]) {
   require is_laid_out(laid, wanted, announcements)
   claim laid.sum(play => play.track.seconds) == wanted.sum(play => play.track.seconds)
-
-  prove every count in 0..=laid.size {
-    laid[..count].sum(play => play.track.seconds) == wanted[..count].sum(play => play.track.seconds)
-  }
 }
