@@ -21,6 +21,8 @@ Session is Json
 // The session as it was before a change, and when that change was made.
 data Step { session: Session, time: Time }
 
+const seconds_of_grace = 10
+
 var history = undo.History<Step>.new(max_steps: 50)
 
 live store =
@@ -83,8 +85,12 @@ pub fn forget_history() { @history.clear() }
 pub fn undo_change() -> Bool {
   var step = Step { session: @store.value, time: @now }
   if not @history.undo(edit step) { return true }
-  would_have_aired = step.session.show.started_between(step.time, @now)
-  if @is_live and would_have_aired != @show.started_between(step.time, @now) {
+
+  // A change may start a song that very second. If that was a slip, there's a moment to take it
+  // back.
+  since = if @now - step.time <= seconds_of_grace { step.time } else { step.time - 1 }
+  would_have_aired = step.session.show.started_between(since, @now)
+  if @is_live and would_have_aired != @show.started_between(since, @now) {
     @history.clear()
     return false
   }

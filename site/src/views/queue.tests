@@ -44,3 +44,17 @@ test "a song can be dragged, and one that ends up in breach is marked" {
   tab.click("Undo")
   expect tab.count(css(".breach")) == 0
 }
+
+test "the keys move a song to the end of its run, and Escape leaves it where it was" {
+  tab = open_tab("/")
+  before = order(tab)
+  for last_key in ["escape", "space"] {
+    expect order(tab) == before
+    tab.press_in("Move Northbound", "space")
+    tab.press("down")
+    tab.press(last_key)
+  }
+
+  expect order(tab)[3..6]
+    == ["21:49:49 Small Hours 2:20", "21:52:09 Northbound 4:31", "21:56:40 Open time 3:20"]
+}

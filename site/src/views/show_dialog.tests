@@ -94,3 +94,16 @@ test "the sample comes back only if the DJ agrees, even with an empty library" {
   tab.click("Replace it")
   expect order(tab)[0] == "21:38:56 Window Seat 3:54"
 }
+
+test "a song that was started on the spot can be undone for ten seconds, and no longer" {
+  set_time_limit(120s)
+  tab = open_live()
+  wait(3m)
+  for (pause, remaining) in [(10s, 0), (11s, 1)] {
+    ask(tab, "heron")
+    tab.click("Play it next")
+    wait(pause)
+    tab.click("Undo")
+    expect order(tab).count(line => line.contains("Heron")) == remaining
+  }
+}
