@@ -72,3 +72,15 @@ test "two tabs can't both queue the same request" {
   // An Undo in the first would now erase the second's work.
   expect first.is_disabled("Undo")
 }
+
+test "forgetting a passed request leaves another listener's for the same song" {
+  tab = open_tab("/")
+  for listener in ["Sam", "Kit"] {
+    ask(tab, "heron")
+    tab.type("Who asked?", listener)
+    tab.click("Pass to the next DJ")
+  }
+
+  tab.click(css(".passed li:first-child [aria-label='Forget Heron']"))
+  expect tab.texts(css(".passed li > span")) == ["“Heron” by Wren Adeyemi (Original), for Kit"]
+}

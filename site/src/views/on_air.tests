@@ -50,3 +50,9 @@ test "once the show is over, every request is passed on" {
   expect strip(tab) == ["23:00:00", "The show is over"]
   expect answer(tab) == ["Pass it on", "This show is over."]
 }
+
+test "the bar shows how much of the song has played" {
+  tab = open_tab("/")
+  expect tab.attribute(css("progress"), "max") == "234"
+  expect tab.attribute(css("progress"), "value") == "154"
+}
