@@ -20,7 +20,7 @@
 .tone-later { --tone-fill: #ffc857 }
 .tone-pass { --tone-fill: #ff9a8a }
 
-body { background: var(--desk) }
+html, body { background: var(--desk) }
 
 .masthead {
   display: flex;

@@ -65,11 +65,12 @@ view Masthead() {
     <div class="tools">
       <button
         class="ghost small"
+        aria-label="Undo"
         disabled={not studio.can_undo}
         data-tip="Undo the last change to the running order"
         on.click={undo()}
       >
-        <Icon name={icons.undo_2}/>"Undo"
+        <Icon name={icons.undo_2}/><span class="wide-only">"Undo"</span>
       </button>
       <button class="small" class.primary={not studio.is_live} on.click={@is_starting_show = true}>
         if studio.is_live { "New show" } else { "Start your show" }

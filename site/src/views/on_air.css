@@ -10,3 +10,7 @@
 progress { flex: 0 100 12rem; width: auto; min-width: 2rem; height: 5px }
 .left { font: .85rem var(--font-clock); white-space: nowrap }
 .show { margin: 0; color: #c9c1d2; font-size: .88rem; overflow-wrap: anywhere }
+
+@media (max-width: 44rem) {
+  .on-air-strip { padding-inline: .75rem }
+}
