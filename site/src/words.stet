@@ -65,7 +65,6 @@ pub fn timing(verdict: Verdict, question: Question) -> Text {
 
   match (verdict, cue.after) {
     (:play_now(_), :song(play)) => "It's next. Start it as {quoted(play.track)} ends, at {start}."
-    (:play_now(_), :announcement(fixed)) => "It's next. Start it after {fixed.name}, at {start}."
     else => "It starts at {start}, which is {wait} from now."
   }
 }

@@ -6,7 +6,8 @@ import ./times { Time }
 
 pub type Verdict = play_now(Place) | play_later(Place) | pass_on
 
-// "Now" never cuts off what's on air. It means that the request is the very next thing.
+// "Now" never cuts off a song. It means that the request is the very next thing. It isn't said
+// during an announcement, where a DJ who took it at its word would talk over the news.
 pub fn verdict(question: Question) -> Verdict {
   claim match result {
     :play_now(place) | :play_later(place) => question.allows(place.start, place.show.plays)
@@ -17,8 +18,10 @@ pub fn verdict(question: Question) -> Verdict {
   }
 
   place = question.earliest(question.now) else return :pass_on
-  has_begun = question.now >= question.show.start
-  if has_begun and place.start == question.show.next_free(question.now) {
+  (show, now) = (question.show, question.now)
+  if now >= show.start
+      and show.announcement_at(now) is none
+      and place.start == show.next_free(now) {
     :play_now(place)
   } else {
     :play_later(place)

@@ -24,6 +24,7 @@ test "now is when the song on air ends, or this second if nothing is on air" {
 
 test "it isn't now if the news comes first, or if the show hasn't begun" {
   expect verdict(ask(track("R", "Ray"), "21:58")) is :play_later(_)
+  expect verdict(ask(track("R", "Ray"), "22:01")) is :play_later(_)
   expect verdict(ask(track("R", "Ray"), "20:58")) is :play_later(_)
 }
 

@@ -58,8 +58,8 @@ test "what aired in one show counts in the next, which also gets what was passed
   set_time_limit(120s)
   tab = open_live()
   ask(tab, "heron")
-  expect answer(tab)[..2] == ["Play it now", "It's next. Start it after News, at 09:03:00."]
-  tab.click("Play it next")
+  expect answer(tab)[0] == "Play it after the 09:00 news"
+  tab.click("Queue it for 09:03:00")
   wait(4m)
   ask(tab, "heron")
   tab.click("Pass to the next DJ")
@@ -75,7 +75,7 @@ test "Undo can't take back a song that a live show has since aired" {
   set_time_limit(120s)
   tab = open_live()
   ask(tab, "heron")
-  tab.click("Play it next")
+  tab.click("Queue it for 09:03:00")
   wait(4m)
   tab.click("Undo")
   expect tab.is_visible("It's too late to undo that, since it would change what has aired.")
