@@ -12,6 +12,16 @@ test "a song that breaks nothing plays now" {
   ]
 }
 
+test "a request that's clear shows how much of each limit it uses" {
+  tab = open_with("afterglow")
+  tab.click("Radio edit")
+  expect tab.texts(css(".all-clear li")) == [
+    "Play 1 for this song (the limit is 1 in 180 minutes).",
+    "Play 2 for Tomo Reyes (the limit is 2 in 60 minutes).",
+    "It puts no queued song in breach, and touches no announcement.",
+  ]
+}
+
 test "a guest artist holds a request back, looking forward and then back" {
   tab = open_with("afterglow")
   expect answer(tab)[..2]

@@ -90,6 +90,20 @@ pub fn effect(question: Question, place: Place) -> Text {
   text
 }
 
+// What was checked for a place, with how much of each limit the request would use.
+pub fn checks(question: Question, place: Place) -> List<Text> {
+  (track, limits) = (question.request.track, question.limits)
+  var lines = List<Text>()
+  for subject in track.subjects() {
+    tally = limits.tally(place.show.plays, subject, place.start)
+    lines.push(
+      "Play {tally} for {subject_name(track, subject)} (the limit is {limit_text(limits.on(subject))})."
+    )
+  }
+
+  lines + ["It puts no queued song in breach, and touches no announcement."]
+}
+
 // A few words for an obstacle, to go beside the place that it rules out.
 pub fn label(obstacle: requests.Obstacle, track: Track) -> Text {
   match obstacle {

@@ -28,11 +28,12 @@ p { margin: 0 }
 
 h3 { margin: 0 0 .5rem; font-size: .9rem }
 ul { display: grid; gap: .6rem; margin: 0; padding: 0; list-style: none }
-li, .all-clear { display: grid; grid-template-columns: auto minmax(0, 1fr); gap: .6rem; margin: 0; font-size: .88rem }
-li :global(svg), .all-clear :global(svg) { margin-top: .2rem; color: var(--muted-foreground) }
+li { display: grid; grid-template-columns: auto minmax(0, 1fr); gap: .6rem; margin: 0; font-size: .88rem }
+li :global(svg) { margin-top: .2rem; color: var(--muted-foreground) }
 li b { margin-right: .5rem; font-weight: 600 }
 li small { display: inline-block; color: var(--muted-foreground); font-variant-numeric: tabular-nums }
-li p, .all-clear { color: var(--muted-foreground); line-height: 1.35 }
+li p { color: var(--muted-foreground); line-height: 1.35 }
+.all-clear ul { gap: .2rem }
 
 .hint { padding: .5rem .7rem; border-radius: var(--radius); background: var(--desk); font-size: .88rem }
 

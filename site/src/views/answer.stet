@@ -98,11 +98,15 @@ view Reasons(question: Question, verdict: Verdict) {
         for i, reason in @reasons key i { <ReasonRow reason={reason} question={question}/> }
       </ul>
     </div>
-  } else if verdict is not :pass_on {
-    <p class="all-clear">
-      <Icon name={icons.circle_check}/>
-      "It keeps every limit, puts no queued song in breach, and is clear of the announcements."
-    </p>
+  } else if verdict.place() is some(place) {
+    <div class="all-clear">
+      <h3>"All clear"</h3>
+      <ul>
+        for i, line in words.checks(question, place) key i {
+          <li><Icon name={icons.check}/>{line}</li>
+        }
+      </ul>
+    </div>
   }
 }
 
