@@ -33,6 +33,12 @@ proof fn looking_back_is_enough(question: Question, start: Time, after: [Play]) 
   start_is_kept(question, start, after)
   limits.later_plays_dont_count(question.limits, after, position + 1, start)
   prove after[..position] == before[..position]
+
+  // An earlier song's window ends before the request starts, so it holds what it always did.
+  prove every i in 0..position { question.limits.spare(before[i], before, after[i], after) } by {
+    limits.later_plays_dont_count(question.limits, after, position, before[i].start)
+    limits.later_plays_dont_count(question.limits, before, position, before[i].start)
+  }
 }
 
 // The queue stays put just when the request ends before the next song starts.
@@ -48,6 +54,16 @@ proof fn room_moves_nothing(question: Question, start: Time, after: [Play]) {
   }
 
   start_is_kept(question, start, after)
+
+  // With room for the request, every song already fits where it's wanted.
+  if position == before.size or before[position].start >= question.play(start).end() {
+    slots.layout_leaves_what_fits(
+      after,
+      question.wanted(start),
+      question.show.announcements,
+      after.size,
+    )
+  }
 }
 
 proof fn allowed_start_is_free(question: Question, start: Time, after: [Play]) {
