@@ -31,3 +31,9 @@ pub fn open_live() -> BrowserTab {
   tab.click("Start")
   tab
 }
+
+// The Library screen has to be open.
+pub fn import_file(tab: BrowserTab, text: Str) {
+  tab.add_file("tracks.csv", "text/csv", text.bytes)
+  tab.type(css("input[type=file]"), "tracks.csv")
+}

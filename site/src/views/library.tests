@@ -1,5 +1,5 @@
 import test_tabs { BrowserTab, css, open_tab, role }
-import ../steps { answer, ask, order }
+import ../steps { answer, ask, import_file, order }
 
 with test_tabs
 
@@ -9,11 +9,6 @@ fn open_library(search: Str) -> BrowserTab {
   tab.type(css(".library input[type=search]"), search)
   test_tabs.wait(1s)
   tab
-}
-
-fn import_file(tab: BrowserTab, text: Str) {
-  tab.add_file("tracks.csv", "text/csv", text.bytes)
-  tab.type(css("input[type=file]"), "tracks.csv")
 }
 
 test "a queued track goes after the last song, and waits for its limits" {

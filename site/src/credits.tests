@@ -1,0 +1,83 @@
+// Credits as they come from file tags, typed or imported into the sample show. Mara Voss aired at
+// 21:03:00 and 21:22:00, so she can't air again before 22:03:00.
+import test_tabs { BrowserTab, css, open_tab, role }
+import ./steps { answer, ask, import_file }
+
+with test_tabs
+
+type Route = typed | imported
+
+fn open_form(title: Str, artist: Str) -> BrowserTab {
+  tab = open_tab("/")
+  tab.click("Add a new song")
+  tab.type("Title", title)
+  tab.type("Length", "3:00")
+  tab.type("Artists", artist)
+  tab
+}
+
+fn import_tracks(tab: BrowserTab, tracks: [(Text, Text)]) {
+  rows = tracks.map(((title, artist)) => "\"{title}\",\"{artist}\",3:00,no\n")
+  tab.click(role(:tab, "Library"))
+  import_file(tab, "title,artists,length,explicit\n{rows.join("")}")
+}
+
+// Adds a track, and leaves a request for it on the desk.
+fn request_new(route: Route, title: Str, artist: Str) -> BrowserTab {
+  if route == :typed {
+    tab = open_form(title, artist)
+    tab.press_in("Length", "enter")
+    return tab
+  }
+
+  tab = open_tab("/")
+  import_tracks(tab, [(title, artist)])
+  tab.click(role(:tab, "Requests"))
+  ask(tab, title.first_chars(8))
+  tab
+}
+
+test "a guest in a title or a name waits for the artist limit" {
+  (title, artist, read_title, credit) = each(
+    ("Tideline feat. Mara Voss", "Ann Lake", "Tideline", "Ann Lake & Mara Voss"),
+    ("Tideline FT. Mara Voss", "Ann Lake", "Tideline", "Ann Lake & Mara Voss"),
+    ("Tideline - featuring Mara Voss", "Ann Lake", "Tideline", "Ann Lake & Mara Voss"),
+    ("Tideline feat.Mara Voss", "Ann Lake", "Tideline", "Ann Lake & Mara Voss"),
+    ("Tideline", "Ann Lake feat.Mara Voss", "Tideline", "Ann Lake & Mara Voss"),
+    ("Tideline (Remix feat. Mara Voss)", "Ann Lake", "Tideline (Remix)", "Ann Lake & Mara Voss"),
+    ("Tideline ft. Mara Voss (Live)", "Ann Lake", "Tideline (Live)", "Ann Lake & Mara Voss"),
+    ("Tideline (feat. Bo) (feat. Mara Voss)", "Ann Lake", "Tideline", "Ann Lake, Bo & Mara Voss"),
+  )
+  tab = request_new(each(Route.typed, Route.imported), title, artist)
+  expect answer(tab)[..2]
+    == ["Play it after the 22:00 news", "It starts at 22:03:00, which is 21 min 30 s from now."]
+  expect tab.value("Which song?") == read_title
+  expect tab.texts(css(".version small")) == ["3:00 · {credit}"]
+}
+
+test "a queued guest holds back a later request" {
+  tab = request_new(:typed, "Tideline ft. Tomo Reyes", "Ann Lake")
+  expect answer(tab)[..2]
+    == ["Play it now", "It's next. Start it as “Window Seat” ends, at 21:42:50."]
+  tab.click("Play it next")
+  ask(tab, "afterglow")
+  tab.click("Radio edit")
+  expect answer(tab)[0] == "Play it after “Apricot Sky”"
+  expect tab.is_visible("Queue it for 22:40:41")
+}
+
+test "words that only look like a marker stay whole" {
+  (title, artist) = each(
+    ("A Feat of Clay", "Ann Lake"),
+    ("Six Ft Under", "Ann Lake"),
+    ("Left. Right", "Ann Lake"),
+    ("Ft. Worth Blues", "Ann Lake"),
+    ("Tideline", "Little Feat"),
+    ("Tideline", "Ft. Worth Five"),
+  )
+  tab = request_new(each(Route.typed, Route.imported), title, artist)
+  expect answer(tab)[0] == "Play it now"
+  expect tab.value("Which song?") == title
+  expect tab.texts(css(".version small")) == ["3:00 · {artist}"]
+  expect not tab.screen().contains("as one artist")
+}
