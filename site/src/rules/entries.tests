@@ -19,6 +19,60 @@ test "a guest is credited wherever they're written" {
   ).title.written == "Tide"
 }
 
+table Marker | written: Str {
+  feat       | "feat. "
+  feat_tight | "Feat."
+  ft         | "FT. "
+  ft_tight   | "ft."
+  featuring  | "Featuring "
+}
+
+// What's written around a guest, and what should be left of that in the title.
+table Setting | before: Str | after: Str | left: Str {
+  plain       | " "         | ""         | ""
+  dashed      | " - "       | ""         | ""
+  round       | " ("        | ")"        | ""
+  square      | "["         | "]"        | ""
+  nested      | " [("       | ")]"       | ""
+  in_note     | " (Remix "  | ")"        | " (Remix)"
+  after_dash  | " [Dub - "  | "]"        | " [Dub]"
+  before_note | " "         | " (Live)"  | " (Live)"
+  before_dash | " ("        | " - Edit)" | " (Edit)"
+}
+
+table Guest | written: Str {
+  mara      | "Mara Voss"
+  ines      | "Inés"
+  jay       | "Jay-Z"
+  band      | "Little Feat"
+  left      | "Left. Right"
+}
+
+data Mention { setting: Setting, marker: Marker, guest: Guest }
+
+fn written(mentions: [Mention]) -> Text {
+  mentions
+    .map(it => "{it.setting.before}{it.marker.written}{it.guest.written}{it.setting.after}")
+    .join("")
+}
+
+test "every marked guest is credited, and leaves the title" (
+  in_title: [Mention],
+  in_name: [Mention],
+) {
+  (title, artist) = ("Tide{written(in_title)}", "Ann{written(in_name)}")
+  typed = Entry { title, artists: [artist], length: "3:00" }.to_track(0)
+  expect read_sheet("title,artists,length,explicit\n{title},{artist},3:00,no") == [typed]
+  expect typed.title.written == "Tide{in_title.map(it => "{it.setting.left}").join("")}"
+
+  var guests = List<Text>()
+  for mention in in_name + in_title {
+    if not guests.has(mention.guest.written) { guests.push(mention.guest.written) }
+  }
+
+  expect typed.artists.map(it => copy it.written) == ["Ann"] + guests
+}
+
 test "a band's own name is left whole" {
   for band in ["Salt & Static", "Little Feat", "Ft. Worth Five", "Sunn O)))"] {
     expect artists_of("Tide", band) == [band]
