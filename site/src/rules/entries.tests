@@ -105,6 +105,11 @@ test "a sheet that was written reads back" {
   expect read_sheet(write_sheet(all)) == all
 }
 
+test "an artist isn't taken for a guest because another comes first in a sheet" {
+  typed = Entry { title: "Tide", artists: ["Ann", "Ft. Worth Five"], length: "3:00" }.to_track(0)
+  expect read_sheet(write_sheet([typed])) == [typed]
+}
+
 test "a bad sheet says where it's wrong" {
   header = "Title,Artists,Length,Explicit\n"
   expect read_sheet("{header}A,Ann,3:00,no\nB,Bo,3:00,maybe\n") fails BadSheet {
