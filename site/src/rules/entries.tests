@@ -110,6 +110,44 @@ test "an artist isn't taken for a guest because another comes first in a sheet" 
   expect read_sheet(write_sheet([typed])) == [typed]
 }
 
+const scraps: List<Text> = [
+  "Ann",
+  "É",
+  " Bo ",
+  " ",
+  "\u{a0}",
+  " feat. ",
+  "ft.",
+  " featuring ",
+  " feat ",
+  "ft ",
+  "(",
+  ")",
+  "[",
+  "]",
+  " - ",
+  "-",
+  ";",
+  ",",
+  " & ",
+  "\"",
+  "=",
+]
+
+type Scrap = Int where 0 <= it < scraps.size
+
+fn jumble(picks: [Scrap]) -> Text { picks.map(pick => copy scraps[pick]).join("") }
+
+test "a track comes back the same from a sheet or the form" (
+  title: [Scrap],
+  artists: List<List<Scrap>>,
+) {
+  entry = Entry { title: jumble(title), artists: artists.map(it => jumble(it)), length: "3:00" }
+  made = entry.to_track(0) catch _ { return }
+  expect read_sheet(write_sheet([made])) == [made]
+  expect Entry.of(made).to_track(0) == made
+}
+
 test "a bad sheet says where it's wrong" {
   header = "Title,Artists,Length,Explicit\n"
   expect read_sheet("{header}A,Ann,3:00,no\nB,Bo,3:00,maybe\n") fails BadSheet {
