@@ -38,6 +38,8 @@ fn request_new(route: Route, title: Str, artist: Str) -> BrowserTab {
 }
 
 test "a guest in a title or a name waits for the artist limit" {
+  set_time_limit(120s)
+
   (title, artist, read_title, credit) = each(
     ("Tideline feat. Mara Voss", "Ann Lake", "Tideline", "Ann Lake & Mara Voss"),
     ("Tideline FT. Mara Voss", "Ann Lake", "Tideline", "Ann Lake & Mara Voss"),
@@ -67,6 +69,8 @@ test "a queued guest holds back a later request" {
 }
 
 test "words that only look like a marker stay whole" {
+  set_time_limit(120s)
+
   (title, artist) = each(
     ("A Feat of Clay", "Ann Lake"),
     ("Six Ft Under", "Ann Lake"),

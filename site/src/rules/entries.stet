@@ -1,5 +1,6 @@
 // A track as someone typed it, in a form or a spreadsheet, and how that becomes a Track.
 import csv
+import ./credits { Credits }
 import ./names { Name }
 import ./times
 import ./tracks { Track }
@@ -35,16 +36,8 @@ pub fn Entry.of(track: Track) -> Entry {
 }
 
 pub fn Entry.to_track(self, id: Int) -> Track fails Mistake {
-  (title, guests) = without_guests(@title)
-  name = Name.of(title) else fail Mistake.no_title
-
-  var artists = List<Name>()
-  for credit in @artists + guests {
-    for artist in credited(credit) {
-      if not artists.any(other => other.key == artist.key) { artists.push(artist) }
-    }
-  }
-
+  Credits { title, artists } = Credits.of(@title, @artists)
+  name = title else fail Mistake.no_title
   if artists.is_empty() { fail Mistake.no_artist }
   Track {
     id,
@@ -55,41 +48,6 @@ pub fn Entry.to_track(self, id: Int) -> Track fails Mistake {
     seconds: times.read_length(@length) else fail Mistake.bad_length,
     is_explicit: @is_explicit,
   }
-}
-
-const guest_words: List<Text> = ["featuring", "feat.", "feat", "ft.", "ft"]
-
-// Splits a credit at semicolons and at "feat.", so that a guest isn't hidden in another's name.
-fn credited(credit: Str) -> List<Name> {
-  (main, guests) = without_guests(credit)
-  words = ([main] + guests).join(";").words().list().map(word => "{word}")
-
-  var marked = ""
-  for i, word in words {
-    is_joint = 0 < i < words.size - 1 and guest_words.has(word.lower_ascii())
-    marked.add(if is_joint { ";" } else { " {word}" })
-  }
-
-  marked.split(';').list().filter_map(name => Name.of(name))
-}
-
-// Takes the guests out of a title or a credit such as "Tide (feat. Bo)".
-fn without_guests(text: Str) -> (Text, List<Text>) {
-  for word in guest_words {
-    for (open, close) in [("(", ")"), ("[", "]")] {
-      marker = "{open}{word} "
-      start = text.lower_ascii().find_bytes(marker) else continue
-      (guests, rest) = text[start + marker.size..].cut_text(close)
-      return ("{text[..start]}{rest else ""}", [guests])
-    }
-  }
-
-  (text, [])
-}
-
-// Whether a name might be several artists, as "Ann & Bo" might. Only a person can tell.
-pub fn may_be_several(artist: Str) -> Bool {
-  [" & ", " and ", " x ", " with ", ", "].any(joint => artist.lower_ascii().contains(joint))
 }
 
 const columns: List<Text> = ["title", "version", "artists", "album", "length", "explicit"]

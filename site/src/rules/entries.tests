@@ -78,7 +78,7 @@ test "a band's own name is left whole" {
     expect artists_of("Tide", band) == [band]
   }
 
-  expect may_be_several("Salt & Static") and not may_be_several("Sandy")
+  expect credits.may_be_several("Salt & Static") and not credits.may_be_several("Sandy")
 }
 
 test "an entry needs a title, an artist and a length" {

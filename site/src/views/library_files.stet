@@ -4,6 +4,7 @@ import icons { Icon }
 import uploads
 import widgets/dialog
 import widgets/toasts
+import ../rules/credits
 import ../rules/entries
 import ../state/shelf
 
@@ -40,7 +41,7 @@ action import_sheet(file: File) {
   toasts.show(news, kind: :success)
 
   for artist in added.flat_map(track => copy track.artists) {
-    if entries.may_be_several(artist.written) {
+    if credits.may_be_several(artist.written) {
       warning =
         "“{artist}” counts as one artist. Wherever a name is several, edit the track to part them."
       return toasts.show(warning, kind: :warning, duration: 0s)

@@ -1,6 +1,7 @@
 // The form for adding a track to the library, or correcting one.
 import widgets/combobox { Option }
 import widgets/dialog
+import ../rules/credits
 import ../rules/entries { Entry }
 import ../rules/tracks { Track }
 import ../state/editing
@@ -68,7 +69,7 @@ view Artists(edit names: List<Text>) {
   var typed = ""
 
   live known = shelf.library.artists(@typed, 6).map(name => option(name))
-  live doubtful = @names.first_where(name => entries.may_be_several(name))
+  live doubtful = @names.first_where(name => credits.may_be_several(name))
 
   <div class="field">
     <label for="artists">"Artists"</label>

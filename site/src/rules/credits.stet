@@ -1,0 +1,171 @@
+// Finds the artists in a title and in the names that were typed with it. README.md gives the rule.
+import unicode
+import ./names { Name }
+
+// A title without its guests, and every artist once.
+pub data Credits { title: Name?, artists: List<Name> }
+
+pub fn Credits.of(title: Str, typed: [Text]) -> Credits {
+  (rest, guests) = without_guests(tidied(title))
+  var artists = List<Name>()
+  for credit in typed + guests {
+    for artist in credited(credit) {
+      if not artists.any(other => other.key == artist.key) { artists.push(artist) }
+    }
+  }
+
+  Credits { title: Name.of(rest), artists }
+}
+
+// Whether a name might be several artists, as "Ann & Bo" might. Only a person can tell.
+pub fn may_be_several(artist: Str) -> Bool {
+  [" & ", " and ", " x ", " with ", ", "].any(joint => artist.lower_ascii().contains(joint))
+}
+
+const markers: List<Text> = ["feat.", "ft.", "featuring"]
+
+// These are ordinary words too, as in "A Feat of Clay". They only mark a guest straight after an
+// opening bracket, or between the words of an artist's name.
+const bare_markers: List<Text> = ["feat", "ft"]
+
+// Each name between semicolons is read by itself, so that it means the same in a sheet's one cell
+// as it does in the form.
+fn credited(credit: Str) -> List<Name> {
+  var found = List<Name>(), unread = credit.split(';').list().map(name => "{name}").reversed()
+  while unread.pop() is some(next) {
+    name = tidied(next)
+    (rest, guests) = without_guests(name)
+    found.extend(split_at_bare_markers(without_note(name, rest)))
+    unread.extend(guests.reversed())
+  }
+
+  found
+}
+
+fn split_at_bare_markers(name: Str) -> List<Name> {
+  words = name.words().list()
+  var marked = ""
+  for i, word in words {
+    is_joint = 0 < i < words.size - 1 and bare_markers.has(word.lower_ascii())
+    marked.add(if is_joint { ";" } else { " {word}" })
+  }
+
+  marked.split(';').list().filter_map(part => Name.of(part))
+}
+
+// `rest` is an artist's `name` without its guests. The "(UK)" of "Ann feat. Bo (UK)" would make Ann
+// someone else there, so it's dropped, unless it might name another artist.
+fn without_note(name: Str, rest: Str) -> Text {
+  before = (first_mention(name) else return rest).before
+  (to_bracket, _) = unicode.split_suffix_where(before, c => not is_bracket(c))
+  artist = rejoined(if ends_in(to_bracket, is_opening) { to_bracket } else { before }, "")
+  note = rest.strip_prefix(artist) else return rest
+  is_note = not artist.is_empty() and starts_in(note.trim(), c => is_bracket(c) or is_dash(c))
+  names_others = may_be_several(note) or split_at_bare_markers(note).size > 1
+  if is_note and not names_others { artist } else { rest }
+}
+
+// It goes on until no marker is left, so reading what it returns changes nothing more.
+fn without_guests(text: Str) -> (Text, List<Text>) {
+  var rest: Text = text, guests = List<Text>()
+  while first_mention(rest) is some(found) {
+    guests.push(found.guest)
+    rest = tidied(rejoined(found.before, found.after))
+  }
+
+  (rest, guests)
+}
+
+// A guest's name, and the text on each side of that and its marker.
+data Mention { before: Text, guest: Text, after: Text }
+
+fn first_mention(text: Str) -> Mention? {
+  for (at, _) in unicode.char_indices(text) {
+    if (marked_at(text, at) else bracketed_at(text, at)) is some(found) { return found }
+  }
+
+  none
+}
+
+fn marked_at(text: Str, at: Int) -> Mention? {
+  (gap, rest) = try after_marker(text, at)
+  start = text.size - rest.size
+  var end = start
+  while end < text.size {
+    if text.is_boundary(end) and (ends_name(text, end) or after_marker(text, end) is not none) {
+      break
+    }
+
+    end += 1
+  }
+
+  (guest, _) = unicode.split_suffix_where(text[start..end], can_hang)
+  Mention { before: "{text[..at]}{gap.replace(":", "")}", guest, after: text[start + guest.size..] }
+}
+
+// If there's a marker here, this gives the spaces and brackets after it, and then the rest.
+fn after_marker(text: Str, at: Int) -> (Str, Str)? {
+  if at == 0 or ends_in(text[..at], unicode.is_word_char) { return none }
+  marker = try markers.first_where(word => has_at(text, at, word))
+  after = text[at + marker.size..]
+  if not marker.ends_with(".") and starts_in(after, unicode.is_word_char) { return none }
+  (gap, rest) = unicode.split_prefix_where(after, c => c.is_space() or is_opening(c) or c == ':')
+  if rest.is_empty() or ends_name(text, text.size - rest.size) { none } else { (gap, rest) }
+}
+
+// Whether a bracket, or a dash with a space on each side, is here.
+fn ends_name(text: Str, at: Int) -> Bool {
+  (dashes, rest) = unicode.split_prefix_where(text[at..], is_dash)
+  is_spaced = text[..at].ends_with(" ") and (rest.is_empty() or rest.starts_with(" "))
+  starts_in(text[at..], is_bracket) or (is_spaced and not dashes.is_empty())
+}
+
+// The guest of "(feat Bo)" is all that's in the brackets.
+fn bracketed_at(text: Str, at: Int) -> Mention? {
+  close = if text[at] == '(' { ")" } else if text[at] == '[' { "]" } else { return none }
+  marker = try bare_markers.first_where(word => has_at(text, at + 1, "{word} "))
+  (guest, after) = text[at + marker.size + 2..].cut_text(close)
+  Mention { before: text[..at], guest, after: after else "" }
+}
+
+// Closes the gap that a guest left, without a dash, a comma or empty brackets hanging at it.
+fn rejoined(before: Str, after: Str) -> Text {
+  var left = before, right = after
+  loop {
+    (head, _) = unicode.split_suffix_where(left, can_hang)
+    (gap, tail) = unicode.split_prefix_where(right, can_hang)
+    is_opened = ends_in(head, is_opening)
+    is_closed = tail.is_empty() or starts_in(tail, is_closing)
+    if is_opened and is_closed {
+      (left, right) = (head[..head.size - 1], tail[min(1, tail.size)..])
+    } else if head.is_empty() or is_opened or is_closed {
+      return "{head}{tail}"
+    } else if starts_in(tail, is_opening) or not gap.is_blank() {
+      return "{head} {right}"
+    } else {
+      return "{left}{right}"
+    }
+  }
+}
+
+fn tidied(text: Str) -> Text { Name.of(text)?.written else "" }
+
+fn has_at(text: Str, at: Int, word: Str) -> Bool {
+  text.slice(at, at + word.size) is some(found) and found.equals_no_case_ascii(word)
+}
+
+fn starts_in(text: Str, kind: fn(Char) -> Bool) -> Bool {
+  var rest = text
+  rest.next_char() is some(c) and kind(c)
+}
+
+fn ends_in(text: Str, kind: fn(Char) -> Bool) -> Bool {
+  var rest = text
+  rest.next_back() is some(c) and kind(c)
+}
+
+fn is_opening(c: Char) -> Bool { c is '(' | '[' | '{' }
+fn is_closing(c: Char) -> Bool { c is ')' | ']' | '}' }
+fn is_bracket(c: Char) -> Bool { is_opening(c) or is_closing(c) }
+fn is_dash(c: Char) -> Bool { c is '-' | '–' | '—' }
+fn can_hang(c: Char) -> Bool { c.is_space() or is_dash(c) or c == ',' }
