@@ -85,3 +85,54 @@ test "words that only look like a marker stay whole" {
   expect tab.texts(css(".version small")) == ["3:00 · {artist}"]
   expect not tab.screen().contains("as one artist")
 }
+
+// The names that the form, or else the answer, says count as one artist.
+fn warned_of(tab: BrowserTab, place: Str) -> List<Text> {
+  tab.texts(css("{place} .warning")).map(text => "{text.cut_text(" counts as one artist.").0}")
+}
+
+test "an import lists each name that may be several, and so does the answer until it's parted" {
+  tab = open_tab("/")
+  import_tracks(tab, [
+    ("One", "Salt & Vinegar"),
+    ("Two", "Ann Lake & Mara Voss"),
+    ("Three", "Ann Lake,Mara Voss"),
+    ("Four", "Ann Lake/Mara Voss"),
+    ("Five", "Salt & Vinegar"),
+  ])
+  expect tab.is_visible("Added 5 tracks.")
+  expect tab.has_text(css(".toasts"), "Added 4 names that may be several artists.")
+  expect tab.texts(css(".doubtful li"))
+    == ["Salt & Vinegar", "Ann Lake & Mara Voss", "Ann Lake,Mara Voss", "Ann Lake/Mara Voss"]
+
+  tab.reload()
+  ask(tab, "two")
+  expect answer(tab)[0] == "Play it now"
+  expect warned_of(tab, ".answer") == ["“Ann Lake & Mara Voss”"]
+
+  tab.click(role(:tab, "Library"))
+  tab.type(css(".library input[type=search]"), "two")
+  test_tabs.wait(1s)
+  tab.click("Edit Two (Original)")
+  tab.click(css(".chip-remove"))
+  tab.type("Artists", "Ann Lake,Mara Voss,")
+  tab.click("Save")
+  tab.click(role(:tab, "Requests"))
+  expect tab.is_visible("Queue it for 22:03:00") and warned_of(tab, ".answer").is_empty()
+}
+
+test "the form warns of every such name before it's saved, even one that's still being typed" {
+  tab = open_form(
+    "Tideline (feat. Bo Finch & Mara Voss)",
+    each("Salt & Vinegar,", "Salt & Vinegar"),
+  )
+  expect warned_of(tab, "dialog") == ["“Salt & Vinegar”", "“Bo Finch & Mara Voss”"]
+  tab.click("Save")
+  expect warned_of(tab, ".answer") == ["“Salt & Vinegar”", "“Bo Finch & Mara Voss”"]
+}
+
+test "artists that were entered separately get no warning" {
+  tab = steps.open_with("afterglow")
+  expect answer(tab)[0] == "Play it after “Last Orders”"
+  expect tab.is_visible("Queue it for 22:09:28") and warned_of(tab, ".answer").is_empty()
+}
