@@ -136,3 +136,56 @@ test "artists that were entered separately get no warning" {
   expect answer(tab)[0] == "Play it after “Last Orders”"
   expect tab.is_visible("Queue it for 22:09:28") and warned_of(tab, ".answer").is_empty()
 }
+
+table Joint   | written: Str | is_doubtful: Bool {
+  ampersand   | " & "        | true
+  word_and    | " AND "      | true
+  times       | " x "        | true
+  word_with   | " with "     | true
+  comma       | ", "         | true
+  tight_comma | ","          | true
+  slash       | "/"          | true
+  plus        | " + "        | true
+  versus      | " vs "       | true
+  versus_stop | " Vs. "      | true
+  space       | " "          | false
+  in_word     | "x and"      | false
+}
+
+type Place = artist | guest_in_name | guest_in_title
+type Credited = List<(Joint, Place)> where it.size <= 4
+
+test "the DJ is told of just the names that may be several, wherever they're credited" (
+  credited: Credited,
+  route: Route,
+) {
+  set_time_limit(120s)
+
+  var title = "Tideline", artists = "Ann Lake", doubtful = List<Text>()
+  for i, (joint, place) in credited {
+    name = "Bo{joint.written}Cy{i}"
+    if joint.is_doubtful { doubtful.push(name) }
+
+    // A comma in the form's Artists field parts two names, so it can only be typed in a title.
+    match if route == :typed and name.has(',') { Place.guest_in_title } else { place } {
+      :artist => artists.add("; {name}")
+      :guest_in_name => artists.add(" ft. {name}")
+      :guest_in_title => title.add(" (feat. {name})")
+    }
+  }
+
+  quoted = doubtful.map(name => "“{name}”").sorted()
+  tab = if route == :typed { open_form(title, artists) } else { open_tab("/") }
+  if route == :typed {
+    expect warned_of(tab, "dialog").sorted() == quoted
+    tab.press_in("Length", "enter")
+  } else {
+    import_tracks(tab, [(title, artists)])
+    expect tab.texts(css(".doubtful li")).sorted() == doubtful.sorted()
+    tab.click(role(:tab, "Requests"))
+    ask(tab, "tideline")
+  }
+
+  expect answer(tab)[0] == "Play it now"
+  expect warned_of(tab, ".answer").sorted() == quoted
+}
