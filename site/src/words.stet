@@ -2,6 +2,7 @@
 import ./rules/advice { Reason, Verdict }
 import ./rules/entries
 import ./rules/limits { Limit, Limits, Rule }
+import ./rules/names { Name }
 import ./rules/requests { Place, Question }
 import ./rules/running_order { Content }
 import ./rules/slots { Play }
@@ -9,6 +10,13 @@ import ./rules/times { Time, length_text, to_the_minute, to_the_second }
 import ./rules/tracks { Subject, Track }
 
 pub fn quoted(track: Track) -> Text { "“{track.title}”" }
+
+pub fn counts_as_one(artist: Name) -> Text { "“{artist}” counts as one artist." }
+
+// For a name in the library that may be several artists.
+pub fn doubt(artist: Name) -> Text {
+  "{counts_as_one(artist)} If it's several, edit the track in the Library to part them."
+}
 
 // The name of a subject that this track counts toward.
 pub fn subject_name(track: Track, subject: Subject) -> Text {

@@ -19,7 +19,20 @@ pub fn Credits.of(title: Str, typed: [Text]) -> Credits {
 
 // Whether a name might be several artists, as "Ann & Bo" might. Only a person can tell.
 pub fn may_be_several(artist: Str) -> Bool {
-  [" & ", " and ", " x ", " with ", ", "].any(joint => artist.lower_ascii().contains(joint))
+  lower = artist.lower_ascii()
+  joints.any(joint => lower.contains(joint))
+}
+
+const joints: List<Text> = [" & ", " and ", " x ", " with ", " + ", " vs ", " vs. ", ",", "/"]
+
+// The names that may be several, each of them once.
+pub fn doubtful(artists: [Name]) -> List<Name> {
+  var found = List<Name>(), keys = Set<Text>()
+  for artist in artists {
+    if may_be_several(artist.written) and keys.add(artist.key) { found.push(artist) }
+  }
+
+  found
 }
 
 const markers: List<Text> = ["feat.", "ft.", "featuring"]

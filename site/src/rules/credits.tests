@@ -1,3 +1,5 @@
+import ./fixtures
+
 // The title, and then each artist.
 fn reading(title: Str, artist: Str) -> Text {
   found = Credits.of(title, [artist])
@@ -61,4 +63,9 @@ test "a title can have a bare marker between its words" {
 
 test "the README's ways round a misreading work" {
   expect reading("6 Ft Deep", "Ann; Sunn O)))") == "6 Ft Deep | Ann | Sunn O)))"
+}
+
+test "a name that may be several is given once, however it's spelled" {
+  artists = ["Salt & Static", "Sandy", "AC/DC", "salt and static"].map(it => fixtures.name(it))
+  expect doubtful(artists).map(name => copy name.written) == ["Salt & Static", "AC/DC"]
 }

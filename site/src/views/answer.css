@@ -35,6 +35,7 @@ li small { display: inline-block; color: var(--muted-foreground); font-variant-n
 li p { color: var(--muted-foreground); line-height: 1.35 }
 .all-clear ul { gap: .2rem }
 
+.alert { font-size: .88rem; overflow-wrap: anywhere }
 .hint { padding: .5rem .7rem; border-radius: var(--radius); background: var(--desk); font-size: .88rem }
 
 footer { display: flex; flex-wrap: wrap; gap: .5rem; margin-top: auto }

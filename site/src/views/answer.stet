@@ -1,6 +1,7 @@
 // Tells the DJ what to do with the request, and why.
 import icons { Icon }
 import ../rules/advice { Reason, Verdict }
+import ../rules/credits
 import ../rules/requests { Obstacle, Question }
 import ../rules/times { to_the_second }
 import ../state/desk
@@ -17,6 +18,9 @@ pub view Answer() {
         <p class="timing">{words.timing(verdict, question)}</p>
         if verdict.place() is some(place) { <p class="effect">{words.effect(question, place)}</p> }
       </header>
+      for name in credits.doubtful(question.request.track.artists) key name.key {
+        <p class="alert warning">{words.doubt(name)}</p>
+      }
       <Reasons question={question} verdict={verdict}/>
       <UnlockHint/>
       <Decision verdict={verdict}/>

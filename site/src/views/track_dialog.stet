@@ -1,11 +1,12 @@
 // The form for adding a track to the library, or correcting one.
 import widgets/combobox { Option }
 import widgets/dialog
-import ../rules/credits
+import ../rules/credits { Credits }
 import ../rules/entries { Entry }
 import ../rules/tracks { Track }
 import ../state/editing
 import ../state/shelf
+import ../words
 
 // `id` is that of the track to correct, or none for a new one.
 pub view TrackDialog(initial: Entry, id: Int?, on.save: Track, on.close) {
@@ -39,7 +40,7 @@ pub view TrackDialog(initial: Entry, id: Int?, on.save: Track, on.close) {
     <form on.submit={save()} on.input={@problem = ""}>
       <h2>{@title}</h2>
       <label>"Title" <input autofocus autocomplete="off" value={edit @entry.title}/></label>
-      <Artists names={edit @entry.artists}/>
+      <Artists names={edit @entry.artists} title={@entry.title}/>
       <label>
         "Album"
         <input autocomplete="off" value={edit @entry.album}/>
@@ -65,11 +66,13 @@ pub view TrackDialog(initial: Entry, id: Int?, on.save: Track, on.close) {
   </dialog.AlertDialog>
 }
 
-view Artists(edit names: List<Text>) {
+view Artists(edit names: List<Text>, title: Str) {
   var typed = ""
 
   live known = shelf.library.artists(@typed, 6).map(name => option(name))
-  live doubtful = @names.first_where(name => credits.may_be_several(name))
+
+  // What's still being typed is saved too, so it can't wait for its comma to be warned of.
+  live doubtful = credits.doubtful(Credits.of(title, @names + [@typed]).artists)
 
   <div class="field">
     <label for="artists">"Artists"</label>
@@ -82,11 +85,12 @@ view Artists(edit names: List<Text>) {
       on.search={@typed = value}
       on.change={@names = value.map(it => copy it.label)}
     />
-    if @doubtful is some(name) {
+    for name in @doubtful key name.key {
       <small class="warning">
-        "“{name}” counts as one artist. If it's several, enter them one at a time."
+        "{words.counts_as_one(name)} If it's several, enter them one at a time."
       </small>
-    } else {
+    }
+    if @doubtful.is_empty() {
       <small>"Put a comma after each. The song counts toward all of them."</small>
     }
   </div>

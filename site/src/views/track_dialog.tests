@@ -64,3 +64,14 @@ test "another version needs a name of its own" {
   expect tab.texts(css(".version b")) == ["Original", "Extended mix", "Demo"]
   expect tab.is_checked(role(:radio, "Demo"))
 }
+
+test "a warning goes when its name does" {
+  tab = open_tab("/")
+  tab.click("Add a new song")
+  tab.type("Artists", "Salt & Static")
+  expect tab.count(css("dialog .warning")) == 1
+  tab.press_in("Artists", "enter")
+  expect tab.count(css("dialog .warning")) == 1
+  tab.click(css(".chip-remove"))
+  expect tab.count(css("dialog .warning")) == 0
+}
