@@ -153,16 +153,14 @@ table Joint   | written: Str | is_doubtful: Bool {
 }
 
 type Place = artist | guest_in_name | guest_in_title
-type Credited = List<(Joint, Place)> where it.size <= 4
 
-test "the DJ is told of just the names that may be several, wherever they're credited" (
-  credited: Credited,
-  route: Route,
-) {
+test "the DJ is told of just the names that may be several, wherever they're credited" {
   set_time_limit(120s)
 
+  place = each(Place.artist, Place.guest_in_name, Place.guest_in_title)
+  route = each(Route.typed, Route.imported)
   var title = "Tideline", artists = "Ann Lake", doubtful = List<Text>()
-  for i, (joint, place) in credited {
+  for i, joint in Joint.all {
     name = "Bo{joint.written}Cy{i}"
     if joint.is_doubtful { doubtful.push(name) }
 

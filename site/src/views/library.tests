@@ -79,3 +79,33 @@ test "a sheet with one bad row imports nothing" {
   expect tab.has_text(css(".toasts"), "Nothing was imported. Line 3: Give the length")
   expect not tab.texts(css(".library .title b")).has("Good")
 }
+
+test "hundreds of names that may be several are all listed, with one warning" {
+  tab = open_library("")
+  names = List.filled_by(300, i => "Ann & Bo {i}")
+  rows = names.map(name => "New,{name},3:00,no\n")
+  import_file(tab, "title,artists,length,explicit\n{rows.join("")}")
+  expect tab.texts(css(".doubtful li")) == names
+  expect tab.count(css(".toast[data-kind=warning]")) == 1
+  expect tab.has_text(css(".toasts"), "Added 300 names that may be several artists.")
+}
+
+test "imported names stay listed until they're corrected or hidden, and skipped rows add none" {
+  tab = open_library("new")
+  header = "title,artists,length,explicit\n"
+  import_file(tab, "{header}New 1,Ann & Bo,3:00,no")
+  import_file(tab, "{header}New 2,Cy/Di,3:00,no\nHeron,Wren Adeyemi; Ed & Flo,3:29,no")
+  tab.click(role(:tab, "Requests"))
+  tab.click(role(:tab, "Library"))
+  expect tab.texts(css(".doubtful li")) == ["Ann & Bo", "Cy/Di"]
+
+  tab.type(css(".library input[type=search]"), "new")
+  test_tabs.wait(1s)
+  tab.click("Edit New 1 (Original)")
+  tab.click(css(".chip-remove"))
+  tab.type("Artists", "Ann,Bo,")
+  tab.click("Save")
+  expect tab.texts(css(".doubtful li")) == ["Cy/Di"]
+  tab.click("Hide the list")
+  expect tab.count(css(".doubtful")) == 0
+}

@@ -6,7 +6,13 @@ import widgets/dialog
 import widgets/toasts
 import ../rules/credits
 import ../rules/entries
+import ../rules/names { Name }
+import ../rules/tracks { Track }
 import ../state/shelf
+import ../words
+
+// The ids of the imported tracks whose names are listed, until the DJ hides the list.
+var unchecked = Set<Int>()
 
 pub view FileButtons() {
   <uploads.FileButton
@@ -40,13 +46,41 @@ action import_sheet(file: File) {
 
   toasts.show(news, kind: :success)
 
-  for artist in added.flat_map(track => copy track.artists) {
-    if credits.may_be_several(artist.written) {
-      warning =
-        "“{artist}” counts as one artist. Wherever a name is several, edit the track to part them."
-      return toasts.show(warning, kind: :warning, duration: 0s)
-    }
+  names = doubtful_in(added)
+  if names.is_empty() { return }
+  for track in added { _ = @unchecked.add(track.id) }
+
+  count = names.size.with_noun("name", "names")
+  detail = if names.size == 1 {
+    words.doubt(names[0])
+  } else {
+    "Each counts as one. They're listed at the top of the Library."
   }
+
+  toasts.show("Added {count} that may be several artists. {detail}", kind: :warning, duration: 0s)
+}
+
+fn doubtful_in(tracks: [Track]) -> List<Name> {
+  credits.doubtful(tracks.flat_map(track => copy track.artists))
+}
+
+// The imported names that may be several. One leaves the list when its tracks have been corrected.
+pub view DoubtfulNames() {
+  live names = doubtful_in(shelf.library.tracks.filter(track => @unchecked.has(track.id)))
+
+  if @names.is_empty() { return }
+  <section class="doubtful alert warning" aria-labelledby="doubtful-heading">
+    <header>
+      <b id="doubtful-heading">
+        "{@names.size.with_noun("imported name", "imported names")} may be several artists"
+      </b>
+      <button class="ghost small" on.click={@unchecked.clear()}>"Hide the list"</button>
+    </header>
+    <p>"Each counts as one artist. Wherever a name is several, edit the track to part them."</p>
+    <ul tabindex="0" aria-labelledby="doubtful-heading">
+      for name in @names key name.key { <li>"{name}"</li> }
+    </ul>
+  </section>
 }
 
 fn refuse(reason: Str) {
