@@ -1,6 +1,9 @@
 // Credits as they come from file tags, typed or imported into the sample show. Mara Voss aired at
 // 21:03:00 and 21:22:00, so she can't air again before 22:03:00.
+import json
 import test_tabs { BrowserTab, css, open_tab, role }
+import ./rules/fixtures
+import ./rules/tracks { Track }
 import ./steps { answer, ask, import_file }
 
 with test_tabs
@@ -186,4 +189,44 @@ test "the DJ is told of just the names that may be several, wherever they're cre
 
   expect answer(tab)[0] == "Play it now"
   expect warned_of(tab, ".answer").sorted() == quoted
+}
+
+// A library with one track that's saved just as it's given here.
+fn open_saved(title: Str, artist: Str) -> BrowserTab {
+  track = Track { ..fixtures.track(title, artist), id: 100, version: "Original" }
+  tab = test_tabs.open_blank_tab()
+  tab.store(:local, "library", "\{\"tracks\":{json.encode([track])},\"next_id\":101}")
+  tab.visit("/")
+  tab
+}
+
+test "a saved track stays as it is until it's edited" {
+  tab = open_saved("Tideline feat. Mara Voss", "Ann Lake")
+  ask(tab, "tideline")
+  expect tab.value("Which song?") == "Tideline feat. Mara Voss" and answer(tab)[0] == "Play it now"
+  tab.click(role(:tab, "Library"))
+  tab.click("Edit Tideline feat. Mara Voss (Original)")
+  tab.click("Save")
+  expect tab.texts(css(".library .title b")) == ["Tideline"]
+  tab.click(role(:tab, "Requests"))
+  expect tab.is_visible("Queue it for 22:03:00")
+}
+
+test "a saved name that may be several is warned of when it's queued from the library" {
+  tab = open_saved("Tideline", "Ann Lake/Mara Voss")
+  tab.click(role(:tab, "Library"))
+  tab.click("Queue Tideline (Original)")
+  expect tab.has_text(css(".toasts"), "“Tideline” goes on at 22:44:44.")
+  expect tab.has_text(css(".toasts"), "“Ann Lake/Mara Voss” counts as one artist.")
+}
+
+test "a saved name that may be several is warned of when it's logged" {
+  tab = open_saved("Tideline", "Ann Lake/Mara Voss")
+  tab.click("11 songs have aired")
+  tab.click("Log a song that aired")
+  tab.type("Track", "tideline")
+  tab.press("enter")
+  tab.type("Started at", "20:45:00")
+  tab.click("Log it")
+  expect tab.has_text(css(".toasts"), "“Ann Lake/Mara Voss” counts as one artist.")
 }
