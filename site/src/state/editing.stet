@@ -1,5 +1,6 @@
 // Makes an edit by hand, and tells the DJ if it was refused or has left a song in breach.
 import widgets/toasts
+import ../rules/credits
 import ../rules/edits { Edit }
 import ../rules/requests { Question, Request }
 import ../rules/slots { Play }
@@ -23,6 +24,7 @@ pub fn apply(change: Edit) {
 pub fn try_to_apply(change: Edit) fails edits.Refusal {
   known = @in_breach.map(play => play.id)
   studio.apply(change)
+  if change is :log(track, _) { warn_of_names(track) }
   for play in @in_breach {
     if not known.has(play.id) {
       toasts.show("That puts {words.quoted(play.track)} in breach.", kind: :warning)
@@ -57,4 +59,10 @@ pub fn queue_last(track: Track) {
   }
 
   toasts.show("{words.quoted(track)} goes on at {to_the_second(place.start)}.", kind: :success)
+  warn_of_names(track)
+}
+
+// A request's answer says this, but a track can also get into the show without one.
+fn warn_of_names(track: Track) {
+  for name in credits.doubtful(track.artists) { toasts.show(words.doubt(name), kind: :warning) }
 }
