@@ -1,94 +1,264 @@
 // The search is compared with a slow, plain model that shares none of its code. Its times are
 // seconds from 21:00. Everything else is in whole minutes, so an answer can only be on a minute, or
 // one second past it if that pushes a queued song over the news.
+import random
 import ./fixtures { at, show_of, track }
-import ./limits { Limit, Limits, usual_limits }
+import ./limits { CleanHours, Limit, Limits, usual_limits }
 import ./requests { Request }
 import ./tracks { Track }
 import ./shows
 
 type Act = ann | bo | cy | di
+type Record = shore | sampler
 type Minutes = Int where 1 <= it <= 12
 type Wait = Int where 0 <= it <= 9
-data Song { lead: Act, guest: Act?, minutes: Minutes }
+
+data Song {
+  title: Int,
+  lead: Act,
+  guest: Act?,
+  record: Record? = none,
+  is_explicit: Bool = false,
+  minutes: Minutes,
+}
+
 data Aired { song: Song, start: Int }
 
-const window_minutes = 25
-const allowed = 2
+// The model reads only the numbers in the limits.
+data Case { log: List<Aired>, song: Song, now: Int, can_move_queue: Bool, limits: Limits }
+
 const show_end = 7200
+const news_start = 3600
+const news_end = 3780
 
 fn Aired.end(self) -> Int { @start + @song.minutes * 60 }
 
-fn credits(song: Song, act: Act) -> Bool { song.lead == act or song.guest == act }
+// What a limit is kept for.
+type Count = song(title: Int, lead: Act) | act(Act) | record(Record) | explicit
 
-fn is_legal(log: [Aired]) -> Bool {
+fn counts_of(song: Song) -> List<Count> {
+  var found: List<Count> = [:song(song.title, song.lead), :act(song.lead)]
+  if song.guest is some(act) { found.push(:act(act)) }
+  if song.record is some(record) { found.push(:record(record)) }
+  if song.is_explicit { found.push(:explicit) }
+  found
+}
+
+fn limit_for(count: Count, limits: Limits) -> Limit {
+  match count {
+    :song(_, _) => limits.song
+    :act(_) => limits.artist
+    :record(_) => limits.album
+    :explicit => limits.explicit
+  }
+}
+
+fn plays_between(log: [Aired], count: Count, from: Int, until: Int) -> Int {
+  log.count(it => from <= it.start < until and counts_of(it.song).has(count))
+}
+
+// Goes round the clock from when the clean hours begin, a minute at a time.
+fn is_rude(aired: Aired, limits: Limits) -> Bool {
+  if not aired.song.is_explicit { return false }
+  hours = limits.clean_hours else return false
+  var minute: Int = hours.from
+  loop {
+    if aired.start < minute - 21 * 3600 + 60 and minute - 21 * 3600 < aired.end() { return true }
+    minute = (minute + 60) % 86_400
+    if minute == hours.until { return false }
+  }
+}
+
+// An audit of the whole log, with a window that opens at each song.
+fn is_legal(log: [Aired], limits: Limits) -> Bool {
   for first in log {
-    window = log.filter(it => first.start <= it.start < first.start + window_minutes * 60)
-    if Act.all.any(act => window.count(it => credits(it.song, act)) > allowed) { return false }
+    for count in counts_of(first.song) {
+      limit = limit_for(count, limits)
+      if plays_between(log, count, first.start, first.start + limit.minutes * 60) > limit.plays {
+        return false
+      }
+    }
   }
 
-  log.all(it => it.end() <= show_end)
+  not log.any(it => is_rude(it, limits))
+}
+
+// How far a song is over each of its limits, and then 1 if it's in the clean hours.
+fn excesses(aired: Aired, log: [Aired], limits: Limits) -> List<Int> {
+  over = counts_of(aired.song).map(count => {
+    limit = limit_for(count, limits)
+    from = aired.start + 1 - limit.minutes * 60
+    max(0, plays_between(log, count, from, aired.start + 1) - limit.plays)
+  })
+
+  over + [if is_rude(aired, limits) { 1 } else { 0 }]
+}
+
+// For a log that the DJ has already left in breach. The request is at `position` in `tried`.
+fn is_no_worse(log: [Aired], tried: [Aired], position: Int, limits: Limits) -> Bool {
+  if excesses(tried[position], tried, limits).sum() > 0 { return false }
+  for i, was in log {
+    before = excesses(was, log, limits)
+    for k, excess in excesses(tried[if i < position { i } else { i + 1 }], tried, limits) {
+      if excess > before[k] { return false }
+    }
+  }
+
+  true
 }
 
 // Puts the song after the others, no sooner than `from`.
 fn appended(log: [Aired], song: Song, from: Int) -> List<Aired> {
   var next = Aired { song, start: max(from, log.last().map(it => it.end()) else 0) }
-  if next.start < 3780 and next.end() > 3600 { next.start = 3780 }
+  if next.start < news_end and next.end() > news_start { next.start = news_end }
   log + [next]
 }
 
-fn plain_earliest(log: [Aired], song: Song, now: Int, can_move: Bool) -> Int? {
+// The request's start, and the log with it in.
+fn plain_earliest(case: Case) -> (Int, List<Aired>)? {
+  (log, now, limits) = (case.log, case.now, case.limits)
+  was_legal = is_legal(log, limits)
   for start in now..show_end {
     if start % 60 > 1 { continue }
-    var tried = appended(log.filter(it => it.start < start or it.start <= now), song, start)
+    var tried = appended(log.filter(it => it.start < start or it.start <= now), case.song, start)
     position = tried.size - 1
     if tried[position].start != start { continue }
     for it in log[position..] { tried = appended(tried, it.song, it.start) }
-    if is_legal(tried) and (can_move or tried[position + 1..] == log[position..]) { return start }
+    if tried.any(it => it.end() > show_end) { continue }
+    if not case.can_move_queue and tried[position + 1..] != log[position..] { continue }
+    works = if was_legal {
+      is_legal(tried, limits)
+    } else {
+      is_no_worse(log, tried, position, limits)
+    }
+
+    if works { return (start, tried) }
   }
 
   none
 }
 
-fn as_track(song: Song, title: Str) -> Track {
+// A song that would break a limit is left out, unless the DJ overrules those.
+fn log_of(songs: [(Wait, Song)], limits: Limits, is_overruled: Bool = false) -> List<Aired> {
+  var log = List<Aired>()
+  for (wait, next) in songs {
+    from = log.last().map(it => it.end()) else 0
+    longer = appended(log, next, from + wait * 60)
+    if longer.any(it => it.end() > show_end) { continue }
+    if is_overruled or is_legal(longer, limits) { log = longer }
+  }
+
+  log
+}
+
+fn as_track(song: Song) -> Track {
   guest = if song.guest is some(act) { "+{act.name}" } else { "" }
-  track(title, "{song.lead.name}{guest}", seconds: song.minutes * 60)
+  track(
+    "Song {song.title}",
+    "{song.lead.name}{guest}",
+    seconds: song.minutes * 60,
+    album: song.record.map(it => "{it.name}") else "",
+    is_explicit: song.is_explicit,
+  )
+}
+
+fn show_of_log(log: [Aired]) -> shows.Show {
+  plays =
+    log.map(it => Play { id: it.start, track: as_track(it.song), start: at("21:00") + it.start })
+  show_of([]).with_plays(plays) catch _ { panic("the log overruns") }
+}
+
+fn expect_agreement(case: Case) {
+  question = Question {
+    request: Request { track: as_track(case.song), can_move_queue: case.can_move_queue },
+    show: show_of_log(case.log),
+    limits: case.limits,
+    now: at("21:00") + case.now,
+  }
+
+  found = question.earliest(question.now)
+  (start, log) = plain_earliest(case) else {
+    expect found is none
+    return
+  }
+
+  place = found else panic("the model has a place at {start}")
+  expect place.start - at("21:00") == start
+  expect place.show.plays.map(play => (play.start - at("21:00"), copy play.track))
+    == log.map(it => (it.start, as_track(it.song)))
 }
 
 type Now = Int where 0 <= it <= 119
+data Billing { lead: Act, guest: Act?, minutes: Minutes }
 
-test "the search agrees with a plain model" (
-  songs: [(Wait, Song)],
-  song: Song,
+fn Billing.song(self, title: Int) -> Song {
+  Song { title, lead: @lead, guest: @guest, minutes: @minutes }
+}
+
+test "the search agrees with a plain model of the artist limit" (
+  songs: [(Wait, Billing)],
+  song: Billing,
   now: Now,
   can_move_queue: Bool,
 ) {
   set_time_limit(120s)
 
-  var log = List<Aired>()
-  for (wait, next) in songs {
-    from = log.last().map(it => it.end()) else 0
-    longer = appended(log, next, from + wait * 60)
-    if is_legal(longer) { log = longer }
-  }
-
-  question = Question {
-    request: Request { track: as_track(song, "Request"), can_move_queue },
-    show: show_of_log(log),
-    limits: Limits { ..usual_limits, artist: Limit { plays: allowed, minutes: window_minutes } },
-    now: at("21:00") + now * 60,
-  }
-
-  expect question.earliest(question.now)?.start
-    == plain_earliest(log, song, now * 60, can_move_queue).map(start => at("21:00") + start)
+  limits = Limits { ..usual_limits, artist: Limit { plays: 2, minutes: 25 } }
+  log = log_of(List.filled_by(songs.size, i => (songs[i].0, songs[i].1.song(i))), limits)
+  expect_agreement(Case { log, song: song.song(-1), now: now * 60, can_move_queue, limits })
 }
 
-fn show_of_log(log: [Aired]) -> shows.Show {
-  plays = log.map(it => Play {
-    id: it.start,
-    track: as_track(it.song, "Song {it.start}"),
-    start: at("21:00") + it.start,
-  })
+fn drawn_song(edit dice: random.Rng) -> Song {
+  Song {
+    title: dice.below(3),
+    lead: Act.all[dice.below(4)],
+    guest: Act.all.get(dice.below(10)),
+    record: Record.all.get(dice.below(4)),
+    is_explicit: dice.below(3) == 0,
+    minutes: 1 + dice.below(8),
+  }
+}
 
-  show_of([]).with_plays(plays) catch _ { panic("the log overruns") }
+fn drawn_limit(edit dice: random.Rng) -> Limit {
+  Limit {
+    plays: if dice.below(25) == 0 { 0 } else { 1 + dice.below(3) },
+    minutes: 1 + dice.below(50),
+  }
+}
+
+// These begin and end in or near the show, and half of them run round the clock.
+fn drawn_clean_hours(edit dice: random.Rng) -> CleanHours? {
+  if dice.below(3) == 0 { return none }
+  CleanHours { from: at("20:50") + dice.below(140) * 60, until: at("20:50") + dice.below(140) * 60 }
+}
+
+// A generated list is mostly short, and a limit only bites in a busy show. So these go by a seed.
+test "the search agrees with a plain model of every limit, even in a show that's in breach" (
+  seed: u64,
+) {
+  set_time_limit(120s)
+
+  var dice = random.new(seed)
+  for _ in 0..5 {
+    limits = Limits {
+      song: drawn_limit(edit dice),
+      artist: drawn_limit(edit dice),
+      album: drawn_limit(edit dice),
+      explicit: drawn_limit(edit dice),
+      clean_hours: drawn_clean_hours(edit dice),
+    }
+
+    var songs = List<(Wait, Song)>()
+    for _ in 0..dice.below(30) {
+      songs.push((max(0, dice.below(20) - 10), drawn_song(edit dice)))
+    }
+
+    expect_agreement(Case {
+      log: log_of(songs, limits, is_overruled: dice.below(3) == 0),
+      song: drawn_song(edit dice),
+      now: dice.below(120) * 60,
+      can_move_queue: dice.below(3) > 0,
+      limits,
+    })
+  }
 }
