@@ -30,8 +30,54 @@ pub fn start_for(of_day: Int, seconds: Length, now: Time) -> Time {
   if last + seconds > now { last } else { last + day }
 }
 
+// An hour's `number` counts from the start of 1970.
+spec fn is_the_news(fixed: Announcement, format: Format, number: Int) -> Bool {
+  fixed.is_news and fixed.start == number * 3600 and fixed.seconds == format.news_seconds
+}
+
+spec fn is_the_spot(fixed: Announcement, spot: Spot, number: Int) -> Bool {
+  not fixed.is_news
+    and fixed.name == spot.name
+    and fixed.start == number * 3600 + spot.minutes_past * 60
+    and fixed.seconds == spot.seconds
+}
+
+// Whether all of an hour's announcements that are due between these times are there.
+spec fn has_hour(all: [Announcement], format: Format, number: Int, start: Int, end: Int) -> Bool {
+  (if start <= number * 3600 < end {
+    any fixed in all { is_the_news(fixed, format, number) }
+  })
+    and every spot in format.spots {
+      if start <= number * 3600 + spot.minutes_past * 60 < end {
+        any fixed in all { is_the_spot(fixed, spot, number) }
+      }
+    }
+}
+
+spec fn is_in_format(fixed: Announcement, format: Format) -> Bool {
+  is_the_news(fixed, format, fixed.start / 3600)
+    or any spot in format.spots { is_the_spot(fixed, spot, fixed.start / 3600) }
+}
+
 // `aired` is what went out before, which the limits go on counting.
 pub fn new_show(format: Format, start: Time, aired: [Play]) -> Show fails Problem {
+  // It runs when it was asked to, and its log has what aired, just as that was.
+  claim if succeeds {
+    result.start == start and result.end == start + format.seconds and result.plays == aired
+  }
+
+  // No hour in the show is without its news, or any of its other announcements.
+  claim if succeeds {
+    every number: Int {
+      has_hour(result.announcements, format, number, result.start, result.end)
+    }
+  }
+
+  // Nothing else is fixed, and so there's no news off the hour.
+  claim if succeeds {
+    every fixed in result.announcements { is_in_format(fixed, format) }
+  }
+
   end: Time = start + format.seconds
   announcements = hourly(format, start, end)
   if announcements.any(fixed => fixed.start < start or fixed.end() > end) { fail Problem.cuts_in }
@@ -44,8 +90,17 @@ pub fn new_show(format: Format, start: Time, aired: [Play]) -> Show fails Proble
 
 // Every announcement that has a second between these times, in order.
 fn hourly(format: Format, start: Time, end: Time) -> List<Announcement> {
+  claim every number: Int { has_hour(result, format, number, start, end) }
+  claim every fixed in result { is_in_format(fixed, format) }
+
   var found = List<Announcement>()
   for number in start / hour - 1..=end / hour {
+    invariant every done: Int {
+      if done < number { has_hour(found, format, done, start, end) }
+    }
+
+    invariant every fixed in found { is_in_format(fixed, format) }
+
     top = number * hour
     found.push(Announcement {
       name: "News",
@@ -54,7 +109,17 @@ fn hourly(format: Format, start: Time, end: Time) -> List<Announcement> {
       is_news: true,
     })
 
-    for spot in format.spots {
+    for i, spot in format.spots {
+      invariant every done: Int {
+        if done < number { has_hour(found, format, done, start, end) }
+      }
+
+      invariant every fixed in found { is_in_format(fixed, format) }
+      invariant any fixed in found { is_the_news(fixed, format, number) }
+      invariant every k in 0..i {
+        any fixed in found { is_the_spot(fixed, format.spots[k], number) }
+      }
+
       found.push(Announcement {
         name: spot.name,
         start: top + spot.minutes_past * minute,
@@ -71,6 +136,18 @@ fn hourly(format: Format, start: Time, end: Time) -> List<Announcement> {
 // The songs of the last day, which is the longest that a limit can look back. `shift` is added to
 // their times, for when the clocks have changed since that show began.
 pub fn carried_over(show: Show, now: Time, shift: Int) -> List<Play> {
-  show.started_between(max(now - day, 0), now)
-    .map(play => Play { ..copy play, start: play.start + shift })
+  // No limit forgets a song because a new show has begun, and no song that was only queued counts.
+  claim every play in show.plays {
+    if play.start <= now < play.start + 1440 * 60 {
+      result.any(kept => kept.track == play.track and kept.start == play.start + shift)
+    }
+  }
+
+  claim every kept in result {
+    show.plays.any(
+      play => play.start <= now and kept.track == play.track and kept.start == play.start + shift
+    )
+  }
+
+  show.started_between(now - day, now).map(play => Play { ..copy play, start: play.start + shift })
 }

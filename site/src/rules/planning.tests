@@ -22,6 +22,43 @@ test "no hour of any show is without its news" (format: Format, minutes: MinuteO
     == List.filled_by(72, i => i * hour).filter(top => show.start <= top < show.end)
 }
 
+type Brief = Int where 1 <= it <= 20
+type HalfHours = Int where 1 <= it <= 12
+
+// The claims say nothing of a show that's refused, so this goes through one a minute at a time.
+test "a show is refused only if two announcements would meet, or it would cut one in two" (
+  news: Brief,
+  spots: [(MinutesPast, Brief)],
+  minutes: MinuteOfDay,
+  half_hours: HalfHours,
+) {
+  format = Format {
+    seconds: half_hours * 1800,
+    news_seconds: news * 60,
+    spots: spots.map(((past, length)) => Spot {
+      name: "Spot",
+      minutes_past: past,
+      seconds: length * 60,
+    }),
+  }
+
+  (first, last) = (minutes, minutes + half_hours * 30)
+  var is_possible = true
+  for now in first..=last {
+    on_air = (spots + [(0, news)]).filter(((past, length)) => (now - past).floor_mod(60) < length)
+    is_halfway = on_air.any(((past, _)) => past != now % 60)
+    if (now < last and on_air.size > 1) or (is_halfway and (now == first or now == last)) {
+      is_possible = false
+    }
+  }
+
+  if is_possible {
+    expect new_show(format, day + minutes * 60, []) succeeds
+  } else {
+    expect new_show(format, day + minutes * 60, []) fails _
+  }
+}
+
 test "a show can't begin or end during an announcement, or have two at once" {
   expect fixed_times(Format {}, "21:02") fails Problem.cuts_in
   expect fixed_times(Format { seconds: 1860 }, "21:30") fails Problem.cuts_in

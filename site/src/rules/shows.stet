@@ -82,7 +82,7 @@ pub fn Show.position_at(self, time: Int) -> Size {
 pub fn Show.queue(self, now: Time) -> [Play] { @plays[@position_at(now + 1)..] }
 
 // The songs that start after one time, and no later than another.
-pub fn Show.started_between(self, after: Time, until: Time) -> List<Play> {
+pub fn Show.started_between(self, after: Int, until: Time) -> List<Play> {
   @plays.filter(play => after < play.start <= until)
 }
 
