@@ -43,6 +43,36 @@ pub fn breach(track: Track, rule: Rule, limits: Limits) -> Text {
 }
 
 pub fn headline(verdict: Verdict, now: Time) -> Text {
+  claim (result == "Play it now") == (verdict is :play_now(_))
+  claim (result == "Pass it on") == (verdict is :pass_on)
+
+  // If a song is the last thing before the request, that's the song that it names.
+  claim if verdict is :play_later(place) {
+    every play in place.show.plays {
+      if advice.is_last_before(place, now, play.end()) {
+        result == "Play it after “{play.track.title.written}”"
+      }
+    }
+  }
+
+  // Otherwise it names the announcement that's last, or gives a time if there's nothing to follow.
+  claim if verdict is :play_later(place) {
+    every fixed in place.show.announcements {
+      if advice.is_last_before(place, now, fixed.end()) {
+        result
+          == if fixed.is_news {
+            "Play it after the {to_the_minute(fixed.start)} news"
+          } else {
+            "Play it after {fixed.name}"
+          }
+      }
+    }
+  }
+
+  claim if verdict is :play_later(place) and advice.cue(place, now) is none {
+    result == "Play it at {to_the_second(place.start)}"
+  }
+
   match verdict {
     :play_now(_) => "Play it now"
     :play_later(place) => match advice.cue(place, now)?.after {

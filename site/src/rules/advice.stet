@@ -1,10 +1,17 @@
 // What the DJ is told to do with a request, and why it can't go any sooner.
 import ./requests { Obstacle, Place, Question }
 import ./running_order { Content }
+import ./shows { Show }
 import ./slots { Play }
 import ./times { Time }
 
 pub type Verdict = play_now(Place) | play_later(Place) | pass_on
+
+// Whether `start` is this very second of the show, or else the end of the song that's on air.
+spec fn is_next(show: Show, now: Time, start: Time) -> Bool {
+  now >= show.start
+    and (start == now or any play in show.plays { play.start <= now and play.end() == start })
+}
 
 // "Now" never cuts off a song. It means that the request is the very next thing. It isn't said
 // during an announcement, where a DJ who took it at its word would talk over the news.
@@ -15,6 +22,27 @@ pub fn verdict(question: Question) -> Verdict {
         if question.allows(start, after) { place.start <= start }
       }
     :pass_on => every start: Time, after: List<Play> { not question.allows(start, after) }
+  }
+
+  claim match result {
+    :play_now(place) => is_next(question.show, question.now, place.start)
+    :play_later(place) => not is_next(question.show, question.now, place.start)
+    :pass_on => true
+  }
+
+  // A DJ who's told "now" cuts off no song, skips none, and talks over no announcement.
+  claim if result is :play_now(place) {
+    (every play in question.show.plays {
+      if play.start <= question.now { play.end() <= place.start } else { play.start >= place.start }
+    })
+      and every fixed in question.show.announcements {
+        fixed.end() <= question.now or fixed.start >= place.start + question.request.track.seconds
+      }
+  }
+
+  // The running order that's shown with the answer has every announcement where it was.
+  claim if result is :play_now(place) | :play_later(place) {
+    place.show.has_frame_of(question.show)
   }
 
   place = question.earliest(question.now) else return :pass_on
@@ -38,10 +66,38 @@ pub fn Verdict.place(self) -> Place? {
 // The song or announcement that a request follows, and the open time between them.
 pub data Cue { after: Content, wait: Int }
 
+// Whether no song or announcement ends after `time` and by the time that the request starts.
+spec fn nothing_ends_after(place: Place, time: Int) -> Bool {
+  (every play in place.show.plays { not (time < play.end() <= place.start) })
+    and every fixed in place.show.announcements { not (time < fixed.end() <= place.start) }
+}
+
+// Whether something that ends then is on air or still to come, and is the last before the request.
+pub spec fn is_last_before(place: Place, now: Time, end: Int) -> Bool {
+  max(now, place.show.start) < end <= place.start and nothing_ends_after(place, end)
+}
+
 // Returns none if nothing that's on air or still to come goes before the request.
 pub fn cue(place: Place, now: Time) -> Cue? {
-  ahead = running_order.lines(place.show).filter(line => now < line.end <= place.start)
-  line = try ahead.last_where(line => line.content is not :open)
+  claim (result is none) == nothing_ends_after(place, max(now, place.show.start))
+  claim if result is some(found) {
+    end = place.start - found.wait
+    is_last_before(place, now, end) and match found.after {
+      :song(play) => place.show.plays.has(play) and play.end() == end
+      :announcement(fixed) => place.show.announcements.has(fixed) and fixed.end() == end
+      :open => false
+    }
+  }
+
+  // A song that's named is the one just before the request in the running order.
+  claim every i, request in place.show.plays {
+    if request.start == place.start and result?.after is some(:song(named)) {
+      i > 0 and named == place.show.plays[i - 1]
+    }
+  }
+
+  line = try running_order.lines(place.show)
+    .last_where(line => now < line.end <= place.start and line.content is not :open)
   Cue { after: line.content, wait: place.start - line.end }
 }
 

@@ -26,16 +26,42 @@ spec fn Line.is_true_of(self, show: Show) -> Bool {
 pub fn lines(show: Show) -> List<Line> {
   claim every line in result { line.is_true_of(show) }
 
+  // No song in the show is left out, and no announcement.
+  claim every play in show.plays {
+    if play.end() > show.start {
+      any line in result { line.content == :song(play) }
+    }
+  }
+
+  claim every fixed in show.announcements {
+    any line in result { line.content == :announcement(fixed) }
+  }
+
   // Each line starts on the second that the one before it ends, and they add up to the whole show.
   claim result.size > 0
     and result[0].start == show.start
     and result[result.size - 1].end == show.end
   claim every i in 1..result.size { result[i].start == result[i - 1].end }
+  claim every later in 0..result.size {
+    every earlier in 0..later { result[earlier].end <= result[later].start }
+  }
+
   claim result.sum(line => line.seconds()) == show.end - show.start
 
   var found = List<Line>(), time: Time = show.start
   while time < show.end {
     invariant time == (found.last()?.end else show.start)
+    invariant every play in show.plays {
+      if show.start < play.end() <= time {
+        any line in found { line.content == :song(play) }
+      }
+    }
+
+    invariant every fixed in show.announcements {
+      if fixed.end() <= time {
+        any line in found { line.content == :announcement(fixed) }
+      }
+    }
 
     line = line_from(show, time)
     time = line.end
@@ -74,6 +100,12 @@ pub data Totals { music: Int = 0, announcements: Int = 0, open: Int = 0 }
 
 pub fn totals(show: Show) -> Totals {
   claim result.music + result.announcements + result.open == show.end - show.start
+
+  // Each is the sum of its own lines, so no second is put under the wrong heading.
+  claim result.music
+    == lines(show).sum(line => if line.content is :song(_) { line.seconds() } else { 0 })
+  claim result.open
+    == lines(show).sum(line => if line.content is :open { line.seconds() } else { 0 })
 
   var spent = Totals {}
   all = lines(show)
