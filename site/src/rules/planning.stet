@@ -61,6 +61,8 @@ spec fn is_in_format(fixed: Announcement, format: Format) -> Bool {
 
 // `aired` is what went out before, which the limits go on counting.
 pub fn new_show(format: Format, start: Time, aired: [Play]) -> Show fails Problem {
+  proved require slots.ids_differ(aired)
+
   // It runs when it was asked to, and its log has what aired, just as that was.
   claim if succeeds {
     result.start == start and result.end == start + format.seconds and result.plays == aired
@@ -136,6 +138,8 @@ fn hourly(format: Format, start: Time, end: Time) -> List<Announcement> {
 // The songs of the last day, which is the longest that a limit can look back. `shift` is added to
 // their times, for when the clocks have changed since that show began.
 pub fn carried_over(show: Show, now: Time, shift: Int) -> List<Play> {
+  claim slots.ids_differ(result)
+
   // No limit forgets a song because a new show has begun, and no song that was only queued counts.
   claim every play in show.plays {
     if play.start <= now < play.start + 1440 * 60 {

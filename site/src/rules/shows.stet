@@ -20,6 +20,8 @@ pub type Show {
   // Nothing overruns the show.
   claim every fixed in @announcements { @start <= fixed.start and fixed.end() <= @end }
   claim every play in @plays { play.end() <= @end }
+  // An edit finds its song by the id, so no two plays share one, and none has the next.
+  claim slots.ids_differ(@plays) and every play in @plays { play.id < @next_id }
 
 pub Show is Json
 
@@ -45,6 +47,7 @@ pub data Overrun { play: Play }
 // The same show with these songs, each pushed later if it has to be. Every change to the songs goes
 // through here, and so none can move an announcement.
 pub fn Show.with_plays(self, wanted: [Play]) -> Show fails Overrun {
+  proved require slots.ids_differ(wanted)
   claim if succeeds {
     result.has_frame_of(self) and slots.is_laid_out(result.plays, wanted, @announcements)
   }

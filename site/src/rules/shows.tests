@@ -39,3 +39,10 @@ test "a saved show whose song runs into the news isn't read" {
   expect json.try_decode<Show>(saved.replace("179", "180")) is not none
   expect json.try_decode<Show>(saved.replace("179", "181")) is none
 }
+
+test "a saved show whose plays share an id, or have the next one, isn't read" {
+  saved = json.encode(show_of([("21:10", track("A", "Ann")), ("21:20", track("B", "Bo"))]))
+  expect json.try_decode<Show>(saved) is not none
+  expect json.try_decode<Show>(saved.replace(`"id":1`, `"id":0`)) is none
+  expect json.try_decode<Show>(saved.replace(`"next_id":2`, `"next_id":1`)) is none
+}

@@ -34,6 +34,12 @@ pub fn plays_are_in_order(plays: [Play]) -> Bool {
   }
 }
 
+pub fn ids_differ(plays: [Play]) -> Bool {
+  every later in 0..plays.size {
+    every earlier in 0..later { plays[earlier].id != plays[later].id }
+  }
+}
+
 // Whether `start` is the first second, from `from` on, at which a song of this length is clear.
 pub spec fn is_first_clear(
   announcements: [Announcement],
