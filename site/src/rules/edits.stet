@@ -24,43 +24,204 @@ pub table Refusal | reason: Str {
   overlaps        | "Something else was on air for part of that time."
 }
 
+// Whether a play is the one that `was`. If that had started it hasn't moved, and otherwise it
+// hasn't been put in the past.
+spec fn is_kept(was: Play, play: Play, now: Time) -> Bool {
+  play == Play { ..was, start: play.start }
+    and if was.start <= now { play.start == was.start } else { play.start >= now }
+}
+
+// Since ids differ, this leaves no room for a song to be added or repeated.
+spec fn is_rearranged(before: [Play], after: [Play], now: Time) -> Bool {
+  after.size == before.size and every was in before {
+    any play in after { is_kept(was, play, now) }
+  }
+}
+
+// Every play of the track has all its new details, except that one which has started took as long
+// as it took.
+pub spec fn is_corrected(before: [Play], after: [Play], now: Time, track: Track) -> Bool {
+  after.size == before.size and every i, was in before {
+    seconds = if was.start <= now { was.track.seconds } else { track.seconds }
+    wanted = if was.track.id == track.id { Track { ..track, seconds } } else { was.track }
+    is_kept(Play { ..was, track: wanted }, after[i], now)
+  }
+}
+
+// The track is in the log at just the time that was given, and nothing else is new.
+spec fn is_logged(show: Show, after: [Play], now: Time, track: Track, start: Time) -> Bool {
+  position = show.position_at(start)
+  after.size == show.plays.size + 1
+    and start <= now
+    and after[position] == Play { id: show.next_id, track, start }
+    and every i, was in show.plays {
+      is_kept(was, after[if i < position { i } else { i + 1 }], now)
+    }
+}
+
+// All that each kind of edit may do to the songs.
+pub spec fn Edit.may_give(self, show: Show, now: Time, after: [Play]) -> Bool {
+  match self {
+    :remove(id) => after == show.plays.filter(play => play.id != id)
+    :close_up(_) | :hold(_) | :move(_, _) => is_rearranged(show.plays, after, now)
+    :correct(track) => is_corrected(show.plays, after, now, track)
+    :log(track, start) => is_logged(show, after, now, track, start)
+  }
+}
+
 pub fn edited(show: Show, now: Time, change: Edit) -> Show fails Refusal {
   // No announcement moves, and nor does the start or the end of the show.
   claim if succeeds { result.has_frame_of(show) }
+  claim if succeeds { change.may_give(show, now, result.plays) }
 
-  wanted = wanted_after(show, now, change)
+  match change {
+    :remove(id) => removed(show, id)
+    :close_up(id) => closed_up(show, now, id)
+    :hold(seconds) => held(show, now, seconds)
+    :move(id, to) => moved(show, now, id, to)
+    :correct(track) => corrected(show, now, track)
+    :log(track, start) => logged(show, now, track, start)
+  }
+}
+
+// `wanted` has the songs as an edit would have them, before any is pushed out of another's way.
+fn laid_out(show: Show, wanted: [Play]) -> Show fails Refusal {
+  proved require slots.ids_differ(wanted)
+
   show.with_plays(wanted) catch _ { fail Refusal.overruns }
 }
 
-// The songs as the edit would have them, before any is pushed out of another's way.
-fn wanted_after(show: Show, now: Time, change: Edit) -> List<Play> fails Refusal {
-  var plays = copy show.plays
-  match change {
-    :remove(id) => plays.retain(play => play.id != id)
-    :close_up(id) => {
-      position = queued_position(plays, now, id)
-      pull_forward(edit plays, position, open_since(show, now, plays[position].start))
-    }
-    :hold(seconds) => {
-      edit next = plays.first_where(play => play.start > now) else fail Refusal.not_queued
-      next.start += seconds
-    }
-    :move(id, to) => move(edit plays, now, id, to)
-    :correct(track) => for edit play in plays {
-      if play.track.id != track.id { continue }
+fn removed(show: Show, id: Int) -> Show fails Refusal {
+  claim succeeds and result.has_frame_of(show)
+  claim succeeds and result.plays == show.plays.filter(play => play.id != id)
 
-      // A song that has started took as long as it took.
-      seconds = if play.start <= now { play.track.seconds } else { track.seconds }
-      play.track = Track { ..track, seconds }
-    }
-    :log(track, start) => {
-      if start > now { fail Refusal.not_yet }
-      if was_in_use(show, now, start, track.seconds) { fail Refusal.overlaps }
-      plays.insert(show.position_at(start), Play { id: show.next_id, track, start })
+  laid_out(show, show.plays.filter(play => play.id != id))
+}
+
+fn closed_up(show: Show, now: Time, id: Int) -> Show fails Refusal {
+  claim if succeeds {
+    result.has_frame_of(show) and is_rearranged(show.plays, result.plays, now)
+  }
+
+  var plays = copy show.plays
+  position = queued_position(plays, now, id)
+  pull_forward(edit plays, position, open_since(show, now, plays[position].start))
+  after = laid_out(show, plays)
+  proof slots.layout_leaves_what_fits(after.plays, plays, show.announcements, position)
+  prove every i, was in show.plays { is_kept(was, after.plays[i], now) }
+  after
+}
+
+fn held(show: Show, now: Time, seconds: times.Length) -> Show fails Refusal {
+  claim if succeeds {
+    result.has_frame_of(show) and is_rearranged(show.plays, result.plays, now)
+  }
+
+  // The next song starts at least that much later, and no song starts sooner.
+  claim if succeeds {
+    every i, was in show.plays {
+      result.plays[i].start >= was.start + if i == show.position_at(now + 1) { seconds } else { 0 }
     }
   }
 
-  plays
+  var plays = copy show.plays
+  edit next = plays.first_where(play => play.start > now) else fail Refusal.not_queued
+  next.start += seconds
+  laid_out(show, plays)
+}
+
+fn moved(show: Show, now: Time, id: Int, to: Beside) -> Show fails Refusal {
+  claim if succeeds {
+    result.has_frame_of(show) and is_rearranged(show.plays, result.plays, now)
+  }
+
+  // The song ends up on the side of the other that it was dropped on.
+  claim if succeeds {
+    any i in 1..result.plays.size {
+      pair = (result.plays[i - 1].id, result.plays[i].id)
+      match to {
+        :before(other) => pair == (id, other)
+        :after(other) => pair == (other, id)
+      }
+    }
+  }
+
+  var plays = copy show.plays
+  from = queued_position(plays, now, id)
+  play = plays.remove(from)
+  if plays.get(from)?.start == play.end() { pull_forward(edit plays, from, play.start) }
+
+  :before(other) | :after(other) = to
+  beside = queued_position(plays, now, other)
+  (position, start) = if to is :before(_) {
+    (beside, plays[beside].start)
+  } else {
+    (beside + 1, plays[beside].end())
+  }
+
+  plays.insert(position, Play { ..play, start })
+  after = laid_out(show, plays)
+  proof slots.layout_leaves_what_fits(
+    after.plays,
+    plays,
+    show.announcements,
+    show.position_at(now + 1),
+  )
+  prove every i, was in show.plays {
+    closed = if i < from { i } else { i - 1 }
+    is_kept(
+      was,
+      after.plays[
+        if i == from { position } else if closed < position { closed } else { closed + 1 }
+      ],
+      now,
+    )
+  }
+
+  after
+}
+
+fn corrected(show: Show, now: Time, track: Track) -> Show fails Refusal {
+  claim if succeeds {
+    result.has_frame_of(show) and is_corrected(show.plays, result.plays, now, track)
+  }
+
+  // Only a new length can be refused, so a missing artist can always be put right.
+  claim if fails {
+    any play in show.plays {
+      play.track.id == track.id and play.start > now and play.track.seconds < track.seconds
+    }
+  }
+
+  laid_out(show, show.plays.map(play => up_to_date(play, now, track)))
+}
+
+fn up_to_date(play: Play, now: Time, track: Track) -> Play {
+  if play.track.id != track.id { return play }
+
+  // A song that has started took as long as it took.
+  seconds = if play.start <= now { play.track.seconds } else { track.seconds }
+  Play { ..play, track: Track { ..track, seconds } }
+}
+
+fn logged(show: Show, now: Time, track: Track, start: Time) -> Show fails Refusal {
+  claim if succeeds {
+    result.has_frame_of(show) and is_logged(show, result.plays, now, track, start)
+  }
+
+  if start > now { fail Refusal.not_yet }
+  if was_in_use(show, now, start, track.seconds) { fail Refusal.overlaps }
+
+  var plays = copy show.plays
+  plays.insert(show.position_at(start), Play { id: show.next_id, track, start })
+  after = laid_out(show, plays)
+  proof slots.layout_leaves_what_fits(
+    after.plays,
+    plays,
+    show.announcements,
+    show.position_at(now + 1) + 1,
+  )
+  after
 }
 
 // A logged song may still be on air and push the queue, but it can't push what has started.
@@ -86,28 +247,17 @@ fn open_since(show: Show, now: Time, time: Time) -> Time {
 
 // Starts the song at this position sooner, with those that follow it back to back.
 fn pull_forward(edit plays: List<Play>, position: Size, start: Time) {
+  claim plays.size == old plays.size
+  claim every i, was in old plays {
+    plays[i] == Play { ..was, start: plays[i].start }
+      and (plays[i].start == was.start or (i >= position and plays[i].start >= start))
+  }
+
   seconds = plays[position].start - start
   var next_start: Int = plays[position].start
   for edit play in plays[position..] {
     if play.start != next_start { return }
     next_start = play.end()
     play.start -= seconds
-  }
-}
-
-fn move(edit plays: List<Play>, now: Time, id: Int, to: Beside) fails Refusal {
-  from = queued_position(plays, now, id)
-  moved = plays.remove(from)
-  if plays.get(from)?.start == moved.end() { pull_forward(edit plays, from, moved.start) }
-
-  match to {
-    :before(other) => {
-      position = queued_position(plays, now, other)
-      plays.insert(position, Play { ..moved, start: plays[position].start })
-    }
-    :after(other) => {
-      position = queued_position(plays, now, other)
-      plays.insert(position + 1, Play { ..moved, start: plays[position].end() })
-    }
   }
 }
