@@ -1,3 +1,4 @@
+import random
 import ./fixtures { at, listing, show_of, track }
 
 // Each song's id is its position.
@@ -22,6 +23,11 @@ test "closing up moves only the songs that run back to back" {
     == ["21:44:00 B", "21:46:00 C", "21:55:00 D"]
   expect after(:close_up(3)).contains("21:54:00 D, 22:03:00 E")
   expect after(:close_up(4)).contains("22:03:00 E")
+}
+
+test "one second of open time is enough to end a run" {
+  show = show_of([("21:10", track("A", "Ann")), ("21:13:01", track("B", "Bo"))])
+  expect listing(edited(show, at("21:05"), :close_up(0))) == ["21:05:00 A", "21:13:01 B"]
 }
 
 test "a hold is taken up by the next open time" {
@@ -77,5 +83,129 @@ test "no rearranging loses a song, or changes one that has started" (
     expect changed.plays[started.size..].all(play => play.start >= now)
     expect changed.plays.map(play => play.id).sorted() == [0, 1, 2, 3, 4, 5]
     show = changed
+  }
+}
+
+// The claims say what an edit may do. This plain model says just where each song lands, and which
+// edits are refused. It shares none of the code.
+fn ending(play: Play) -> Int { play.start + play.track.seconds }
+
+fn meets_news(play: Play) -> Bool { play.start < at("22:03") and ending(play) > at("22:00") }
+
+fn waiting(plays: [Play], now: Time, id: Int) -> Int fails Refusal {
+  for i, play in plays {
+    if play.id == id and play.start > now { return i }
+  }
+
+  fail Refusal.not_queued
+}
+
+// Takes seconds off the song at `first`, and off each that follows it with no gap.
+fn sooner(plays: [Play], first: Int, seconds: Int) -> List<Play> {
+  List.filled_by(plays.size, i => {
+    is_in_run = i >= first and every k in first..i { ending(plays[k]) == plays[k + 1].start }
+    Play { ..plays[i], start: plays[i].start - if is_in_run { seconds } else { 0 } }
+  })
+}
+
+fn plainly_wanted(show: Show, now: Time, change: Edit) -> List<Play> fails Refusal {
+  var plays = copy show.plays
+  match change {
+    :remove(id) => plays.retain(play => play.id != id)
+    :close_up(id) => {
+      i = waiting(plays, now, id)
+      ends = plays.map(play => ending(play)) + [now, at("21:00"), at("22:03")]
+      free = ends.filter(end => end <= plays[i].start).max() else panic("now is sooner")
+      plays = sooner(plays, i, plays[i].start - free)
+    }
+    :hold(seconds) => {
+      i = plays.count(play => play.start <= now)
+      if i == plays.size { fail Refusal.not_queued }
+      plays[i].start += seconds
+    }
+    :move(id, to) => {
+      from = waiting(plays, now, id)
+      play = plays.remove(from)
+      if from < plays.size and plays[from].start == ending(play) {
+        plays = sooner(plays, from, play.track.seconds)
+      }
+
+      match to {
+        :before(other) => {
+          i = waiting(plays, now, other)
+          plays.insert(i, Play { ..play, start: plays[i].start })
+        }
+        :after(other) => {
+          i = waiting(plays, now, other)
+          plays.insert(i + 1, Play { ..play, start: ending(plays[i]) })
+        }
+      }
+    }
+    :correct(song) => for edit play in plays {
+      took = play.track.seconds
+      if play.track.id == song.id { play.track = copy song }
+      if play.start <= now { play.track.seconds = took }
+    }
+    :log(song, start) => {
+      play = Play { id: show.next_id, track: song, start }
+      if start > now { fail Refusal.not_yet }
+      if meets_news(play)
+          or plays.any(it => it.start <= now and start < ending(it) and it.start < ending(play)) {
+        fail Refusal.overlaps
+      }
+
+      plays = (plays + [play]).sorted_by(it => it.start)
+    }
+  }
+
+  plays
+}
+
+fn plainly_edited(show: Show, now: Time, change: Edit) -> List<Play> fails Refusal {
+  var plays = plainly_wanted(show, now, change), free = 0
+  for edit play in plays {
+    play.start = max(play.start, free)
+    if meets_news(play) { play.start = at("22:03") }
+    free = ending(play)
+  }
+
+  if free > at("23:00") { fail Refusal.overruns }
+  plays
+}
+
+// Whole minutes make ties likely, and a second either way tries each side of those.
+fn near_a_minute(edit dice: random.Rng, minutes: Int) -> Int {
+  60 * (1 + dice.below(minutes)) + [0, 0, 0, 1, -1][dice.below(5)]
+}
+
+fn drawn_edit(edit dice: random.Rng, now: Time) -> Edit {
+  (id, other) = (dice.below(9), dice.below(9))
+  seconds = near_a_minute(edit dice, 6)
+  song = Track { ..track("New {id}", "Ann+Guest {other}", seconds: seconds), id: 7 * dice.below(2) }
+  match dice.below(8) {
+    0 => :remove(id)
+    1 => :close_up(id)
+    2 => :hold(seconds)
+    3 => :move(id, :before(other))
+    4 => :move(id, :after(other))
+    5 => :correct(song)
+    else => :log(song, now + 180 - near_a_minute(edit dice, 15))
+  }
+}
+
+test "every kind of edit agrees with a plain model, as the clock runs on" (seed: u64) {
+  var dice = random.new(seed), show = evening()
+  var now: Time = at("21:35") + 60 * dice.below(30)
+  for _ in 0..20 {
+    if dice.below(3) == 0 { now += near_a_minute(edit dice, 8) }
+    change = drawn_edit(edit dice, now)
+    expected = plainly_edited(show, now, change) catch refusal {
+      expect edited(show, now, change) fails refusal
+      continue
+    }
+
+    show = edited(show, now, change)
+    expect show.plays == expected
+    expect Set.of(show.plays.map(play => play.id)).size == show.plays.size
   }
 }
