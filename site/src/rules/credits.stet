@@ -5,7 +5,52 @@ import ./names { Name }
 // A title without its guests, and every artist once.
 pub data Credits { title: Name?, artists: List<Name> }
 
+// Whether no word of a name begins as a marker does. The code has its own test, `may_have_guests`.
+spec fn is_plain(name: Str) -> Bool {
+  not name.has(';') and every at in 0..name.size {
+    if at == 0 or name[at - 1] is not 'a'..='z' | 'A'..='Z' {
+      not appears_at(name.bytes.lower_ascii(), "feat", at)
+        and not appears_at(name.bytes.lower_ascii(), "ft", at)
+    }
+  }
+}
+
+// Whether a name that's plain, and isn't blank, is among these artists in some spelling.
+spec fn is_listed_if_plain(text: Str, artists: [Name]) -> Bool {
+  if is_plain(text) and Name.of(text) is some(name) {
+    any artist in artists { artist.key == name.key }
+  }
+}
+
+// The same of each name between the semicolons of a credit.
+pub spec fn lists_plain_names(credit: Str, artists: [Name]) -> Bool {
+  every part in credit.split(';').list() { is_listed_if_plain(part, artists) }
+}
+
+// The guests that the code finds. That it finds every one is only tested.
+spec fn guests_in(text: Str) -> [Text] { without_guests(tidied(text)).1 }
+
+spec fn lists_plain_guests(credit: Str, artists: [Name]) -> Bool {
+  every part in credit.split(';').list() {
+    is_plain(part) or every guest in guests_in(part) { is_listed_if_plain(guest, artists) }
+  }
+}
+
 pub fn Credits.of(title: Str, typed: [Text]) -> Credits {
+  // Every plain name is among the artists, whether it was entered or is a guest that was found.
+  claim every credit in typed { lists_plain_names(credit, result.artists) }
+  claim every guest in guests_in(title) { lists_plain_names(guest, result.artists) }
+  claim every credit in typed { lists_plain_guests(credit, result.artists) }
+
+  // Nobody that's read from a name or from the title is lost, and nobody is there twice.
+  claim every credit in typed + guests_in(title) {
+    every artist in credited(credit) { result.artists.any(it => it.key == artist.key) }
+  }
+
+  claim every later in 0..result.artists.size {
+    every earlier in 0..later { result.artists[earlier].key != result.artists[later].key }
+  }
+
   (rest, guests) = without_guests(tidied(title))
   var artists = List<Name>()
   for credit in typed + guests {
@@ -44,8 +89,25 @@ const bare_markers: List<Text> = ["feat", "ft"]
 // Each name between semicolons is read by itself, so that it means the same in a sheet's one cell
 // as it does in the form.
 fn credited(credit: Str) -> List<Name> {
+  claim lists_plain_names(credit, result) and lists_plain_guests(credit, result)
+
   var found = List<Name>(), unread = credit.split(';').list().map(name => "{name}").reversed()
   while unread.pop() is some(next) {
+    invariant every part in credit.split(';').list() {
+      unread.has(part) or is_listed_if_plain(part, found)
+    }
+
+    invariant every part in credit.split(';').list() {
+      unread.has(part)
+        or is_plain(part)
+        or every guest in guests_in(part) { unread.has(guest) or is_listed_if_plain(guest, found) }
+    }
+
+    if not may_have_guests(next) {
+      if Name.of(next) is some(name) { found.push(name) }
+      continue
+    }
+
     name = tidied(next)
     (rest, guests) = without_guests(name)
     found.extend(split_at_bare_markers(without_note(name, rest)))
@@ -53,6 +115,17 @@ fn credited(credit: Str) -> List<Name> {
   }
 
   found
+}
+
+// Most names can be taken just as they're written.
+fn may_have_guests(name: Str) -> Bool {
+  claim result == not is_plain(name)
+
+  lower = name.bytes.lower_ascii()
+  name.has(';') or any at in 0..name.size {
+    is_in_word = at > 0 and lower[at - 1] is 'a'..='z'
+    not is_in_word and (lower[at..].starts_with("feat") or lower[at..].starts_with("ft"))
+  }
 }
 
 fn split_at_bare_markers(name: Str) -> List<Name> {

@@ -61,6 +61,14 @@ test "a title can have a bare marker between its words" {
   expect title_reading("Tide (Dub ft Bo)") == "Tide (Dub ft Bo) | Ann"
 }
 
+test "taking a plain name as it's written gives what a full reading would" (text: Text) {
+  for name in [text, "Swift {text}", "{text}\u{a0}\u{2003}"] {
+    if may_have_guests(name) { continue }
+    expect without_guests(tidied(name)) == (tidied(name), [])
+    expect split_at_bare_markers(tidied(name)) == credited(name)
+  }
+}
+
 test "the README's ways round a misreading work" {
   expect reading("6 Ft Deep", "Ann; Sunn O)))") == "6 Ft Deep | Ann | Sunn O)))"
 }

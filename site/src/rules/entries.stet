@@ -36,6 +36,26 @@ pub fn Entry.of(track: Track) -> Entry {
 }
 
 pub fn Entry.to_track(self, id: Int) -> Track fails Mistake {
+  // All that the limits go by is what was entered.
+  claim if succeeds {
+    result.id == id
+      and result.artists == Credits.of(@title, @artists).artists
+      and result.title == Credits.of(@title, @artists).title
+      and result.album == Name.of(@album)
+      and result.seconds == times.read_length(@length)
+      and result.is_explicit == @is_explicit
+  }
+
+  claim if succeeds {
+    every credit in @artists { credits.lists_plain_names(credit, result.artists) }
+  }
+
+  // It's only refused for what it lacks.
+  claim succeeds
+    == (Credits.of(@title, @artists).title is not none
+      and not Credits.of(@title, @artists).artists.is_empty()
+      and times.read_length(@length) is not none)
+
   Credits { title, artists } = Credits.of(@title, @artists)
   name = title else fail Mistake.no_title
   if artists.is_empty() { fail Mistake.no_artist }

@@ -81,6 +81,37 @@ test "a band's own name is left whole" {
   expect credits.may_be_several("Salt & Static") and not credits.may_be_several("Sandy")
 }
 
+// Some of these begin a word as a marker does, and some need quotes in a sheet.
+const bands: List<Text> = [
+  "Ann", "Inés Okafor", "Swift Lofts", "Feather Duster", "Little Feat", "Ft. Worth Five",
+  "Featuring", "Earth, Wind & Bo", "Cy \"Keys\" Lee", "Sunn O)))", "Ann (UK)", "Di - Ed", "=Flo",
+  "東京事変",
+]
+
+type Band = Int where 0 <= it < bands.size
+type Separator = comma | semicolon | tab
+
+test "every artist who's entered is credited, in order, from the form or any sheet" (
+  lead: Band,
+  others: [Band],
+  separator: Separator,
+) {
+  entered = ([lead] + others).map(pick => copy bands[pick])
+  expected = Set.of(entered).keys()
+  typed = Entry { title: "Tide", artists: entered, length: "3:00" }.to_track(0)
+  expect typed.artists.map(it => copy it.written) == expected
+
+  var sheet = csv.Writer.for_people(match separator {
+    :comma => ','
+    :semicolon => ';'
+    :tab => '\t'
+  })
+
+  sheet.write_row(["Length", "Notes", "Artists", "Explicit", "Title"])
+  sheet.write_row(["3:00", "Zed", entered.join(";"), "no", "Tide"])
+  expect read_sheet(sheet.take_text()) == [typed]
+}
+
 test "an entry needs a title, an artist and a length" {
   expect Entry { artists: ["Ann"], length: "3:00" }.to_track(1) fails Mistake.no_title
   expect Entry { title: "Tide", artists: [" ; "], length: "3:00" }.to_track(
