@@ -22,44 +22,67 @@ spec fn is_listed_if_plain(text: Str, artists: [Name]) -> Bool {
   }
 }
 
-// The same of each name between the semicolons of a credit.
-pub spec fn lists_plain_names(credit: Str, artists: [Name]) -> Bool {
-  every part in credit.split(';').list() { is_listed_if_plain(part, artists) }
-}
-
 // The guests that the code finds. That it finds every one is only tested.
 spec fn guests_in(text: Str) -> [Text] { without_guests(tidied(text)).1 }
 
-spec fn lists_plain_guests(credit: Str, artists: [Name]) -> Bool {
+// Whether these artists have each plain name between the semicolons of a credit, and each plain
+// guest of the other names there.
+pub spec fn is_credited(credit: Str, artists: [Name]) -> Bool {
   every part in credit.split(';').list() {
-    is_plain(part) or every guest in guests_in(part) { is_listed_if_plain(guest, artists) }
+    is_listed_if_plain(part, artists)
+      and (is_plain(part) or every guest in guests_in(part) { is_listed_if_plain(guest, artists) })
+  }
+}
+
+spec fn has_all(artists: [Name], named: [Name]) -> Bool {
+  every name in named {
+    any artist in artists { artist.key == name.key }
+  }
+}
+
+spec fn are_different(artists: [Name]) -> Bool {
+  every later in 0..artists.size {
+    every earlier in 0..later { artists[earlier].key != artists[later].key }
   }
 }
 
 pub fn Credits.of(title: Str, typed: [Text]) -> Credits {
-  // Every plain name is among the artists, whether it was entered or is a guest that was found.
-  claim every credit in typed { lists_plain_names(credit, result.artists) }
-  claim every guest in guests_in(title) { lists_plain_names(guest, result.artists) }
-  claim every credit in typed { lists_plain_guests(credit, result.artists) }
+  claim every credit in typed { is_credited(credit, result.artists) }
+  claim every guest in guests_in(title) { is_credited(guest, result.artists) }
 
   // Nobody that's read from a name or from the title is lost, and nobody is there twice.
-  claim every credit in typed + guests_in(title) {
-    every artist in credited(credit) { result.artists.any(it => it.key == artist.key) }
-  }
-
-  claim every later in 0..result.artists.size {
-    every earlier in 0..later { result.artists[earlier].key != result.artists[later].key }
-  }
+  claim every credit in typed { has_all(result.artists, credited(credit)) }
+  claim every guest in guests_in(title) { has_all(result.artists, credited(guest)) }
+  claim are_different(result.artists)
 
   (rest, guests) = without_guests(tidied(title))
   var artists = List<Name>()
-  for credit in typed + guests {
-    for artist in credited(credit) {
-      if not artists.any(other => other.key == artist.key) { artists.push(artist) }
-    }
+  all = typed + guests
+  for i, credit in all {
+    invariant every k in 0..i { has_all(artists, credited(all[k])) }
+
+    add_new(edit artists, credited(credit))
+  }
+
+  prove every credit in all { is_credited(credit, artists) } by {
+    stays_credited(credit, credited(credit), artists)
   }
 
   Credits { title: Name.of(rest), artists }
+}
+
+proof fn stays_credited(credit: Str, named: [Name], artists: [Name]) {
+  require is_credited(credit, named), has_all(artists, named)
+  claim is_credited(credit, artists)
+}
+
+fn add_new(edit artists: List<Name>, named: [Name]) {
+  claim has_all(artists, named) and (old artists).is_prefix_of(artists)
+  claim if are_different(old artists) { are_different(artists) }
+
+  for artist in named {
+    if not artists.any(other => other.key == artist.key) { artists.push(artist) }
+  }
 }
 
 // Whether a name might be several artists, as "Ann & Bo" might. Only a person can tell.
@@ -89,7 +112,7 @@ const bare_markers: List<Text> = ["feat", "ft"]
 // Each name between semicolons is read by itself, so that it means the same in a sheet's one cell
 // as it does in the form.
 fn credited(credit: Str) -> List<Name> {
-  claim lists_plain_names(credit, result) and lists_plain_guests(credit, result)
+  claim is_credited(credit, result)
 
   var found = List<Name>(), unread = credit.split(';').list().map(name => "{name}").reversed()
   while unread.pop() is some(next) {

@@ -40,7 +40,7 @@ spec fn is_rearranged(before: [Play], after: [Play], now: Time) -> Bool {
 
 // Every play of the track has all its new details, except that one which has started took as long
 // as it took.
-pub spec fn is_corrected(before: [Play], after: [Play], now: Time, track: Track) -> Bool {
+spec fn is_corrected(before: [Play], after: [Play], now: Time, track: Track) -> Bool {
   after.size == before.size and every i, was in before {
     seconds = if was.start <= now { was.track.seconds } else { track.seconds }
     wanted = if was.track.id == track.id { Track { ..track, seconds } } else { was.track }

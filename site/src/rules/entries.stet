@@ -47,7 +47,7 @@ pub fn Entry.to_track(self, id: Int) -> Track fails Mistake {
   }
 
   claim if succeeds {
-    every credit in @artists { credits.lists_plain_names(credit, result.artists) }
+    every credit in @artists { credits.is_credited(credit, result.artists) }
   }
 
   // It's only refused for what it lacks.

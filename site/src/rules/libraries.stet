@@ -5,11 +5,21 @@ import ./tracks { Subject, Track }
 import ./names
 
 pub type Library { pub readonly tracks: List<Track> = [], pub readonly next_id: Int = 1 }
+  // A correction finds a track and its plays by the id. Ids rise, so no two tracks share one.
+  claim every i in 1..@tracks.size { @tracks[i - 1].id < @tracks[i].id }
+  claim every track in @tracks { track.id < @next_id }
+  // Nor is one used again, since the show's log may still have the track that had it.
+  claim every method { @next_id >= old @next_id }
+
 pub Library is Json
 
 pub fn Library.new() -> Library { Library {} }
 
-pub fn Library.track(self, id: Int) -> Track? { @tracks.first_where(track => track.id == id) }
+pub fn Library.track(self, id: Int) -> Track? {
+  claim every track in @tracks { (result == track) == (track.id == id) }
+
+  @tracks.first_where(track => track.id == id)
+}
 
 // The track that's the same version of the same song as this one.
 pub fn Library.twin_of(self, track: Track) -> Track? {
@@ -22,6 +32,8 @@ pub fn Library.twin_of(self, track: Track) -> Track? {
 
 // Adds a track under an id of its own, and returns it with that id.
 pub fn Library.add(edit self, track: Track) -> Track {
+  claim result == Track { ..track, id: old @next_id } and @tracks == old @tracks + [result]
+
   added = Track { ..track, id: @next_id }
   @tracks.push(added)
   @next_id += 1
@@ -30,16 +42,28 @@ pub fn Library.add(edit self, track: Track) -> Track {
 
 // Replaces the track that has this one's id.
 pub fn Library.correct(edit self, track: Track) {
+  claim @tracks == (old @tracks).map(other => if other.id == track.id { track } else { other })
+
   if edit @tracks.first_where(other => other.id == track.id) is some(found) { found = copy track }
 }
 
 pub fn Library.remove(edit self, id: Int) { @tracks.retain(track => track.id != id) }
 
-// Ids aren't used again, since the show's log may still have the tracks that had them.
 pub fn Library.clear(edit self) { @tracks.clear() }
 
 // Adds the tracks that it doesn't have yet, and returns those.
 pub fn Library.add_new(edit self, tracks: [Track]) -> List<Track> {
+  claim @tracks == old @tracks + result
+
+  // Each goes in whole, with all its artists, unless the library has that version.
+  claim every track in tracks {
+    @twin_of(track) is not none or any added in result { added == Track { ..track, id: added.id } }
+  }
+
+  claim every added in result {
+    any track in tracks { added == Track { ..track, id: added.id } }
+  }
+
   var added = List<Track>()
   for track in tracks {
     if @twin_of(track) is none { added.push(@add(track)) }

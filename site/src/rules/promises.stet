@@ -1,10 +1,12 @@
 // What must never happen when a request goes in, in the words of those it would hurt. These follow
 // from `Question.allows`, which every place that the page offers is proved to meet.
+import ./edits
 import ./limits
 import ./requests { Question }
+import ./shows { Show }
 import ./slots { Play }
 import ./times { Time }
-import ./tracks { Subject }
+import ./tracks { Subject, Track }
 
 // A song that kept every rule is still there, is no sooner, and still keeps every rule.
 pub proof fn no_song_is_put_in_breach(question: Question, start: Time, after: List<Play>) {
@@ -64,6 +66,22 @@ pub proof fn every_credit_counts(question: Question, start: Time, after: List<Pl
 
   prove every artist in question.request.track.artists {
     question.limits.tally(after, :artist(artist.key), start) <= limit.plays
+  }
+}
+
+// Once a track has been corrected, each of its plays counts toward the new artists and no others,
+// whether it has aired or is queued. No other play's credits change.
+pub proof fn corrected_credits_count(
+  show: Show,
+  now: Time,
+  track: Track,
+  after: List<Play>,
+  key: Text,
+) {
+  require edits.Edit.correct(track).may_give(show, now, after)
+  claim after.size == show.plays.size and every i, was in show.plays {
+    artists = if was.track.id == track.id { track.artists } else { was.track.artists }
+    after[i].track.counts_toward(:artist(key)) == artists.any(artist => artist.key == key)
   }
 }
 

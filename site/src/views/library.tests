@@ -35,6 +35,19 @@ test "correcting a queued track changes the running order, and marks a breach" {
   expect tab.is_disabled("Undo")
 }
 
+test "an artist who's added to a track counts in its plays, whether they've aired or are queued" {
+  // Tomo Reyes has one play in the last hour, and the radio edit is his alone.
+  title = each("Marigold", "Sodium Light")
+  tab = open_library(title)
+  tab.click("Edit {title} (Original)")
+  tab.type("Artists", "Tomo Reyes,")
+  tab.click("Save")
+  tab.click(role(:tab, "Requests"))
+  ask(tab, "afterglow")
+  tab.click("Radio edit")
+  expect tab.texts(css(".reasons b")).has("Too soon for Tomo Reyes")
+}
+
 test "a correction that would overrun the show changes nothing" {
   tab = open_library("sodium")
   tab.click("Edit Sodium Light (Original)")
