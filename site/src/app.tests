@@ -112,3 +112,27 @@ test "no run of random steps makes the page panic" {
   set_time_limit(120s)
   open_with("afterglow").run_random_steps(120)
 }
+
+test "a show that the first release saved still opens" {
+  tab = test_tabs.open_blank_tab()
+  heron = `{"id":13,"title":"Heron","version":"Original","artists":["Wren Adeyemi"],"album":"Field Notes","seconds":209,"is_explicit":false}`
+  news = `{"name":"News","start":1803891600,"seconds":180,"is_news":true}`
+  tab.store(
+    :local,
+    "session",
+    [
+      `{"show":{"name":"My show","start":1803891600,"end":1803895200,"announcements":[`,
+      news,
+      `],"plays":[{"id":1,"track":`,
+      heron,
+      `,"start":1803891780}],"next_id":2},"clock":{"live":0},`,
+      `"passed":[{"track":`,
+      heron,
+      `,"listener":"Sam","can_move_queue":true}]}`,
+    ].join(""),
+  )
+  tab.visit("/")
+  expect steps.order(tab)
+    == ["09:00:00 News 3:00", "09:03:00 Heron 3:29", "09:06:29 Open time 53:31"]
+  expect tab.texts(css(".passed li > span")) == ["“Heron” by Wren Adeyemi (Original), for Sam"]
+}

@@ -21,6 +21,11 @@ pub fn Request.is_same_as(self, other: Request) -> Bool {
 // All that the answer to a request depends on.
 pub data Question { request: Request, show: Show, limits: Limits, now: Time }
 
+// The same question, with the name of the listener who asked.
+pub fn Question.by(self, listener: Text?) -> Question {
+  Question { ..copy self, request: Request { ..@request, listener } }
+}
+
 // What stops a request from starting at some second.
 pub type Obstacle =
   | occupied  // That second has gone, or something else is on air.

@@ -73,25 +73,27 @@ pub fn set_can_move_queue(can_move: Bool) { @can_move_queue = can_move }
 pub fn set_listener(name: Str) { @listener = name }
 
 // The listener's name has no bearing on the answer, so it's only added once that's acted on.
-fn request() -> Request? {
-  name: Text? = if @listener.is_blank() { none } else { @listener.trim() }
-  Request { ..(try @question).request, listener: name }
+fn listener_name() -> Text? {
+  if @listener.is_blank() { none } else { @listener.trim() }
 }
 
 pub fn accept() {
-  asked = request() else return
+  asked = @question else return
   start = @place?.start else return
-  studio.insert(asked, start) catch _ {
+  studio.insert(asked, start, listener_name()) catch _ {
     toasts.show("The show has just changed. Here's the new answer.", kind: :warning)
     return
   }
 
-  toasts.show("{words.quoted(asked.track)} goes on at {to_the_second(start)}.", kind: :success)
+  toasts.show(
+    "{words.quoted(asked.request.track)} goes on at {to_the_second(start)}.",
+    kind: :success,
+  )
   clear()
 }
 
 pub fn pass_on() {
-  asked = request() else return
+  asked = Request { ..(@question else return).request, listener: listener_name() }
   studio.pass_on(asked)
   toasts.show("{words.quoted(asked.track)} is on the list for the next DJ.")
   clear()

@@ -54,7 +54,7 @@ pub fn queue_last(track: Track) {
     return
   }
 
-  studio.insert(request, place.start) catch _ {
+  studio.insert(question, place.start, none) catch _ {
     return toasts.show("The show has just changed. Try again.", kind: :warning)
   }
 

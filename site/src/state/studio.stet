@@ -1,22 +1,16 @@
 // The show that's going out and its clock, which are saved in the browser.
-import json { Json }
 import locale
 import storage
 import extra/undo
-import ../rules/clocks { StudioClock }
 import ../rules/edits
 import ../rules/planning
-import ../rules/requests { Obstacle, Question, Request }
-import ../rules/shows { Show }
+import ../rules/requests { Question, Request }
+import ../rules/sessions { Session }
 import ../rules/times { Time }
 import ../sample/sample
 import ./shelf
 import ./station
 import ../rules/libraries
-
-// `passed` has the requests that were passed on, for the next DJ.
-data Session { show: Show, clock: StudioClock, passed: List<Request> = [] }
-Session is Json
 
 // The session as it was before a change, and when that change was made.
 data Step { session: Session, time: Time }
@@ -38,7 +32,7 @@ pub live now = @clock.read(@device_time)
 pub live is_live = @clock is :live(_)
 
 fn sample_session(library: libraries.Library) -> Session {
-  Session { show: sample.show(library), clock: :paused(sample.now()) }
+  Session.rehearsal(sample.show(library), sample.now())
 }
 
 fn read_device() -> Int { Clock.now().ms() / 1000 }
@@ -62,13 +56,13 @@ task tick {
 pub fn toggle_clock() {
   device = read_device()
   @device_time = device
-  @store.change(session => session.clock = session.clock.toggled(device))
+  @store.change(session => session.toggle_clock(device))
 }
 
 pub fn wind_to(time: Time) {
   device = read_device()
   @device_time = device
-  @store.change(session => session.clock = session.clock.wound_to(time, device))
+  @store.change(session => session.wind_to(time, device))
 }
 
 // Makes a change that can be undone.
@@ -95,46 +89,26 @@ pub fn undo_change() -> Bool {
     return false
   }
 
-  @store.set(Session { ..step.session, clock: @clock })
+  @store.change(session => session.restore(step.session))
   true
 }
 
-// The place is checked again, in case another tab has just changed the show.
-pub fn insert(request: Request, start: Time) fails Obstacle {
-  (limits, time) = (station.limits, @now)
-  change(session => {
-    session.show = Question { request, show: copy session.show, limits, now: time }.try_at(start)
-    session.passed.retain(other => not other.is_same_as(request))
-  })
+pub fn insert(asked: Question, start: Time, listener: Text?) fails sessions.Stale {
+  change(session => session.insert(asked, start, listener))
 }
 
-pub fn pass_on(request: Request) {
-  change(session => {
-    session.passed.retain(other => not other.is_same_as(request))
-    session.passed.push(request)
-  })
-}
+pub fn pass_on(request: Request) { change(session => session.pass_on(request)) }
 
-pub fn forget_passed(request: Request) {
-  change(session => session.passed.retain(other => not other.is_same_as(request)))
-}
+pub fn forget_passed(request: Request) { change(session => session.forget_passed(request)) }
 
 pub fn apply(wanted: edits.Edit) fails edits.Refusal {
   time = @now
-  change(session => session.show = edits.edited(session.show, time, wanted))
+  change(session => session.apply(wanted, time))
 }
 
-// Starts a real show. What a rehearsal played never aired, so only a live show leaves it anything.
 pub fn go_live(format: planning.Format, of_day: Int) fails planning.Problem {
   @device_time = read_device()
-  offset = utc_offset()
-  start = planning.start_for(of_day, format.seconds, @device_time + offset)
-  aired = if @clock is :live(was) { planning.carried_over(@show, @now, offset - was) } else { [] }
-  begin(Session {
-    show: planning.new_show(format, start, aired),
-    clock: :live(offset),
-    passed: if @is_live { @passed } else { [] },
-  })
+  begin(@store.value.next(format, of_day, @device_time, utc_offset()))
 }
 
 pub fn open_sample() {

@@ -135,3 +135,44 @@ proof fn crowded_song_blocks(
   room_moves_nothing(question, later, after)
   prove after == before[..position] + [question.play(later)] + before[position..]
 }
+
+// The same songs, with the listener's name on the request.
+pub spec fn Question.named(self, start: Time, after: [Play], listener: Text?) -> [Play] {
+  position = @show.position_at(start)
+  after.with_item_at(position, Play { ..after[position], requested_by: listener })
+}
+
+pub spec fn Question.allows_just(self, start: Time, after: [Play]) -> Bool {
+  @allows(start, after) and every other: List<Play> {
+    if @allows(start, other) { other == after }
+  }
+}
+
+// Who asked makes no difference to whether a place is good, or to what moves.
+pub proof fn listener_has_no_bearing(
+  question: Question,
+  start: Time,
+  after: List<Play>,
+  listener: Text?,
+) {
+  require question.allows(start, after)
+
+  spec named = question.named(start, after, listener)
+  claim question.by(listener).allows_just(start, named)
+
+  prove every subject: Subject, time: Int {
+    question.limits.tally(named, subject, time) == question.limits.tally(after, subject, time)
+  }
+
+  prove question.by(listener).lays_out(start, named)
+  prove every other: List<Play> {
+    if question.by(listener).allows(start, other) { other == named }
+  } by {
+    slots.layout_is_unique(
+      other,
+      named,
+      question.by(listener).wanted(start),
+      question.show.announcements,
+    )
+  }
+}

@@ -1,0 +1,123 @@
+// All that's saved of the show that's going out. Only this file can change one, so the claims here
+// cover every handler, including any that's added later.
+import json { Json }
+import ./clocks { StudioClock }
+import ./edits { Edit }
+import ./planning { Format }
+import ./requests { Question, Request }
+import ./shows { Show }
+import ./slots { Play }
+import ./times { Time }
+
+// `passed` has the requests that were passed on, for the next DJ.
+pub type Session {
+  pub readonly show: Show,
+  pub readonly clock: StudioClock,
+  pub readonly passed: List<Request> = [],
+}
+  // No change moves an announcement, or the start or end of the show.
+  claim every method except [restore] { @show.has_frame_of(old @show) }
+  // A live show's clock can't be stopped or wound, and a rehearsal never turns into one.
+  claim every method {
+    if old @clock is :live(_) or @clock is :live(_) { @clock == old @clock }
+  }
+  // The songs change in just three ways.
+  claim every method except [insert, apply, restore] { @show == old @show }
+
+pub Session is Json
+
+pub fn Session.rehearsal(show: Show, now: Time) -> Session { Session { show, clock: :paused(now) } }
+
+// A real show, to follow this one. What a rehearsal played never aired, so only a live show leaves
+// it anything. `device` is the time in UTC, and `offset` makes that the studio's.
+pub fn Session.next(self, format: Format, of_day: Int, device: Int, offset: Int) -> Session
+    fails planning.Problem {
+  claim if succeeds { result.clock == :live(offset) }
+  claim if succeeds and @clock is :live(was) {
+    result.passed == @passed
+      and result.show.plays == planning.carried_over(@show, device + was, offset - was)
+  }
+
+  claim if succeeds and @clock is not :live(_) {
+    result.passed.is_empty() and result.show.plays.is_empty()
+  }
+
+  start = planning.start_for(of_day, format.seconds, device + offset)
+  :live(was) = @clock
+    else return Session { show: planning.new_show(format, start, []), clock: :live(offset) }
+  aired = planning.carried_over(@show, device + was, offset - was)
+  Session { show: planning.new_show(format, start, aired), clock: :live(offset), passed: @passed }
+}
+
+pub fn Session.toggle_clock(edit self, device: Int) { @clock = @clock.toggled(device) }
+
+pub fn Session.wind_to(edit self, time: Time, device: Int) {
+  @clock = @clock.wound_to(time, device)
+}
+
+// The answer that the DJ said yes to is no longer the answer.
+pub data Stale {}
+
+// Whether these are the plays that were shown, with the listener's name on the one at `start`.
+spec fn is_as_shown(plays: [Play], shown: [Play], start: Time, listener: Text?) -> Bool {
+  plays.size == shown.size and every i, play in shown {
+    plays[i] == if play.start == start { Play { ..play, requested_by: listener } } else { play }
+  }
+}
+
+// Says yes to a request. `asked` is the question that was answered, and `start` is its place.
+pub fn Session.insert(edit self, asked: Question, start: Time, listener: Text?) fails Stale {
+  // A good place is taken, unless another tab has changed the show since it was found. Then the
+  // running order is the one that was shown, to the second.
+  claim every shown: List<Play> {
+    if asked.allows(start, shown) and asked.show == old @show {
+      succeeds and is_as_shown(@show.plays, shown, start, listener)
+    }
+  }
+
+  // No other place is ever taken.
+  claim if succeeds {
+    asked.show == old @show and asked.by(listener).allows(start, @show.plays)
+  }
+
+  claim if fails { self == old self }
+
+  if asked.show != @show { fail Stale {} }
+  question = asked.by(listener)
+  prove every shown: List<Play> {
+    if asked.allows(start, shown) {
+      question.allows_just(start, asked.named(start, shown, listener))
+    }
+  } by {
+    requests.listener_has_no_bearing(asked, start, shown, listener)
+  }
+
+  @show = question.try_at(start) catch _ { fail Stale {} }
+  @forget_passed(question.request)
+}
+
+pub fn Session.apply(edit self, change: Edit, now: Time) fails edits.Refusal {
+  claim if succeeds { change.may_give(old @show, now, @show.plays) } else { @show == old @show }
+  claim @passed == old @passed
+
+  @show = edits.edited(@show, now, change)
+}
+
+pub fn Session.pass_on(edit self, request: Request) {
+  claim @passed == (old @passed).filter(other => not other.is_same_as(request)) + [request]
+
+  @forget_passed(request)
+  @passed.push(request)
+}
+
+pub fn Session.forget_passed(edit self, request: Request) {
+  claim @passed == (old @passed).filter(other => not other.is_same_as(request))
+
+  @passed.retain(other => not other.is_same_as(request))
+}
+
+// Goes back to an earlier running order and list of passed requests, for Undo.
+pub fn Session.restore(edit self, earlier: Session) {
+  @show = copy earlier.show
+  @passed = copy earlier.passed
+}
