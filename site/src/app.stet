@@ -89,9 +89,7 @@ view Desk() {
 }
 
 fn undo() {
-  if not studio.undo_change() {
-    toasts.show("It's too late to undo that, since it would change what has aired.", kind: :warning)
-  }
+  studio.undo_change() catch refusal { toasts.show(refusal.reason, kind: :warning) }
 }
 
 action open_sample() {

@@ -1,6 +1,6 @@
 // Two tabs on the same show. A tab hears of another's save a moment after it's made, and may act in
 // between.
-import test_tabs { BrowserTab, css, open_tab, role }
+import test_tabs { BrowserTab, role, css, open_tab, role }
 import ./steps { answer, ask, open_with, order }
 
 with test_tabs
@@ -27,4 +27,34 @@ test "a yes isn't applied to a running order that the DJ wasn't shown" {
   expect open_tab("/").count(css(".to-come .line")) == theirs.size
   tab.click("Play it next")
   expect order(open_tab("/")) == shown
+}
+
+test "Undo never erases what another tab has just done" {
+  tab = open_tab("/")
+  tab.click("Remove Small Hours")
+  theirs = change_unheard(tab, other => other.click("Remove Northbound"))
+  tab.click("Undo")
+  expect tab.is_visible("Another tab has changed the show since, so that can't be undone.")
+  expect order(open_tab("/")) == theirs
+}
+
+test "undoing a change leaves what another tab did just before it" {
+  tab = open_tab("/")
+  theirs = change_unheard(tab, other => other.click("Remove Northbound"))
+  tab.click("Remove Small Hours")
+  tab.click("Undo")
+  expect order(open_tab("/")) == theirs
+}
+
+test "Undo can't bring back a song without the artist that another tab has since added" {
+  (first, second) = (open_tab("/"), open_tab("/"))
+  first.click("Remove Sodium Light")
+  expect first.is_enabled("Undo")
+  second.click(role(:tab, "Library"))
+  second.type(css(".library input[type=search]"), "sodium")
+  test_tabs.wait(1s)
+  second.click("Edit Sodium Light (Original)")
+  second.type("Artists", "Tomo Reyes,")
+  second.click("Save")
+  expect first.is_disabled("Undo")
 }

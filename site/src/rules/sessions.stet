@@ -16,13 +16,13 @@ pub type Session {
   pub readonly passed: List<Request> = [],
 }
   // No change moves an announcement, or the start or end of the show.
-  claim every method except [restore] { @show.has_frame_of(old @show) }
+  claim every method { @show.has_frame_of(old @show) }
   // A live show's clock can't be stopped or wound, and a rehearsal never turns into one.
   claim every method {
     if old @clock is :live(_) or @clock is :live(_) { @clock == old @clock }
   }
   // The songs change in just three ways.
-  claim every method except [insert, apply, restore] { @show == old @show }
+  claim every method except [insert, apply, undo] { @show == old @show }
 
 pub Session is Json
 
@@ -116,8 +116,71 @@ pub fn Session.forget_passed(edit self, request: Request) {
   @passed.retain(other => not other.is_same_as(request))
 }
 
-// Goes back to an earlier running order and list of passed requests, for Undo.
-pub fn Session.restore(edit self, earlier: Session) {
-  @show = copy earlier.show
-  @passed = copy earlier.passed
+// One change to a show, and when it was made.
+pub type Step { before: Session, after: Session, time: Time }
+  claim @before.show.has_frame_of(@after.show)
+
+// Returns none if there's nothing that Undo could take back.
+pub fn Step.between(before: Session, after: Session, time: Time) -> Step? {
+  claim (result is none) == (before == after or not before.show.has_frame_of(after.show))
+  claim if result is some(step) {
+    step.before == before and step.after == after and step.time == time
+  }
+
+  (was, show) = (before.show, after.show)
+  is_same_show =
+    was.start == show.start and was.end == show.end and was.announcements == show.announcements
+  if is_same_show and before != after { Step { before, after, time } } else { none }
+}
+
+pub table CantUndo | reason: Str {
+  has_aired        | "It's too late to undo that, since it would change what has aired."
+  has_changed      | "Another tab has changed the show since, so that can't be undone."
+}
+
+const seconds_of_grace = 10
+
+// Whether a play went out after a change. One that started on that very second only counts once ten
+// seconds have passed.
+spec fn Step.has_since_aired(self, play: Play, now: Time) -> Bool {
+  play.start <= now and (play.start > @time or (play.start == @time and now > @time + 10))
+}
+
+// Whether going back would leave all that has since aired just as it is.
+spec fn Step.spares_what_aired(self, now: Time) -> Bool {
+  (every play in @after.show.plays {
+    if @has_since_aired(play, now) { @before.show.plays.has(play) }
+  })
+    and every play in @before.show.plays {
+      if @has_since_aired(play, now) { @after.show.plays.has(play) }
+    }
+}
+
+pub fn Session.undo(edit self, step: Step, now: Time) fails CantUndo {
+  // It takes back that one change, and nothing that anyone has done since.
+  spec is_latest = old @show == step.after.show and old @passed == step.after.passed
+  claim succeeds == (is_latest and (old @clock is not :live(_) or step.spares_what_aired(now)))
+  claim if succeeds {
+    @show == step.before.show and @passed == step.before.passed
+  } else {
+    self == old self
+  }
+
+  claim @clock == old @clock
+
+  if @show != step.after.show or @passed != step.after.passed { fail CantUndo.has_changed }
+
+  // A change may start a song that very second. If that was a slip, there's a moment to take it
+  // back.
+  since = if now - step.time <= seconds_of_grace { step.time } else { step.time - 1 }
+  would_have_aired = step.before.show.started_between(since, now)
+  aired = @show.started_between(since, now)
+  prove if step.spares_what_aired(now) { would_have_aired == aired } by {
+    same_members_sorted(would_have_aired, aired, (a, b) => a.start < b.start)
+  }
+
+  if @clock is :live(_) and would_have_aired != aired { fail CantUndo.has_aired }
+
+  @show = copy step.before.show
+  @passed = copy step.before.passed
 }

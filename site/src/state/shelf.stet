@@ -2,8 +2,10 @@
 import storage
 import ../rules/tracks { Track }
 import ../sample/sample
+import ./studio
 
-live store = storage.slot("library", sample.library())
+// Another tab may have corrected a track that only Undo still has a play of.
+live store = storage.slot("library", sample.library(), on.outside_change: studio.forget_history())
 
 pub live library = @store.value
 

@@ -5,19 +5,15 @@ import extra/undo
 import ../rules/edits
 import ../rules/planning
 import ../rules/requests { Question, Request }
-import ../rules/sessions { Session }
+import ../rules/sessions { Session, Step }
 import ../rules/times { Time }
 import ../sample/sample
 import ./shelf
 import ./station
 import ../rules/libraries
 
-// The session as it was before a change, and when that change was made.
-data Step { session: Session, time: Time }
-
-const seconds_of_grace = 10
-
-var history = undo.History<Step>.new(max_steps: 50)
+// There's no Redo, so none stands for the present when a step is taken out.
+var history = undo.History<Step?>.new(max_steps: 50)
 
 live store =
   storage.slot("session", sample_session(sample.library()), on.outside_change: @history.clear())
@@ -67,30 +63,29 @@ pub fn wind_to(time: Time) {
 
 // Makes a change that can be undone.
 fn change<E>(make_change: pure fn(edit Session) fails E) fails E {
-  before = Step { session: @store.value, time: @now }
-  @store.change(session => make_change(edit session))
-  if @store.value != before.session { @history.record(before) }
+  time = @now
+
+  // This may start from a newer session than the page has, if another tab has just saved one.
+  step = @store.change(session => {
+    before = copy session
+    make_change(edit session)
+    Step.between(before, session, time)
+  })
+
+  if step is not none { @history.record(step) }
 }
 
 pub fn forget_history() { @history.clear() }
 
-// Returns false if it's too late, because a live show has since aired something that the undoing
-// would change.
-pub fn undo_change() -> Bool {
-  var step = Step { session: @store.value, time: @now }
-  if not @history.undo(edit step) { return true }
-
-  // A change may start a song that very second. If that was a slip, there's a moment to take it
-  // back.
-  since = if @now - step.time <= seconds_of_grace { step.time } else { step.time - 1 }
-  would_have_aired = step.session.show.started_between(since, @now)
-  if @is_live and would_have_aired != @show.started_between(since, @now) {
+// If a step can't be undone, nor can those before it.
+pub fn undo_change() fails sessions.CantUndo {
+  var latest: Step? = none
+  _ = @history.undo(edit latest)
+  (step, time) = (latest else return, @now)
+  @store.change(session => session.undo(step, time)) catch refusal {
     @history.clear()
-    return false
+    fail refusal
   }
-
-  @store.change(session => session.restore(step.session))
-  true
 }
 
 pub fn insert(asked: Question, start: Time, listener: Text?) fails sessions.Stale {

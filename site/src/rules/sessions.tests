@@ -1,0 +1,55 @@
+import ./fixtures { at, listing, track }
+import ./limits { usual_limits }
+
+// A live show from 21:00, on a device that's on UTC.
+fn live_show() -> Session {
+  Session.rehearsal(fixtures.show_of([]), 0)
+      .next(Format {}, at("21:00"), times.day + at("21:00"), 0) catch _ {
+    panic("it's the usual format")
+  }
+}
+
+fn tonight(time: Str) -> Time { times.day + at(time) }
+
+fn queue(edit session: Session, title: Str, start: Str, now: Str) -> Step {
+  before = copy session
+  asked = Question {
+    request: Request { track: track(title, title) },
+    show: before.show,
+    limits: usual_limits,
+    now: tonight(now),
+  }
+
+  session.insert(asked, tonight(start), none) catch _ { panic("there's room") }
+  Step.between(before, session, tonight(now)) else panic("it changed")
+}
+
+test "a song can be taken back until the second that it starts" {
+  var session = live_show()
+  step = queue(edit session, "A", "21:10", "21:05")
+  expect session.undo(step, tonight("21:10")) fails CantUndo.has_aired
+  session.undo(step, tonight("21:09:59"))
+  expect session == live_show()
+}
+
+test "a removed song isn't put back once its time has come" {
+  var session = live_show()
+  _ = queue(edit session, "A", "21:10", "21:05")
+  before = copy session
+  session.apply(:remove(session.show.plays[0].id), tonight("21:06"))
+  step = Step.between(before, session, tonight("21:06")) else panic("it changed")
+  expect session.undo(step, tonight("21:10")) fails CantUndo.has_aired
+  session.undo(step, tonight("21:09:59"))
+  expect listing(session.show) == ["21:10:00 A"]
+}
+
+test "steps are undone in turn, and never out of it" {
+  var session = live_show()
+  first = queue(edit session, "A", "21:10", "21:05")
+  second = queue(edit session, "B", "21:10", "21:06")
+  expect session.undo(first, tonight("21:07")) fails CantUndo.has_changed
+  session.undo(second, tonight("21:07"))
+  expect listing(session.show) == ["21:10:00 A"]
+  session.undo(first, tonight("21:07"))
+  expect session == live_show()
+}
