@@ -1,5 +1,6 @@
 // The changes that a DJ makes by hand. None of them adds a song to the queue, and the limits don't
 // stop them. A song that one leaves in breach is marked in the running order.
+import text_search
 import ./shows { Show }
 import ./slots { Play }
 import ./times { Time }
@@ -9,12 +10,15 @@ import ./running_order
 // A place beside the queued song with this id.
 pub type Beside = before(Int) | after(Int)
 
+// Brings every play of a track up to date. `was` is the track as the library had it until now.
+pub data Correction { was: Track, track: Track }
+
 pub type Edit =
   | remove(id: Int)              // Leaves open time where the song was.
   | close_up(id: Int)            // Takes out the open time before this song.
   | hold(seconds: times.Length)  // Starts the next song later.
   | move(id: Int, to: Beside)
-  | correct(Track)           // Brings every play of this track up to date.
+  | correct(Correction)
   | log(Track, start: Time)  // Records a song that has aired.
 
 pub table Refusal | reason: Str {
@@ -38,12 +42,21 @@ spec fn is_rearranged(before: [Play], after: [Play], now: Time) -> Bool {
   }
 }
 
+pub spec fn Correction.applies_to(self, play: Play) -> Bool {
+  (played, was) = (play.track, @was)
+  played.id == was.id
+    or (played.title.key == was.title.key
+      and played.artists[0].key == was.artists[0].key
+      and text_search.equals_no_case(played.version, was.version))
+}
+
 // Every play of the track has all its new details, except that one which has started took as long
 // as it took.
-spec fn is_corrected(before: [Play], after: [Play], now: Time, track: Track) -> Bool {
+spec fn is_corrected(before: [Play], after: [Play], now: Time, correction: Correction) -> Bool {
+  track = correction.track
   after.size == before.size and every i, was in before {
     seconds = if was.start <= now { was.track.seconds } else { track.seconds }
-    wanted = if was.track.id == track.id { Track { ..track, seconds } } else { was.track }
+    wanted = if correction.applies_to(was) { Track { ..track, seconds } } else { was.track }
     is_kept(Play { ..was, track: wanted }, after[i], now)
   }
 }
@@ -64,7 +77,7 @@ pub spec fn Edit.may_give(self, show: Show, now: Time, after: [Play]) -> Bool {
   match self {
     :remove(id) => after == show.plays.filter(play => play.id != id)
     :close_up(_) | :hold(_) | :move(_, _) => is_rearranged(show.plays, after, now)
-    :correct(track) => is_corrected(show.plays, after, now, track)
+    :correct(correction) => is_corrected(show.plays, after, now, correction)
     :log(track, start) => is_logged(show, after, now, track, start)
   }
 }
@@ -79,7 +92,7 @@ pub fn edited(show: Show, now: Time, change: Edit) -> Show fails Refusal {
     :close_up(id) => closed_up(show, now, id)
     :hold(seconds) => held(show, now, seconds)
     :move(id, to) => moved(show, now, id, to)
-    :correct(track) => corrected(show, now, track)
+    :correct(correction) => corrected(show, now, correction)
     :log(track, start) => logged(show, now, track, start)
   }
 }
@@ -181,23 +194,28 @@ fn moved(show: Show, now: Time, id: Int, to: Beside) -> Show fails Refusal {
   after
 }
 
-fn corrected(show: Show, now: Time, track: Track) -> Show fails Refusal {
+fn corrected(show: Show, now: Time, correction: Correction) -> Show fails Refusal {
   claim if succeeds {
-    result.has_frame_of(show) and is_corrected(show.plays, result.plays, now, track)
+    result.has_frame_of(show) and is_corrected(show.plays, result.plays, now, correction)
   }
 
   // Only a new length can be refused, so a missing artist can always be put right.
   claim if fails {
     any play in show.plays {
-      play.track.id == track.id and play.start > now and play.track.seconds < track.seconds
+      correction.applies_to(play)
+        and play.start > now
+        and play.track.seconds < correction.track.seconds
     }
   }
 
-  laid_out(show, show.plays.map(play => up_to_date(play, now, track)))
+  laid_out(show, show.plays.map(play => up_to_date(play, now, correction)))
 }
 
-fn up_to_date(play: Play, now: Time, track: Track) -> Play {
-  if play.track.id != track.id { return play }
+fn up_to_date(play: Play, now: Time, correction: Correction) -> Play {
+  (was, track) = (correction.was, correction.track)
+
+  // A track that was deleted and added again has a new id, and its plays still have the old one.
+  if play.track.id != was.id and not play.track.is_same_version_as(was) { return play }
 
   // A song that has started took as long as it took.
   seconds = if play.start <= now { play.track.seconds } else { track.seconds }

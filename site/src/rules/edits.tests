@@ -45,9 +45,25 @@ test "a song that moves leaves no gap, and can cross the news if it fits" {
 
 test "a corrected length applies only to a song that's still queued" {
   longer = Track { ..track("E2", "Ed", seconds: 200), id: 7 }
-  expect edited(evening(), at("22:02"), :correct(longer)).plays[4].track == longer
-  expect edited(evening(), at("22:03"), :correct(longer)).plays[4].track
-    == Track { ..longer, seconds: 100 }
+  change = Edit.correct(Correction { was: evening().plays[4].track, track: longer })
+  expect edited(evening(), at("22:02"), change).plays[4].track == longer
+  expect edited(evening(), at("22:03"), change).plays[4].track == Track { ..longer, seconds: 100 }
+}
+
+test "a correction reaches the same version under another id, and no other version or artist" {
+  played = track("Tide", "Ann")
+  show = show_of([
+    ("21:10", played),
+    ("21:20", Track { ..played, id: 1, version: "Live" }),
+    ("21:30", Track { ..track("Tide", "Bo"), id: 2 }),
+  ])
+  correction = Correction {
+    was: Track { ..track("TIDE", "Ann"), id: 9 },
+    track: Track { ..track("Tides", "Ann+Cy"), id: 9 },
+  }
+
+  expect edited(show, at("21:15"), :correct(correction)).plays.map(play => play.track.credit())
+    == ["Ann & Cy", "Ann", "Bo"]
 }
 
 test "a logged song has to fit between what has aired, and may push the queue" {
@@ -141,9 +157,9 @@ fn plainly_wanted(show: Show, now: Time, change: Edit) -> List<Play> fails Refus
         }
       }
     }
-    :correct(song) => for edit play in plays {
+    :correct(Correction { was, track: song }) => for edit play in plays {
       took = play.track.seconds
-      if play.track.id == song.id { play.track = copy song }
+      if play.track.id == was.id or play.track.title == was.title { play.track = copy song }
       if play.start <= now { play.track.seconds = took }
     }
     :log(song, start) => {
@@ -188,7 +204,10 @@ fn drawn_edit(edit dice: random.Rng, now: Time) -> Edit {
     2 => :hold(seconds)
     3 => :move(id, :before(other))
     4 => :move(id, :after(other))
-    5 => :correct(song)
+    5 => :correct(Correction {
+      was: Track { ..track("New {other}", "Ann"), id: song.id },
+      track: song,
+    })
     else => :log(song, now + 180 - near_a_minute(edit dice, 15))
   }
 }

@@ -1,6 +1,5 @@
 // The tracks that the station has.
 import json { Json }
-import text_search
 import ./tracks { Subject, Track }
 import ./names
 
@@ -23,11 +22,7 @@ pub fn Library.track(self, id: Int) -> Track? {
 
 // The track that's the same version of the same song as this one.
 pub fn Library.twin_of(self, track: Track) -> Track? {
-  @tracks.first_where(
-    other => other.title.key == track.title.key
-      and other.song() == track.song()
-      and text_search.equals_no_case(other.version, track.version)
-  )
+  @tracks.first_where(other => other.is_same_version_as(track))
 }
 
 // Adds a track under an id of its own, and returns it with that id.

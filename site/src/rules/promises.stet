@@ -6,7 +6,7 @@ import ./requests { Question }
 import ./shows { Show }
 import ./slots { Play }
 import ./times { Time }
-import ./tracks { Subject, Track }
+import ./tracks { Subject }
 
 // A song that kept every rule is still there, is no sooner, and still keeps every rule.
 pub proof fn no_song_is_put_in_breach(question: Question, start: Time, after: List<Play>) {
@@ -74,13 +74,13 @@ pub proof fn every_credit_counts(question: Question, start: Time, after: List<Pl
 pub proof fn corrected_credits_count(
   show: Show,
   now: Time,
-  track: Track,
+  correction: edits.Correction,
   after: List<Play>,
   key: Text,
 ) {
-  require edits.Edit.correct(track).may_give(show, now, after)
+  require edits.Edit.correct(correction).may_give(show, now, after)
   claim after.size == show.plays.size and every i, was in show.plays {
-    artists = if was.track.id == track.id { track.artists } else { was.track.artists }
+    artists = if correction.applies_to(was) { correction.track.artists } else { was.track.artists }
     after[i].track.counts_toward(:artist(key)) == artists.any(artist => artist.key == key)
   }
 }

@@ -1,5 +1,6 @@
 // A recording, and the things that it counts toward.
 import json { Json }
+import text_search
 import ./names { Name }
 import ./times { Length }
 
@@ -21,6 +22,12 @@ pub type Subject = song(title: Text, lead_artist: Text) | artist(Text) | album(T
 
 // Every version of a song has the same title and the same first artist.
 pub fn Track.song(self) -> Subject { :song(@title.key, @artists[0].key) }
+
+pub fn Track.is_same_version_as(self, other: Track) -> Bool {
+  @title.key == other.title.key
+    and @artists[0].key == other.artists[0].key
+    and text_search.equals_no_case(@version, other.version)
+}
 
 pub fn Track.counts_toward(self, subject: Subject) -> Bool {
   match subject {

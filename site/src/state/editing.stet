@@ -1,7 +1,7 @@
 // Makes an edit by hand, and tells the DJ if it was refused or has left a song in breach.
 import widgets/toasts
 import ../rules/credits
-import ../rules/edits { Edit }
+import ../rules/edits { Correction, Edit }
 import ../rules/requests { Question, Request }
 import ../rules/slots { Play }
 import ../rules/times { to_the_second }
@@ -34,7 +34,7 @@ pub fn try_to_apply(change: Edit) fails edits.Refusal {
 
 // Corrects a track in the library and wherever it's in the show.
 pub fn correct(track: Track) fails edits.Refusal {
-  try_to_apply(:correct(track))
+  try_to_apply(:correct(Correction { was: shelf.library.track(track.id) else track, track }))
   shelf.correct(track)
 
   // Undoing an earlier change would bring the uncorrected track back.

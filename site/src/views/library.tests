@@ -48,6 +48,19 @@ test "an artist who's added to a track counts in its plays, whether they've aire
   expect tab.texts(css(".reasons b")).has("Too soon for Tomo Reyes")
 }
 
+test "a correction reaches the plays of a track that was deleted and imported again" {
+  tab = open_library("")
+  tab.click("Delete all")
+  tab.click("Delete them")
+  import_file(tab, "title,artists,length,explicit\nSodium Light,Halcyon Drive,4:08,no")
+  tab.click("Edit Sodium Light (Original)")
+  tab.type("Title", "Sodium Lights")
+  tab.type("Artists", "Tomo Reyes,")
+  tab.click("Save")
+  expect order(tab)[1] == "21:42:50 Sodium Lights 4:08"
+  expect tab.texts(css(".to-come .credit"))[1] == "Halcyon Drive & Tomo Reyes"
+}
+
 test "a correction that would overrun the show changes nothing" {
   tab = open_library("sodium")
   tab.click("Edit Sodium Light (Original)")
