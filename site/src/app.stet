@@ -3,6 +3,12 @@ import widgets/dialog
 import widgets/tabs
 import widgets/toasts
 import widgets/tooltips
+import ./rules/libraries { Library }
+import ./rules/requests { Question }
+import ./rules/sessions { Session }
+import ./state/desk
+import ./state/shelf
+import ./state/station
 import ./state/studio
 import ./views/answer { Answer }
 import ./views/library { LibraryPanel }
@@ -13,6 +19,35 @@ import ./views/passed { PassedOn }
 import ./views/request { RequestForm }
 import ./views/show_dialog { ShowDialog }
 import ./views/timeline { Timeline }
+
+// These claims cover every handler on every screen.
+
+// A song is only queued if it was checked against the page's own show, limits and time.
+claim before studio.insert(asked, _, _) {
+  asked.show == studio.show and asked.limits == station.limits and asked.now == studio.now
+}
+
+// It goes where the search has just put it, or else it's the request on the desk, at the place
+// that's shown for that.
+claim before studio.insert(asked, start, _) {
+  (any Question.earliest(question, _) returned found {
+    question == asked and found?.start == start
+  }) or (desk.question == asked and desk.place?.start == start)
+}
+
+claim never uses Session.insert except [studio.insert]
+
+// The library's copy of a track is only corrected once its plays have been.
+claim before shelf.correct(track) {
+  any studio.apply(change) returned _ { change is :correct(made) and made.track == track }
+}
+
+// Undo is cleared too, since it could bring back a play that has the old credits.
+claim before shelf.correct(_) { studio.forget_history called }
+claim never uses Library.correct except [shelf.correct]
+
+// A live show's log is only thrown away if the DJ agrees.
+claim before studio.open_sample() { not studio.is_live or dialog.confirm returned true }
 
 table Screen | label: Str {
   requests   | "Requests"

@@ -35,10 +35,10 @@ pub fn try_to_apply(change: Edit) fails edits.Refusal {
 // Corrects a track in the library and wherever it's in the show.
 pub fn correct(track: Track) fails edits.Refusal {
   try_to_apply(:correct(Correction { was: shelf.library.track(track.id) else track, track }))
-  shelf.correct(track)
 
   // Undoing an earlier change would bring the uncorrected track back.
   studio.forget_history()
+  shelf.correct(track)
 }
 
 // The DJ's own choice is checked just as a listener's is, but goes after all that's queued.
