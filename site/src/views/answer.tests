@@ -84,3 +84,63 @@ test "forgetting a passed request leaves another listener's for the same song" {
   tab.click(css(".passed li:first-child [aria-label='Forget Heron']"))
   expect tab.texts(css(".passed li > span")) == ["“Heron” by Wren Adeyemi (Original), for Kit"]
 }
+
+fn clear_desk(tab: test_tabs.BrowserTab) {
+  tab.type("Which song?", "")
+  tab.press("escape")
+}
+
+// No claim covers what's drawn, so this reads the answer back against the running order beside it.
+test "through a run of requests, each answer matches the running order, and Undo retraces them" {
+  set_time_limit(120s)
+
+  tab = open_tab("/")
+  ask(tab, "heron")
+  tab.click(each("Yes: Songs can shift", "No: Open time only"))
+  clear_desk(tab)
+  var earlier = List<List<Text>>(), kinds = Set<Text>()
+  for song in ["bicycle", "afterglow", "neon orchard", "winter", "deadline", "heron", "seagull"] {
+    before = order(tab)
+    ask(tab, song)
+    headline = answer(tab)[0]
+    _ = kinds.add(headline.first_chars(9))
+    if headline == "Pass it on" {
+      expect order(tab) == before
+      clear_desk(tab)
+      continue
+    }
+
+    // The line before the request, leaving out open time.
+    shown = order(tab)
+    start = tab.texts(css(".requested .start"))[0]
+    ahead = tab.texts(css(".to-come .what b"))[..shown.count(line => line < start)]
+    last = ahead.last_where(name => name != "Open time") else panic("a song is on air")
+    if headline == "Play it now" {
+      expect ahead == ["Window Seat"]
+      tab.click("Play it next")
+    } else {
+      expect headline
+        == if last == "News" {
+          "Play it after the 22:00 news"
+        } else if last == "Campus notices" {
+          "Play it after {last}"
+        } else {
+          "Play it after “{last}”"
+        }
+
+      tab.click("Queue it for {start}")
+    }
+
+    expect order(tab) == shown and tab.count(css(".breach")) == 0
+    expect tab.texts(css(".to-come .fixed .start")) == ["22:00:00", "22:30:00"]
+    earlier.push(before)
+  }
+
+  expect kinds.has("Play it a") and kinds.has("Pass it o") and earlier.size >= 3
+  while earlier.pop() is some(before) {
+    tab.click("Undo")
+    expect order(tab) == before
+  }
+
+  expect tab.is_disabled("Undo")
+}
