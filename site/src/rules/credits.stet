@@ -58,11 +58,7 @@ pub fn Credits.of(title: Str, typed: [Text]) -> Credits {
   (rest, guests) = without_guests(tidied(title))
   var artists = List<Name>()
   all = typed + guests
-  for i, credit in all {
-    invariant every k in 0..i { has_all(artists, credited(all[k])) }
-
-    add_new(edit artists, credited(credit))
-  }
+  for credit in all { add_new(edit artists, credited(credit)) }
 
   prove every credit in all { is_credited(credit, artists) } by {
     stays_credited(credit, credited(credit), artists)

@@ -97,11 +97,11 @@ fn hourly(format: Format, start: Time, end: Time) -> List<Announcement> {
 
   var found = List<Announcement>()
   for number in start / hour - 1..=end / hour {
+    // Every earlier hour is complete, and neither dropping what's outside the show nor sorting
+    // spoils that.
     invariant every done: Int {
       if done < number { has_hour(found, format, done, start, end) }
     }
-
-    invariant every fixed in found { is_in_format(fixed, format) }
 
     top = number * hour
     found.push(Announcement {
@@ -117,7 +117,6 @@ fn hourly(format: Format, start: Time, end: Time) -> List<Announcement> {
       }
 
       invariant every fixed in found { is_in_format(fixed, format) }
-      invariant any fixed in found { is_the_news(fixed, format, number) }
       invariant every k in 0..i {
         any fixed in found { is_the_spot(fixed, format.spots[k], number) }
       }

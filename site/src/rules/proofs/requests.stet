@@ -35,10 +35,7 @@ proof fn looking_back_is_enough(question: Question, start: Time, after: [Play]) 
   prove after[..position] == before[..position]
 
   // An earlier song's window ends before the request starts, so it holds what it always did.
-  prove every i in 0..position { question.limits.spare(before[i], before, after[i], after) } by {
-    limits.later_plays_dont_count(question.limits, after, position, before[i].start)
-    limits.later_plays_dont_count(question.limits, before, position, before[i].start)
-  }
+  prove every i in 0..position { question.limits.spare(before[i], before, after[i], after) }
 }
 
 // The queue stays put just when the request ends before the next song starts.
@@ -52,8 +49,6 @@ proof fn room_moves_nothing(question: Question, start: Time, after: [Play]) {
   } else {
     every i in position..before.size { after[i + 1] == before[i] }
   }
-
-  start_is_kept(question, start, after)
 
   // With room for the request, every song already fits where it's wanted.
   if position == before.size or before[position].start >= question.play(start).end() {
