@@ -46,7 +46,10 @@ claim before shelf.correct(track) {
 claim before shelf.correct(_) { studio.forget_history called }
 claim never uses Library.correct except [shelf.correct]
 
-// A live show's log is only thrown away if the DJ agrees.
+// The whole show is only replaced by a new one, or by the sample. For a live show, the sample needs
+// the DJ's yes, since it throws the log away.
+claim never uses Session.next except [studio.go_live]
+claim never uses Session.rehearsal except [studio.sample_session]
 claim before studio.open_sample() { not studio.is_live or dialog.confirm returned true }
 
 table Screen | label: Str {

@@ -42,7 +42,11 @@ pub fn Library.correct(edit self, track: Track) {
   if edit @tracks.first_where(other => other.id == track.id) is some(found) { found = copy track }
 }
 
-pub fn Library.remove(edit self, id: Int) { @tracks.retain(track => track.id != id) }
+pub fn Library.remove(edit self, id: Int) {
+  claim every track in old @tracks { @tracks.has(track) == (track.id != id) }
+
+  @tracks.retain(track => track.id != id)
+}
 
 pub fn Library.clear(edit self) { @tracks.clear() }
 

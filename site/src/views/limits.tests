@@ -45,6 +45,15 @@ test "the clean hours can be moved or turned off" {
   expect answer(tab)[0] == "Play it now"
 }
 
+test "the clean hours can begin later, and then a song has to end before they do" {
+  tab = open_with("bad influence")
+  set(tab, "Explicit lyrics: plays", "3")
+  set(tab, "Clean from", "21:47")
+  expect answer(tab)[0] == "Play it now"
+  set(tab, "Clean from", "21:46")
+  expect answer(tab)[0] == "Play it after the 22:00 news"
+}
+
 test "a tighter limit marks the songs that break it" {
   tab = test_tabs.open_tab("/")
   set(tab, "Explicit lyrics: plays", "1")

@@ -107,3 +107,21 @@ test "a song that was started on the spot can be undone for ten seconds, and no 
     expect order(tab).count(line => line.contains("Heron")) == remaining
   }
 }
+
+test "Undo is cleared by a new show, and by a step that it's too late to undo" {
+  set_time_limit(120s)
+  tab = open_tab("/")
+  tab.click("Remove Northbound")
+  expect tab.is_enabled("Undo")
+  tab.click("Start your show")
+  tab.click("Start")
+  expect tab.is_disabled("Undo")
+
+  ask(tab, "satsuma")
+  tab.click("Pass to the next DJ")
+  ask(tab, "heron")
+  tab.click("Queue it for 09:03:00")
+  wait(3m)
+  tab.click("Undo")
+  expect tab.is_disabled("Undo") and tab.count(css(".passed li")) == 1
+}
