@@ -39,7 +39,9 @@ claim never uses Session.insert except [studio.insert]
 
 // The library's copy of a track is only corrected once its plays have been.
 claim before shelf.correct(track) {
-  any studio.apply(change) returned _ { change is :correct(made) and made.track == track }
+  any studio.apply(change) returned _ {
+    change is :correct(made) and made.track == track and made.was.id == track.id
+  }
 }
 
 // Undo is cleared too, since it could bring back a play that has the old credits.
@@ -48,6 +50,7 @@ claim never uses Library.correct except [shelf.correct]
 
 // The whole show is only replaced by a new one, or by the sample. For a live show, the sample needs
 // the DJ's yes, since it throws the log away.
+claim never uses studio.begin except [studio.go_live, studio.open_sample]
 claim never uses Session.next except [studio.go_live]
 claim never uses Session.rehearsal except [studio.sample_session]
 claim before studio.open_sample() { not studio.is_live or dialog.confirm returned true }

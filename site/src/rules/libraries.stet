@@ -45,6 +45,12 @@ pub fn Library.correct(edit self, track: Track) {
 pub fn Library.remove(edit self, id: Int) {
   claim every track in old @tracks { @tracks.has(track) == (track.id != id) }
 
+  // The type's claim is about neighbors, so that it's quick to check as a library is read. Removing
+  // a track makes new neighbors, so this needs it of every pair.
+  prove every later in 0..@tracks.size {
+    every earlier in 0..later { @tracks[earlier].id < @tracks[later].id }
+  }
+
   @tracks.retain(track => track.id != id)
 }
 

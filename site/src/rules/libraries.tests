@@ -30,3 +30,10 @@ test "a version that it already has isn't added again, and an id is never reused
   library.clear()
   expect library.add(track("New", "Cy")).id == 4
 }
+
+test "a saved library whose tracks share an id, or have the next one, isn't read" {
+  saved = json.encode(shelf())
+  expect json.try_decode<Library>(saved) == shelf()
+  expect json.try_decode<Library>(saved.replace(`"id":2`, `"id":1`)) is none
+  expect json.try_decode<Library>(saved.replace(`"next_id":4`, `"next_id":3`)) is none
+}

@@ -43,7 +43,13 @@ spec fn is_the_spot(fixed: Announcement, spot: Spot, number: Int) -> Bool {
 }
 
 // Whether all of an hour's announcements that are due between these times are there.
-spec fn has_hour(all: [Announcement], format: Format, number: Int, start: Int, end: Int) -> Bool {
+pub spec fn has_hour(
+  all: [Announcement],
+  format: Format,
+  number: Int,
+  start: Int,
+  end: Int,
+) -> Bool {
   (if start <= number * 3600 < end {
     any fixed in all { is_the_news(fixed, format, number) }
   })
@@ -54,7 +60,7 @@ spec fn has_hour(all: [Announcement], format: Format, number: Int, start: Int, e
     }
 }
 
-spec fn is_in_format(fixed: Announcement, format: Format) -> Bool {
+pub spec fn is_in_format(fixed: Announcement, format: Format) -> Bool {
   is_the_news(fixed, format, fixed.start / 3600)
     or any spot in format.spots { is_the_spot(fixed, spot, fixed.start / 3600) }
 }

@@ -33,6 +33,13 @@ pub fn Session.rehearsal(show: Show, now: Time) -> Session { Session { show, clo
 pub fn Session.next(self, format: Format, of_day: Int, device: Int, offset: Int) -> Session
     fails planning.Problem {
   claim if succeeds { result.clock == :live(offset) }
+  claim if succeeds {
+    show = result.show
+    (every number: Int {
+      planning.has_hour(show.announcements, format, number, show.start, show.end)
+    }) and every fixed in show.announcements { planning.is_in_format(fixed, format) }
+  }
+
   claim if succeeds and @clock is :live(was) {
     result.passed == @passed
       and result.show.plays == planning.carried_over(@show, device + was, offset - was)
