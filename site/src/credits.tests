@@ -60,6 +60,31 @@ test "a guest in a title or a name waits for the artist limit" {
   expect tab.texts(css(".version small")) == ["3:00 · {credit}"]
 }
 
+test "a guest after a comma, or in wide brackets, waits for the artist limit" {
+  set_time_limit(120s)
+
+  (title, artist) = each(
+    ("Tideline", "Ann Lake, feat. Mara Voss"),
+    ("Tideline", "Ann Lake; ft. Mara Voss"),
+    ("Tideline（feat. Mara Voss）", "Ann Lake"),
+  )
+  tab = request_new(each(Route.typed, Route.imported), title, artist)
+  expect answer(tab)[0] == "Play it after the 22:00 news"
+  expect tab.value("Which song?") == "Tideline"
+  expect tab.texts(css(".version small")) == ["3:00 · Ann Lake & Mara Voss"]
+}
+
+test "a guest in a version's name waits for the artist limit" {
+  tab = steps.open_with("heron")
+  tab.click("Add another version")
+  tab.type("Version", "Remix feat. Mara Voss")
+  tab.type("Length", "3:00")
+  tab.click("Save")
+  expect answer(tab)[0] == "Play it after the 22:00 news"
+  expect tab.texts(css(".version b"))[2] == "Remix feat. Mara Voss"
+  expect tab.texts(css(".version small"))[2] == "3:00 · Wren Adeyemi & Mara Voss"
+}
+
 test "a queued guest holds back a later request" {
   tab = request_new(:typed, "Tideline ft. Tomo Reyes", "Ann Lake")
   expect answer(tab)[..2]
