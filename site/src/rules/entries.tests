@@ -38,6 +38,9 @@ table Setting | before: Str | after: Str | left: Str {
   after_dash  | " [Dub - "  | "]"        | " [Dub]"
   before_note | " "         | " (Live)"  | " (Live)"
   before_dash | " ("        | " - Edit)" | " (Edit)"
+  wide_round  | "（"        | "）"       | ""
+  wide_square | "［"        | "］"       | ""
+  wide_note   | "【Dub "    | "】"       | "【Dub】"
 }
 
 table Guest | written: Str {
@@ -71,6 +74,28 @@ test "every marked guest is credited, and leaves the title" (
   }
 
   expect typed.artists.map(it => copy it.written) == ["Ann"] + guests
+}
+
+// Where a credit is written. The form starts another name at a comma, and so does a semicolon.
+type Field = title | version | first_name | next_name | after_semicolon
+
+test "a marked guest is credited, whichever field they're in" (field: Field, mentions: [Mention]) {
+  credit = written(mentions)
+  var entry = Entry { title: "Tide", artists: ["Ann"], length: "3:00" }
+  match field {
+    :title => entry.title.add(credit)
+    :version => entry.version = credit
+    :first_name => entry.artists[0].add(credit)
+    :next_name => entry.artists.push(credit.trim())
+    :after_semicolon => entry.artists[0].add(";{credit}")
+  }
+
+  made = entry.to_track(0)
+  for mention in mentions {
+    expect made.counts_toward(:artist(fixtures.name(mention.guest.written).key))
+  }
+
+  expect read_sheet(write_sheet([made])) == [made]
 }
 
 test "a band's own name is left whole" {
@@ -156,6 +181,8 @@ const scraps: List<Text> = [
   ")",
   "[",
   "]",
+  "（",
+  "】",
   " - ",
   "-",
   ";",
@@ -171,9 +198,16 @@ fn jumble(picks: [Scrap]) -> Text { picks.map(pick => copy scraps[pick]).join(""
 
 test "a track comes back the same from a sheet or the form" (
   title: [Scrap],
+  version: [Scrap],
   artists: List<List<Scrap>>,
 ) {
-  entry = Entry { title: jumble(title), artists: artists.map(it => jumble(it)), length: "3:00" }
+  entry = Entry {
+    title: jumble(title),
+    version: jumble(version),
+    artists: artists.map(it => jumble(it)),
+    length: "3:00",
+  }
+
   made = entry.to_track(0) catch _ { return }
   expect read_sheet(write_sheet([made])) == [made]
   expect Entry.of(made).to_track(0) == made
