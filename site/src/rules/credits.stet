@@ -1,4 +1,4 @@
-// Finds the artists in a title and in the names that were typed with it. README.md gives the rule.
+// Finds the artists in a title, a version and the names typed with them. README.md gives the rule.
 import unicode
 import ./names { Name }
 
@@ -46,22 +46,27 @@ spec fn are_different(artists: [Name]) -> Bool {
   }
 }
 
-pub fn Credits.of(title: Str, typed: [Text]) -> Credits {
+pub fn Credits.of(title: Str, version: Str, typed: [Text]) -> Credits {
+  spec named = typed + guests_in(title) + guests_in(as_sequel(version))
   claim every credit in typed { is_credited(credit, result.artists) }
-  claim every guest in guests_in(title) { is_credited(guest, result.artists) }
+  claim every credit in named { is_credited(credit, result.artists) }
 
-  // Nobody that's read from a name or from the title is lost, and nobody is there twice.
-  claim every credit in typed { has_all(result.artists, credited(credit)) }
-  claim every guest in guests_in(title) { has_all(result.artists, credited(guest)) }
+  // Nobody that's read from a name, the title or the version is lost, and nobody is there twice.
+  claim every i, credit in named {
+    has_all(result.artists, credited(credit, i > 0 or typed.is_empty()))
+  }
+
   claim are_different(result.artists)
 
   (rest, guests) = without_guests(tidied(title))
   var artists = List<Name>()
-  all = typed + guests
-  for credit in all { add_new(edit artists, credited(credit)) }
+  all = typed + guests + without_guests(tidied(as_sequel(version))).1
+  for i, credit in all {
+    add_new(edit artists, credited(credit, i > 0 or typed.is_empty()))
+  }
 
-  prove every credit in all { is_credited(credit, artists) } by {
-    stays_credited(credit, credited(credit), artists)
+  prove every i, credit in all { is_credited(credit, artists) } by {
+    stays_credited(credit, credited(credit, i > 0 or typed.is_empty()), artists)
   }
 
   Credits { title: Name.of(rest), artists }
@@ -106,8 +111,8 @@ const markers: List<Text> = ["feat.", "ft.", "featuring"]
 const bare_markers: List<Text> = ["feat", "ft"]
 
 // Each name between semicolons is read by itself, so that it means the same in a sheet's one cell
-// as it does in the form.
-fn credited(credit: Str) -> List<Name> {
+// as it does in the form. `is_later` is false just for the first credit that was typed.
+fn credited(credit: Str, is_later: Bool) -> List<Name> {
   claim is_credited(credit, result)
 
   var found = List<Name>(), unread = credit.split(';').list().map(name => "{name}").reversed()
@@ -129,11 +134,25 @@ fn credited(credit: Str) -> List<Name> {
 
     name = tidied(next)
     (rest, guests) = without_guests(name)
-    found.extend(split_at_bare_markers(without_note(name, rest)))
     unread.extend(guests.reversed())
+    if (is_later or not found.is_empty()) and leading_mention(rest) is some(mention) {
+      if names_others(mention.after) { unread.push(mention.after) }
+      unread.push(mention.guest)
+    } else {
+      found.extend(split_at_bare_markers(without_note(name, rest)))
+    }
   }
 
   found
+}
+
+// A marker needs text before it. A version has that in its title, and a later name in the first.
+fn as_sequel(text: Str) -> Text { "… {text}" }
+
+// The guest of a name such as "feat. Bo". One that begins "Ft." is more likely named for a fort.
+fn leading_mention(name: Str) -> Mention? {
+  if name.starts_with("Ft.") { return none }
+  marked_at(as_sequel(name), as_sequel("").size)
 }
 
 // Most names can be taken just as they're written.
@@ -166,9 +185,10 @@ fn without_note(name: Str, rest: Str) -> Text {
   artist = rejoined(if ends_in(to_bracket, is_opening) { to_bracket } else { before }, "")
   note = rest.strip_prefix(artist) else return rest
   is_note = not artist.is_empty() and starts_in(note.trim(), c => is_bracket(c) or is_dash(c))
-  names_others = may_be_several(note) or split_at_bare_markers(note).size > 1
-  if is_note and not names_others { artist } else { rest }
+  if is_note and not names_others(note) { artist } else { rest }
 }
+
+fn names_others(note: Str) -> Bool { may_be_several(note) or split_at_bare_markers(note).size > 1 }
 
 // It goes on until no marker is left, so reading what it returns changes nothing more.
 fn without_guests(text: Str) -> (Text, List<Text>) {
@@ -242,7 +262,9 @@ fn rejoined(before: Str, after: Str) -> Text {
     is_opened = ends_in(head, is_opening)
     is_closed = tail.is_empty() or starts_in(tail, is_closing)
     if is_opened and is_closed {
-      (left, right) = (head[..head.size - 1], tail[min(1, tail.size)..])
+      (left, right) = (head, tail)
+      _ = left.next_back()
+      _ = right.next_char()
     } else if head.is_empty() or is_opened or is_closed {
       return "{head}{tail}"
     } else if starts_in(tail, is_opening) or not gap.is_blank() {
@@ -269,8 +291,8 @@ fn ends_in(text: Str, kind: fn(Char) -> Bool) -> Bool {
   rest.next_back() is some(c) and kind(c)
 }
 
-fn is_opening(c: Char) -> Bool { c is '(' | '[' | '{' }
-fn is_closing(c: Char) -> Bool { c is ')' | ']' | '}' }
+fn is_opening(c: Char) -> Bool { c is '(' | '[' | '{' | '（' | '［' | '【' }
+fn is_closing(c: Char) -> Bool { c is ')' | ']' | '}' | '）' | '］' | '】' }
 fn is_bracket(c: Char) -> Bool { is_opening(c) or is_closing(c) }
 fn is_dash(c: Char) -> Bool { c is '-' | '–' | '—' }
 fn can_hang(c: Char) -> Bool { c.is_space() or is_dash(c) or c == ',' }

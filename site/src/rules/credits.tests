@@ -2,7 +2,7 @@ import ./fixtures
 
 // The title, and then each artist.
 fn reading(title: Str, artist: Str) -> Text {
-  found = Credits.of(title, [artist])
+  found = Credits.of(title, "", [artist])
   ([found.title?.written else ""] + found.artists.map(name => copy name.written)).join(" | ")
 }
 
@@ -37,6 +37,9 @@ test name_reading {
   "Ann feat. Sunn O)))"    => "Tide | Ann | Sunn O"
   "Ann (feat. Bo) Trio"    => "Tide | Ann Trio | Bo"
   "Ann feat. Bo (UK) & Cy" => "Tide | Ann (UK) & Cy | Bo"
+  "Ann; feat. Bo (Live)"   => "Tide | Ann | Bo"
+  "Ann; ft. Bo (UK) & Cy"  => "Tide | Ann | Bo | (UK) & Cy"
+  "feat. Bo"               => "Tide | feat. Bo"
   "Ann; Ft. Worth Five"    => "Tide | Ann | Ft. Worth Five"
 }
 
@@ -65,7 +68,7 @@ test "taking a plain name as it's written gives what a full reading would" (text
   for name in [text, "Swift {text}", "{text}\u{a0}\u{2003}"] {
     if may_have_guests(name) { continue }
     expect without_guests(tidied(name)) == (tidied(name), [])
-    expect split_at_bare_markers(tidied(name)) == credited(name)
+    expect split_at_bare_markers(tidied(name)) == credited(name, true)
   }
 }
 

@@ -39,8 +39,8 @@ pub fn Entry.to_track(self, id: Int) -> Track fails Mistake {
   // All that the limits go by is what was entered.
   claim if succeeds {
     result.id == id
-      and result.artists == Credits.of(@title, @artists).artists
-      and result.title == Credits.of(@title, @artists).title
+      and result.artists == Credits.of(@title, @version, @artists).artists
+      and result.title == Credits.of(@title, @version, @artists).title
       and result.album == Name.of(@album)
       and result.seconds == times.read_length(@length)
       and result.is_explicit == @is_explicit
@@ -52,11 +52,11 @@ pub fn Entry.to_track(self, id: Int) -> Track fails Mistake {
 
   // It's only refused for what it lacks.
   claim succeeds
-    == (Credits.of(@title, @artists).title is not none
-      and not Credits.of(@title, @artists).artists.is_empty()
+    == (Credits.of(@title, @version, @artists).title is not none
+      and not Credits.of(@title, @version, @artists).artists.is_empty()
       and times.read_length(@length) is not none)
 
-  Credits { title, artists } = Credits.of(@title, @artists)
+  Credits { title, artists } = Credits.of(@title, @version, @artists)
   name = title else fail Mistake.no_title
   if artists.is_empty() { fail Mistake.no_artist }
   Track {

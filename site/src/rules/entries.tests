@@ -40,7 +40,7 @@ table Setting | before: Str | after: Str | left: Str {
   before_dash | " ("        | " - Edit)" | " (Edit)"
   wide_round  | "（"        | "）"       | ""
   wide_square | "［"        | "］"       | ""
-  wide_note   | "【Dub "    | "】"       | "【Dub】"
+  wide_note   | " 【Dub "   | "】"       | " 【Dub】"
 }
 
 table Guest | written: Str {
@@ -210,6 +210,11 @@ test "a track comes back the same from a sheet or the form" (
 
   made = entry.to_track(0) catch _ { return }
   expect read_sheet(write_sheet([made])) == [made]
+  expect Entry.of(made).to_track(0) == made
+}
+
+test "a guest in a version is read the same way twice, even if there's no other artist" {
+  made = Entry { title: "Tide", version: "(ft feat. Ann", length: "3:00" }.to_track(0)
   expect Entry.of(made).to_track(0) == made
 }
 

@@ -40,7 +40,7 @@ pub view TrackDialog(initial: Entry, id: Int?, on.save: Track, on.close) {
     <form on.submit={save()} on.input={@problem = ""}>
       <h2>{@title}</h2>
       <label>"Title" <input autofocus autocomplete="off" value={edit @entry.title}/></label>
-      <Artists names={edit @entry.artists} title={@entry.title}/>
+      <Artists names={edit @entry.artists} title={@entry.title} version={@entry.version}/>
       <label>
         "Album"
         <input autocomplete="off" value={edit @entry.album}/>
@@ -66,13 +66,13 @@ pub view TrackDialog(initial: Entry, id: Int?, on.save: Track, on.close) {
   </dialog.AlertDialog>
 }
 
-view Artists(edit names: List<Text>, title: Str) {
+view Artists(edit names: List<Text>, title: Str, version: Str) {
   var typed = ""
 
   live known = shelf.library.artists(@typed, 6).map(name => option(name))
 
   // What's still being typed is saved too, so it can't wait for its comma to be warned of.
-  live doubtful = credits.doubtful(Credits.of(title, @names + [@typed]).artists)
+  live doubtful = credits.doubtful(Credits.of(title, version, @names + [@typed]).artists)
 
   <div class="field">
     <label for="artists">"Artists"</label>
