@@ -85,6 +85,11 @@ test "a guest in a version's name waits for the artist limit" {
   expect tab.texts(css(".version small"))[2] == "3:00 · Wren Adeyemi & Mara Voss"
 }
 
+test "a name that only differs by what can't be seen waits for the artist limit" {
+  tab = request_new(:imported, "Tideline", each("Mara\u{200b} Voss", "Mara\u{2009}Voss"))
+  expect answer(tab)[0] == "Play it after the 22:00 news"
+}
+
 test "a queued guest holds back a later request" {
   tab = request_new(:typed, "Tideline ft. Tomo Reyes", "Ann Lake")
   expect answer(tab)[..2]
