@@ -16,3 +16,26 @@ test "a name keeps its spelling, and can't be blank" {
   expect Name.of(" The  Paper Boats")?.written == "The Paper Boats"
   expect Name.of(" \t\u{a0}") is none
 }
+
+fn all_chars(kind: fn(Char) -> Bool) -> List<Char> {
+  List.filled_by(0x110000, code => Char.of(code)).filter_map(c => c).filter(kind)
+}
+
+test "any of Unicode's spaces parts the words of a name as a plain one does" {
+  for space in all_chars(c => c.is_space()) {
+    name = "{space}The{space}Salt{space}{space}&{space}Static{space}"
+    expect Name.of(name)?.written == "The Salt & Static"
+  }
+}
+
+test "no invisible character changes a name's key, wherever it is" {
+  name = "The Salt & Static"
+  for hidden in all_chars(c => unicode.is_default_ignorable(c)) {
+    for at in 0..=name.size { expect key("{name[..at]}{hidden}{name[at..]}") == key(name) }
+    expect key("{hidden} The {hidden} Salt & Static {hidden}") == key(name)
+  }
+}
+
+test "any mark that's typed for an apostrophe will do" {
+  expect key("Don{each("’", "‘", "ʼ", "´", "`")}t Wait") == key("Don't Wait")
+}
