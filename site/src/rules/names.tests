@@ -39,3 +39,8 @@ test "no invisible character changes a name's key, wherever it is" {
 test "any mark that's typed for an apostrophe will do" {
   expect key("Don{each("’", "‘", "ʼ", "´", "`")}t Wait") == key("Don't Wait")
 }
+
+test "a name is the same once it's been saved, or entered again" (text: Text) {
+  name = Name.of(text) else return
+  expect Name.read(name.written) == name and Name.of(name.written) == name
+}
