@@ -99,6 +99,17 @@ test "an exported library can be imported after everything is deleted" {
   expect tab.has_text(css(".toasts"), "“Ann & Bo” counts as one artist.")
 }
 
+test "a row that differs from the library's version is named, and isn't said to be there already" {
+  tab = open_library("tide")
+  rows = ["Tide,Ann,3:00,no", "Tide (feat. Mara Voss),Ann,4:00,yes", "tide,ann,3:00,no"]
+  import_file(tab, "title,artists,length,explicit\n{rows.join("\n")}")
+  expect tab.is_visible("Added 1 track. Skipped 1 that the library already had.")
+  expect tab.has_text(css(".toasts"), "Left out 1 row that differs from the library's version.")
+  expect tab.texts(css(".differing li")) == ["“Tide” by Ann & Mara Voss (Original), 4:00, explicit"]
+  tab.click("Hide the rows")
+  expect tab.count(css(".differing")) == 0
+}
+
 test "a sheet with one bad row imports nothing" {
   tab = open_library("ann")
   import_file(tab, "title,artists,length,explicit\nGood,Ann,3:00,no\nBad,Ann,soon,no")
