@@ -56,16 +56,35 @@ pub fn Library.remove(edit self, id: Int) {
 
 pub fn Library.clear(edit self) { @tracks.clear() }
 
-// Adds the tracks that it doesn't have yet, and returns those.
-pub fn Library.add_new(edit self, tracks: [Track]) -> List<Track> {
-  claim @tracks == old @tracks + result
+// `differing` has the tracks that were left out, though the library's version isn't what they say.
+pub data Import { added: List<Track> = [], differing: List<Track> = [] }
+
+// Whether every limit would count a play of `kept` if it would count one of `track`, and they're
+// the same length and equally explicit.
+spec fn stands_for(kept: Track, track: Track) -> Bool {
+  kept.seconds == track.seconds
+    and kept.is_explicit == track.is_explicit
+    and every subject: Subject {
+      if track.counts_toward(subject) { kept.counts_toward(subject) }
+    }
+}
+
+// Adds the versions that it doesn't have yet.
+pub fn Library.add_new(edit self, tracks: [Track]) -> Import {
+  claim @tracks == old @tracks + result.added
+
+  // No artist, album, length or explicit mark is dropped without a word.
+  claim every track in tracks {
+    result.differing.has(track) or any kept in @tracks { stands_for(kept, track) }
+  }
 
   // Each goes in whole, with all its artists, unless the library has that version.
   claim every track in tracks {
-    @twin_of(track) is not none or any added in result { added == Track { ..track, id: added.id } }
+    @twin_of(track) is not none
+      or any added in result.added { added == Track { ..track, id: added.id } }
   }
 
-  claim every added in result {
+  claim every added in result.added {
     any track in tracks { added == Track { ..track, id: added.id } }
   }
 
@@ -74,7 +93,7 @@ pub fn Library.add_new(edit self, tracks: [Track]) -> List<Track> {
     if @twin_of(track) is none { added.push(@add(track)) }
   }
 
-  added
+  Import { added }
 }
 
 pub fn Library.versions(self, song: Subject) -> List<Track> {

@@ -26,7 +26,7 @@ test "a song's versions are found together" {
 
 test "a version that it already has isn't added again, and an id is never reused" {
   var library = shelf()
-  expect library.add_new([Track { ..track("tide", "BO"), version: "live" }]).is_empty()
+  expect library.add_new([Track { ..track("tide", "BO"), version: "live" }]).added.is_empty()
   library.clear()
   expect library.add(track("New", "Cy")).id == 4
 }

@@ -1,5 +1,6 @@
 // The station's library, which is saved in the browser.
 import storage
+import ../rules/libraries { Import }
 import ../rules/tracks { Track }
 import ../sample/sample
 import ./studio
@@ -14,7 +15,7 @@ pub fn add(track: Track) -> Track { @store.change(it => it.add(track)) }
 
 pub fn correct(track: Track) { @store.change(it => it.correct(track)) }
 
-pub fn add_new(tracks: [Track]) -> List<Track> { @store.change(it => it.add_new(tracks)) }
+pub fn add_new(tracks: [Track]) -> Import { @store.change(it => it.add_new(tracks)) }
 
 pub fn remove(id: Int) { @store.change(it => it.remove(id)) }
 

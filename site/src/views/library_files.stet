@@ -37,7 +37,7 @@ action import_sheet(file: File) {
 
   text = await Files.read_text(file) else return refuse("Save it as CSV in UTF-8.")
   found = entries.read_sheet(text) catch bad { return refuse(bad.message) }
-  added = shelf.add_new(found)
+  added = shelf.add_new(found).added
 
   var news = "Added {added.size.with_noun("track", "tracks")}."
   if added.size < found.size {
