@@ -88,12 +88,25 @@ pub fn Library.add_new(edit self, tracks: [Track]) -> Import {
     any track in tracks { added == Track { ..track, id: added.id } }
   }
 
-  var added = List<Track>()
+  // It only reports a track that the library has a version of.
+  claim every track in result.differing { tracks.has(track) and @twin_of(track) is not none }
+
+  var added = List<Track>(), differing = List<Track>()
   for track in tracks {
-    if @twin_of(track) is none { added.push(@add(track)) }
+    match @twin_of(track) {
+      none => added.push(@add(track))
+      some(twin) => if differs(track, twin) { differing.push(track) }
+    }
   }
 
-  Import { added }
+  Import { added, differing }
+}
+
+// A sheet with no album column, or only the first artist, says nothing against the library.
+fn differs(track: Track, twin: Track) -> Bool {
+  track.seconds != twin.seconds
+    or track.is_explicit != twin.is_explicit
+    or track.subjects().any(subject => not twin.counts_toward(subject))
 }
 
 pub fn Library.versions(self, song: Subject) -> List<Track> {

@@ -8,7 +8,7 @@ import ../rules/times { length_text }
 import ../rules/tracks { Track }
 import ../state/editing
 import ../state/shelf
-import ./library_files { DoubtfulNames, FileButtons }
+import ./library_files { DifferingRows, DoubtfulNames, FileButtons }
 import ./parts { ExplicitMark }
 import ./track_dialog { TrackDialog }
 
@@ -51,6 +51,7 @@ pub view LibraryPanel() {
         "Add a track"
       </button>
     </header>
+    <DifferingRows/>
     <DoubtfulNames/>
     <DataTable
       table={@table}

@@ -1,4 +1,4 @@
-.doubtful { display: grid; grid-template-columns: minmax(0, 1fr); gap: .3rem; font-size: .88rem }
+.doubtful, .differing { display: grid; grid-template-columns: minmax(0, 1fr); gap: .3rem; font-size: .88rem }
 header { display: flex; align-items: center; justify-content: space-between; gap: .5rem }
 header button { flex: none }
 p { margin: 0 }

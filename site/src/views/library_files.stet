@@ -6,13 +6,18 @@ import widgets/dialog
 import widgets/toasts
 import ../rules/credits
 import ../rules/entries
+import ../rules/libraries { Import }
 import ../rules/names { Name }
+import ../rules/times { length_text }
 import ../rules/tracks { Track }
 import ../state/shelf
 import ../words
 
 // The ids of the imported tracks whose names are listed, until the DJ hides the list.
 var unchecked = Set<Int>()
+
+// The rows that the last import left out, though they differ from the library's versions.
+var left_out = List<Track>()
 
 pub view FileButtons() {
   <uploads.FileButton
@@ -37,14 +42,15 @@ action import_sheet(file: File) {
 
   text = await Files.read_text(file) else return refuse("Save it as CSV in UTF-8.")
   found = entries.read_sheet(text) catch bad { return refuse(bad.message) }
-  added = shelf.add_new(found).added
+  Import { added, differing } = shelf.add_new(found)
 
   var news = "Added {added.size.with_noun("track", "tracks")}."
-  if added.size < found.size {
-    news.add(" Skipped {found.size - added.size} that the library already had.")
-  }
-
+  skipped = found.size - added.size - differing.size
+  if skipped > 0 { news.add(" Skipped {skipped} that the library already had.") }
   toasts.show(news, kind: :success)
+
+  @left_out = differing
+  if not differing.is_empty() { toasts.show("{left_out_heading()}.", kind: :warning, duration: 0s) }
 
   names = doubtful_in(added)
   if names.is_empty() { return }
@@ -81,6 +87,33 @@ pub view DoubtfulNames() {
       for name in @names key name.key { <li>"{name}"</li> }
     </ul>
   </section>
+}
+
+fn left_out_heading() -> Text {
+  rows = @left_out.size.with_noun("row that differs", "rows that differ")
+  "Left out {rows} from the library's version"
+}
+
+pub view DifferingRows() {
+  if @left_out.is_empty() { return }
+  <section class="differing alert warning" aria-labelledby="differing-heading">
+    <header>
+      <b id="differing-heading">{left_out_heading()}</b>
+      <button class="ghost small" on.click={@left_out.clear()}>"Hide the rows"</button>
+    </header>
+    <p>"Edit the library's track, or give the row a version name of its own and import it again."</p>
+    <ul tabindex="0" aria-labelledby="differing-heading">
+      for i, track in @left_out key i { <li>{row_text(track)}</li> }
+    </ul>
+  </section>
+}
+
+fn row_text(track: Track) -> Text {
+  var text = "{words.quoted(track)} by {track.credit()} ({track.version})"
+  if track.album is some(album) { text.add(" on {album}") }
+  text.add(", {length_text(track.seconds)}")
+  if track.is_explicit { text.add(", explicit") }
+  text
 }
 
 fn refuse(reason: Str) {
