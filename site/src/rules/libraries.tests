@@ -37,3 +37,14 @@ test "a saved library whose tracks share an id, or have the next one, isn't read
   expect json.try_decode<Library>(saved.replace(`"id":2`, `"id":1`)) is none
   expect json.try_decode<Library>(saved.replace(`"next_id":4`, `"next_id":3`)) is none
 }
+
+// This is more than a browser could keep, so that comparing every pair is far over the limit.
+test "an import doesn't search the whole library for each row" {
+  set_time_limit(30s)
+
+  song = track("Tide", "Ann")
+  rows = List.filled_by(150_000, i => Track { ..song, title: fixtures.name("{i.zero_pad(6)}") })
+  var library = Library()
+  expect library.add_new(rows).added.size == rows.size
+  expect library.add_new(rows) == Import {}
+}
