@@ -91,12 +91,34 @@ pub fn Library.add_new(edit self, tracks: [Track]) -> Import {
   // It only reports a track that the library has a version of.
   claim every track in result.differing { tracks.has(track) and @twin_of(track) is not none }
 
+  // A sheet may have tens of thousands of rows, so each is only compared with its own song.
+  var versions = Map<Subject, List<Track>>()
+  for track in @tracks { versions.get_or_insert(track.song(), []).push(track) }
+
   var added = List<Track>(), differing = List<Track>()
-  for track in tracks {
-    match @twin_of(track) {
-      none => added.push(@add(track))
-      some(twin) => if differs(track, twin) { differing.push(track) }
+  for i, track in tracks {
+    invariant every done in tracks[..i] {
+      differing.has(done) or any kept in @tracks { stands_for(kept, done) }
     }
+
+    invariant every done in tracks[..i] {
+      (any kept in @tracks { kept.is_same_version_as(done) })
+        or any kept in added { kept == Track { ..done, id: kept.id } }
+    }
+
+    invariant every _, known in versions {
+      every kept in known { @tracks.has(kept) }
+    }
+
+    edit known = versions.get_or_insert(track.song(), [])
+    if known.first_where(other => other.is_same_version_as(track)) is some(twin) {
+      if differs(track, twin) { differing.push(track) }
+      continue
+    }
+
+    kept = @add(track)
+    known.push(kept)
+    added.push(kept)
   }
 
   Import { added, differing }

@@ -50,7 +50,9 @@ action import_sheet(file: File) {
   toasts.show(news, kind: :success)
 
   @left_out = differing
-  if not differing.is_empty() { toasts.show("{left_out_heading()}.", kind: :warning, duration: 0s) }
+  if not differing.is_empty() {
+    toasts.show("{left_out_heading()}.", kind: :warning, duration: 0s)
+  }
 
   names = doubtful_in(added)
   if names.is_empty() { return }
@@ -101,7 +103,9 @@ pub view DifferingRows() {
       <b id="differing-heading">{left_out_heading()}</b>
       <button class="ghost small" on.click={@left_out.clear()}>"Hide the rows"</button>
     </header>
-    <p>"Edit the library's track, or give the row a version name of its own and import it again."</p>
+    <p>
+      "Edit the library's track, or give the row a version name of its own and import it again."
+    </p>
     <ul tabindex="0" aria-labelledby="differing-heading">
       for i, track in @left_out key i { <li>{row_text(track)}</li> }
     </ul>
