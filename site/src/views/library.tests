@@ -61,6 +61,49 @@ test "a correction reaches the plays of a track that was deleted and imported ag
   expect tab.texts(css(".to-come .credit"))[1] == "Halcyon Drive & Tomo Reyes"
 }
 
+test "a correction leaves another song alone, even one whose id was given out again" {
+  tab = open_library("new")
+  header = "title,artists,length,explicit\n"
+
+  // The library is too large to save, and the show isn't.
+  tab.set_storage_full(true)
+  import_file(tab, "{header}New Tide,Ann,3:00,no")
+  tab.set_storage_full(false)
+  tab.click("Queue New Tide (Original)")
+  tab.close()
+
+  later = open_library("new")
+  import_file(later, "{header}New Wave,Bo,3:00,no")
+  later.click("Edit New Wave (Original)")
+  later.click("Save")
+  expect order(later).last_items(2)[0] == "22:44:44 New Tide 3:00"
+}
+
+test "a correction reaches a request that was passed on, which then leaves the list when it's played" {
+  tab = open_library("heron")
+  tab.click(role(:tab, "Requests"))
+  ask(tab, "heron")
+  tab.click("Pass to the next DJ")
+  tab.click(role(:tab, "Library"))
+  tab.click("Edit Heron (Original)")
+  tab.type("Title", "Herons")
+  tab.click("Save")
+  tab.click(role(:tab, "Requests"))
+  expect tab.texts(css(".passed li > span")) == ["“Herons” by Wren Adeyemi (Original)"]
+  tab.click("Check Herons again")
+  tab.click("Play it next")
+  expect tab.count(css(".passed li")) == 0
+}
+
+test "a correction still counts in the sample once that's been reset" {
+  tab = open_library("sodium")
+  tab.click("Edit Sodium Light (Original)")
+  tab.type("Artists", "Tomo Reyes,")
+  tab.click("Save")
+  tab.click("Reset the sample show")
+  expect tab.texts(css(".to-come .credit"))[1] == "Halcyon Drive & Tomo Reyes"
+}
+
 test "a correction that would overrun the show changes nothing" {
   tab = open_library("sodium")
   tab.click("Edit Sodium Light (Original)")
