@@ -85,6 +85,19 @@ pub proof fn corrected_credits_count(
   }
 }
 
+// Correcting one song never rewrites the log of another, whatever their ids are.
+pub proof fn other_songs_are_left_alone(
+  show: Show,
+  now: Time,
+  correction: edits.Correction,
+  after: List<Play>,
+) {
+  require edits.Edit.correct(correction).may_give(show, now, after)
+  claim every i, was in show.plays {
+    if was.track.song() != correction.was.song() { after[i].track == was.track }
+  }
+}
+
 // The music grows by the request's length, to the second, so no song was trimmed to make room.
 pub proof fn no_song_is_cut(question: Question, start: Time, after: List<Play>) {
   require question.allows(start, after)

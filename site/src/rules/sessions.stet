@@ -105,7 +105,16 @@ pub fn Session.insert(edit self, asked: Question, start: Time, listener: Text?) 
 
 pub fn Session.apply(edit self, change: Edit, now: Time) fails edits.Refusal {
   claim if succeeds { change.may_give(old @show, now, @show.plays) } else { @show == old @show }
-  claim @passed == old @passed
+
+  // No request that was passed on is lost, and each for a corrected track has its new details.
+  claim @passed.size == old @passed.size and every i, was in old @passed {
+    @passed[i]
+      == if succeeds and change is :correct(made) and was.track.is_same_version_as(made.was) {
+        Request { ..was, track: made.track }
+      } else {
+        was
+      }
+  }
 
   @show = edits.edited(@show, now, change)
 }

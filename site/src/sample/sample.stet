@@ -53,6 +53,12 @@ const schedule: List<(Text, Text)> = [
 
 // The library has to have the sample's tracks, and gives them their ids.
 pub fn show(shelf: Library) -> Show {
+  claim every play in result.plays {
+    any shelved in shelf.tracks {
+      play.track == Track { ..shelved, seconds: play.track.seconds }
+    }
+  }
+
   announcements = [
     Announcement { name: "News", start: at("21:00:00"), seconds: 180, is_news: true },
     Announcement { name: "Campus notices", start: at("21:30:00"), seconds: 45 },
