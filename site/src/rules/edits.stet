@@ -44,10 +44,9 @@ spec fn is_rearranged(before: [Play], after: [Play], now: Time) -> Bool {
 
 pub spec fn Correction.applies_to(self, play: Play) -> Bool {
   (played, was) = (play.track, @was)
-  played.id == was.id
-    or (played.title.key == was.title.key
-      and played.artists[0].key == was.artists[0].key
-      and text_search.equals_no_case(played.version, was.version))
+  played.title.key == was.title.key
+    and played.artists[0].key == was.artists[0].key
+    and text_search.equals_no_case(played.version, was.version)
 }
 
 // Every play of the track has all its new details, except that one which has started took as long
@@ -214,8 +213,9 @@ fn corrected(show: Show, now: Time, correction: Correction) -> Show fails Refusa
 fn up_to_date(play: Play, now: Time, correction: Correction) -> Play {
   (was, track) = (correction.was, correction.track)
 
-  // A track that was deleted and added again has a new id, and its plays still have the old one.
-  if play.track.id != was.id and not play.track.is_same_version_as(was) { return play }
+  // An id won't do. A track that's deleted and added again gets a new one, and a library that
+  // couldn't be saved or read gives the old ones out again.
+  if not play.track.is_same_version_as(was) { return play }
 
   // A song that has started took as long as it took.
   seconds = if play.start <= now { play.track.seconds } else { track.seconds }

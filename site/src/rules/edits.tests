@@ -159,7 +159,7 @@ fn plainly_wanted(show: Show, now: Time, change: Edit) -> List<Play> fails Refus
     }
     :correct(Correction { was, track: song }) => for edit play in plays {
       took = play.track.seconds
-      if play.track.id == was.id or play.track.title == was.title { play.track = copy song }
+      if play.track.title == was.title { play.track = copy song }
       if play.start <= now { play.track.seconds = took }
     }
     :log(song, start) => {
@@ -194,7 +194,7 @@ fn near_a_minute(edit dice: random.Rng, minutes: Int) -> Int {
   60 * (1 + dice.below(minutes)) + [0, 0, 0, 1, -1][dice.below(5)]
 }
 
-fn drawn_edit(edit dice: random.Rng, now: Time) -> Edit {
+fn drawn_edit(edit dice: random.Rng, show: Show, now: Time) -> Edit {
   (id, other) = (dice.below(9), dice.below(9))
   seconds = near_a_minute(edit dice, 6)
   song = Track { ..track("New {id}", "Ann+Guest {other}", seconds: seconds), id: 7 * dice.below(2) }
@@ -205,7 +205,7 @@ fn drawn_edit(edit dice: random.Rng, now: Time) -> Edit {
     3 => :move(id, :before(other))
     4 => :move(id, :after(other))
     5 => :correct(Correction {
-      was: Track { ..track("New {other}", "Ann"), id: song.id },
+      was: Track { ..(show.plays.get(other)?.track else track("Unplayed", "Ann")), id: song.id },
       track: song,
     })
     else => :log(song, now + 180 - near_a_minute(edit dice, 15))
@@ -217,7 +217,7 @@ test "every kind of edit agrees with a plain model, as the clock runs on" (seed:
   var now: Time = at("21:35") + 60 * dice.below(30)
   for _ in 0..20 {
     if dice.below(3) == 0 { now += near_a_minute(edit dice, 8) }
-    change = drawn_edit(edit dice, now)
+    change = drawn_edit(edit dice, show, now)
     expected = plainly_edited(show, now, change) catch refusal {
       expect edited(show, now, change) fails refusal
       continue

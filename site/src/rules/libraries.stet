@@ -4,10 +4,10 @@ import ./tracks { Subject, Track }
 import ./names
 
 pub type Library { pub readonly tracks: List<Track> = [], pub readonly next_id: Int = 1 }
-  // A correction finds a track and its plays by the id. Ids rise, so no two tracks share one.
+  // A correction finds its track by the id. Ids rise, so no two tracks share one.
   claim every i in 1..@tracks.size { @tracks[i - 1].id < @tracks[i].id }
   claim every track in @tracks { track.id < @next_id }
-  // Nor is one used again, since the show's log may still have the track that had it.
+  // Nor is one used again, since a form or the desk may still have the track that had it.
   claim every method { @next_id >= old @next_id }
 
 pub Library is Json

@@ -117,6 +117,10 @@ pub fn Session.apply(edit self, change: Edit, now: Time) fails edits.Refusal {
   }
 
   @show = edits.edited(@show, now, change)
+  :correct(correction) = change else return
+  for edit request in @passed {
+    if request.track.is_same_version_as(correction.was) { request.track = copy correction.track }
+  }
 }
 
 pub fn Session.pass_on(edit self, request: Request) {

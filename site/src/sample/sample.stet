@@ -51,13 +51,14 @@ const schedule: List<(Text, Text)> = [
   ("22:40:41", "Goodnight, Car Park"),
 ]
 
-// The library has to have the sample's tracks, and gives them their ids.
+spec fn is_from(shelf: Library, track: Track) -> Bool {
+  any shelved in shelf.tracks { track == Track { ..shelved, seconds: track.seconds } }
+}
+
+// The library has to have the sample's tracks, and any correction that it has made to them counts.
+// They keep their own lengths, so that they fit.
 pub fn show(shelf: Library) -> Show {
-  claim every play in result.plays {
-    any shelved in shelf.tracks {
-      play.track == Track { ..shelved, seconds: play.track.seconds }
-    }
-  }
+  claim every play in result.plays { is_from(shelf, play.track) }
 
   announcements = [
     Announcement { name: "News", start: at("21:00:00"), seconds: 180, is_news: true },
@@ -69,14 +70,18 @@ pub fn show(shelf: Library) -> Show {
   originals = tracks()
   var plays = List<Play>()
   for id, (start, title) in schedule {
+    invariant every play in plays { is_from(shelf, play.track) }
+
     track = originals.first_where(it => it.title.written == title) else panic("no such track")
     shelved = shelf.twin_of(track) else panic("the library lacks a track of the sample's")
-    plays.push(Play { id, track: Track { ..copy track, id: shelved.id }, start: at(start) })
+    plays.push(Play { id, track: Track { ..shelved, seconds: track.seconds }, start: at(start) })
   }
 
   empty = Show.of("The Night Bus", at("21:00:00"), at("23:00:00"), announcements)
     else panic("the sample's announcements overlap")
-  empty.with_plays(plays) catch _ { panic("the sample overruns") }
+  full = empty.with_plays(plays) catch _ { panic("the sample overruns") }
+  prove every i, play in full.plays { play.track == plays[i].track }
+  full
 }
 
 pub data Call { listener: Text, title: Text, says: Text }

@@ -32,7 +32,7 @@ view PassedRow(request: Request) {
 
   <li>
     <span>{words.note(request)}</span>
-    if shelf.library.track(request.track.id) is some(track) {
+    if shelf.library.twin_of(request.track) is some(track) {
       <button class="small" aria-label="Check {track.title} again" on.click={check_again(track)}>
         "Check again"
       </button>
