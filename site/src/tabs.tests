@@ -1,6 +1,6 @@
 // Two tabs on the same show. A tab hears of another's save a moment after it's made, and may act in
 // between.
-import test_tabs { BrowserTab, role, css, open_tab, role }
+import test_tabs { BrowserTab, css, open_tab, role }
 import ./steps { answer, ask, open_with, order }
 
 with test_tabs
@@ -46,15 +46,82 @@ test "undoing a change leaves what another tab did just before it" {
   expect order(open_tab("/")) == theirs
 }
 
-test "Undo can't bring back a song without the artist that another tab has since added" {
-  (first, second) = (open_tab("/"), open_tab("/"))
-  first.click("Remove Sodium Light")
-  expect first.is_enabled("Undo")
-  second.click(role(:tab, "Library"))
-  second.type(css(".library input[type=search]"), "sodium")
+fn edit_sodium_light(tab: BrowserTab) {
+  tab.click(role(:tab, "Library"))
+  tab.type(css(".library input[type=search]"), "sodium")
   test_tabs.wait(1s)
-  second.click("Edit Sodium Light (Original)")
-  second.type("Artists", "Tomo Reyes,")
-  second.click("Save")
-  expect first.is_disabled("Undo")
+  tab.click("Edit Sodium Light (Original)")
+}
+
+fn add_guest_in_another_tab() {
+  other = open_tab("/")
+  edit_sodium_light(other)
+  other.type("Artists", "Tomo Reyes,")
+  other.click("Save")
+}
+
+test "Undo can't bring back a song without the artist that another tab has since added" {
+  tab = open_tab("/")
+  tab.click("Remove Sodium Light")
+  expect tab.is_enabled("Undo")
+  add_guest_in_another_tab()
+  expect tab.is_disabled("Undo")
+}
+
+test "a form that was left open can't take away the artist that another tab has since added" {
+  tab = open_tab("/")
+  edit_sodium_light(tab)
+  add_guest_in_another_tab()
+  tab.type("Length", "4:18")
+  tab.click("Save")
+  expect tab.texts(css(".to-come .credit"))[1] == "Halcyon Drive & Tomo Reyes"
+  expect tab.texts(css("dialog .alert"))
+    == ["Another tab has changed or deleted this track. Cancel, and open it again."]
+}
+
+test "a song is logged with the artist that another tab added after it was picked" {
+  tab = open_tab("/")
+  tab.click("11 songs have aired")
+  tab.click("Log a song that aired")
+  tab.type("Track", "sodium")
+  tab.press("enter")
+  tab.type("Started at", "18:00:00")
+  add_guest_in_another_tab()
+  tab.click("Log it")
+  expect tab.texts(css(".aired .credit"))[0] == "Halcyon Drive & Tomo Reyes"
+}
+
+test "the sample asks before it replaces a show that another tab has just started" {
+  tab = open_tab("/")
+  theirs = change_unheard(tab, other => {
+    other.click("Start your show")
+    other.click("Start")
+  })
+
+  tab.click("Reset the sample show")
+  expect order(open_tab("/")) == theirs
+  expect tab.is_visible("Replace your show with the sample?")
+}
+
+test "a new show keeps what another tab has just passed on" {
+  tab = steps.open_live()
+  tab.click("New show")
+  _ = change_unheard(tab, other => {
+    ask(other, "heron")
+    other.click("Pass to the next DJ")
+  })
+
+  tab.click("Start")
+  expect tab.texts(css(".passed li > span")) == ["“Heron” by Wren Adeyemi (Original)"]
+}
+
+test "changing one limit leaves another that a second tab has just changed" {
+  (tab, other) = (open_tab("/"), open_tab("/", browser: "other"))
+  for each_tab in [tab, other] { each_tab.click(role(:tab, "Limits")) }
+  other.type("Same album: plays", "1")
+  other.press("enter")
+  tab.store(:local, "limits", other.stored(:local, "limits"), is_heard: false)
+  tab.type("Same artist: plays", "3")
+  tab.press("enter")
+  expect (tab.value("Same album: plays"), tab.value("Same artist: plays")) == ("1", "3")
 }
