@@ -37,6 +37,15 @@ claim before studio.insert(asked, start, _) {
 
 claim never uses Session.insert except [studio.insert]
 
+// A form may have been open for a while, so what it logs or corrects is checked against the library.
+claim before studio.apply(change) {
+  match change {
+    :log(track, _) => shelf.library.track(track.id) == track
+    :correct(made) => shelf.library.track(made.was.id) == made.was
+    else => true
+  }
+}
+
 // The library's copy of a track is only corrected once its plays have been.
 claim before shelf.correct(track) {
   any studio.apply(change) returned _ {

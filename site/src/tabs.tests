@@ -1,6 +1,8 @@
 // Two tabs on the same show. A tab hears of another's save a moment after it's made, and may act in
 // between.
+import json
 import test_tabs { BrowserTab, css, open_tab, role }
+import ./rules/limits { CleanHours, Limit, Limits }
 import ./steps { answer, ask, open_with, order }
 
 with test_tabs
@@ -124,4 +126,68 @@ test "changing one limit leaves another that a second tab has just changed" {
   tab.type("Same artist: plays", "3")
   tab.press("enter")
   expect (tab.value("Same album: plays"), tab.value("Same artist: plays")) == ("1", "3")
+}
+
+type Act = hold | pass_on | new_show | sample | set_limit(Str) | clean_hours | clean_from
+
+fn carry_out(tab: BrowserTab, act: Act) {
+  if act is :set_limit(_) | :clean_hours | :clean_from { tab.click(role(:tab, "Limits")) }
+  match act {
+    :hold => tab.click("Hold 15 s")
+    :pass_on => {
+      ask(tab, "marigold")
+      tab.click("Pass to the next DJ")
+    }
+    :new_show => {
+      tab.click(css(".tools button:last-child"))
+      tab.click("Start")
+    }
+    :sample => tab.click(css(".colophon button"))
+    :set_limit(name) => {
+      tab.type("{name}: plays", "7")
+      tab.press("enter")
+    }
+    :clean_hours => tab.click("Clean hours")
+    :clean_from => {
+      tab.type("Clean from", "05:00")
+      tab.press("tab")
+    }
+  }
+}
+
+test "what a tab saves doesn't depend on whether it has heard of another's saves" {
+  set_time_limit(5m)
+
+  act = each(
+    Act.hold,
+    Act.pass_on,
+    Act.new_show,
+    Act.sample,
+    Act.set_limit("Same artist"),
+    Act.set_limit("Same album"),
+    Act.set_limit("Same song"),
+    Act.set_limit("Explicit lyrics"),
+    Act.clean_hours,
+    Act.clean_from,
+  )
+
+  other = steps.open_live()
+  ask(other, "heron")
+  other.click("Queue it for 09:03:00")
+  ask(other, "satsuma")
+  other.click("Pass to the next DJ")
+  limit = Limit { plays: 5, minutes: 77 }
+  clean_hours = CleanHours { from: 3600, until: 7200 }
+  limits = Limits { song: limit, artist: limit, album: limit, explicit: limit, clean_hours }
+
+  var saved = List<Text?>()
+  for is_heard in [true, false] {
+    tab = open_tab("/", browser: "heard: {is_heard}")
+    tab.store(:local, "session", other.stored(:local, "session"), is_heard: is_heard)
+    tab.store(:local, "limits", json.encode(limits), is_heard: is_heard)
+    carry_out(tab, act)
+    for key in ["session", "limits"] { saved.push(tab.stored(:local, key)) }
+  }
+
+  expect saved[..2] == saved[2..]
 }
