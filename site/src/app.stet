@@ -37,7 +37,8 @@ claim before studio.insert(asked, start, _) {
 
 claim never uses Session.insert except [studio.insert]
 
-// A form may have been open for a while, so what it logs or corrects is checked against the library.
+// A form may have been open for a while, so what it logs or corrects is checked against the
+// library.
 claim before studio.apply(change) {
   match change {
     :log(track, _) => shelf.library.track(track.id) == track
@@ -59,10 +60,9 @@ claim never uses Library.correct except [shelf.correct]
 
 // The whole show is only replaced by a new one, or by the sample. For a live show, the sample needs
 // the DJ's yes, since it throws the log away.
-claim never uses studio.begin except [studio.go_live, studio.open_sample]
 claim never uses Session.next except [studio.go_live]
 claim never uses Session.rehearsal except [studio.sample_session]
-claim before studio.open_sample() { not studio.is_live or dialog.confirm returned true }
+claim before studio.open_sample(is_agreed) { not is_agreed or dialog.confirm returned true }
 
 table Screen | label: Str {
   requests   | "Requests"
@@ -145,17 +145,17 @@ fn undo() {
 action open_sample() {
   skip if running
 
-  if studio.is_live {
-    detail = "Its queue and its log of what has aired will be lost."
-    if not await dialog.confirm(
+  // The saved show decides whether to ask, since another tab may have just gone live.
+  studio.open_sample(false) catch _ {
+    detail =
+      "Its queue, its log of what has aired and the requests that were passed on will be lost."
+    if await dialog.confirm(
       "Replace your show with the sample?",
       detail: detail,
       accept: "Replace it",
       is_destructive: true,
     ) {
-      return
+      studio.open_sample(true) catch _ { panic("the DJ has agreed") }
     }
   }
-
-  studio.open_sample()
 }

@@ -2,7 +2,11 @@
 // between.
 import json
 import test_tabs { BrowserTab, css, open_tab, role }
-import ./rules/limits { CleanHours, Limit, Limits }
+import ./rules/fixtures
+import ./rules/limits { CleanHours, Limit, Limits, usual_limits }
+import ./rules/planning { Format }
+import ./rules/requests { Question, Request }
+import ./rules/sessions { Session }
 import ./steps { answer, ask, open_with, order }
 
 with test_tabs
@@ -128,6 +132,21 @@ test "changing one limit leaves another that a second tab has just changed" {
   expect (tab.value("Same album: plays"), tab.value("Same artist: plays")) == ("1", "3")
 }
 
+// A live show that begins as a test does, with one song queued and one passed on.
+fn live_session() -> Session {
+  now = 1_803_891_600
+  var session = Session.rehearsal(fixtures.show_of([]), 0)
+      .next(Format {}, now % 86_400, now, 0) catch _ {
+    panic("it's the usual format")
+  }
+
+  request = Request { track: fixtures.track("Tide", "Ann") }
+  asked = Question { request, show: session.show, limits: usual_limits, now }
+  session.insert(asked, now + 180, none) catch _ { panic("there's room after the news") }
+  session.pass_on(request)
+  session
+}
+
 type Act = hold | pass_on | new_show | sample | set_limit(Str) | clean_hours | clean_from
 
 fn carry_out(tab: BrowserTab, act: Act) {
@@ -156,7 +175,7 @@ fn carry_out(tab: BrowserTab, act: Act) {
 }
 
 test "what a tab saves doesn't depend on whether it has heard of another's saves" {
-  set_time_limit(5m)
+  set_time_limit(120s)
 
   act = each(
     Act.hold,
@@ -171,11 +190,6 @@ test "what a tab saves doesn't depend on whether it has heard of another's saves
     Act.clean_from,
   )
 
-  other = steps.open_live()
-  ask(other, "heron")
-  other.click("Queue it for 09:03:00")
-  ask(other, "satsuma")
-  other.click("Pass to the next DJ")
   limit = Limit { plays: 5, minutes: 77 }
   clean_hours = CleanHours { from: 3600, until: 7200 }
   limits = Limits { song: limit, artist: limit, album: limit, explicit: limit, clean_hours }
@@ -183,7 +197,7 @@ test "what a tab saves doesn't depend on whether it has heard of another's saves
   var saved = List<Text?>()
   for is_heard in [true, false] {
     tab = open_tab("/", browser: "heard: {is_heard}")
-    tab.store(:local, "session", other.stored(:local, "session"), is_heard: is_heard)
+    tab.store(:local, "session", json.encode(live_session()), is_heard: is_heard)
     tab.store(:local, "limits", json.encode(limits), is_heard: is_heard)
     carry_out(tab, act)
     for key in ["session", "limits"] { saved.push(tab.stored(:local, key)) }

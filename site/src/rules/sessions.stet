@@ -53,7 +53,11 @@ pub fn Session.next(self, format: Format, of_day: Int, device: Int, offset: Int)
   :live(was) = @clock
     else return Session { show: planning.new_show(format, start, []), clock: :live(offset) }
   aired = planning.carried_over(@show, device + was, offset - was)
-  Session { show: planning.new_show(format, start, aired), clock: :live(offset), passed: @passed }
+  Session {
+    show: planning.new_show(format, start, aired),
+    clock: :live(offset),
+    passed: copy @passed,
+  }
 }
 
 pub fn Session.toggle_clock(edit self, device: Int) { @clock = @clock.toggled(device) }

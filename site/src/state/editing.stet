@@ -33,8 +33,8 @@ pub fn try_to_apply(change: Edit) fails edits.Refusal {
 }
 
 // Corrects a track in the library and wherever it's in the show.
-pub fn correct(track: Track) fails edits.Refusal {
-  try_to_apply(:correct(Correction { was: shelf.library.track(track.id) else track, track }))
+pub fn correct(was: Track, track: Track) fails edits.Refusal {
+  try_to_apply(:correct(Correction { was, track }))
 
   // Undoing an earlier change would bring the uncorrected track back.
   studio.forget_history()

@@ -9,6 +9,7 @@ live format_store = storage.slot("format", Format {})
 pub live limits = @store.value
 pub live format = @format_store.value
 
-pub fn set(chosen: Limits) { @store.set(chosen) }
+// It starts from the newest saved limits, which another tab may have just changed.
+pub fn change(make_change: pure fn(edit Limits)) { @store.change(it => make_change(edit it)) }
 
 pub fn set_format(chosen: Format) { @format_store.set(chosen) }

@@ -102,16 +102,24 @@ pub fn apply(wanted: edits.Edit) fails edits.Refusal {
 }
 
 pub fn go_live(format: planning.Format, of_day: Int) fails planning.Problem {
-  @device_time = read_device()
-  begin(@store.value.next(format, of_day, @device_time, utc_offset()))
-}
-
-pub fn open_sample() {
-  _ = shelf.add_new(sample.tracks())
-  begin(sample_session(shelf.library))
-}
-
-fn begin(session: Session) {
-  @store.set(session)
+  (device, offset) = (read_device(), utc_offset())
+  @device_time = device
+  @store.change(session => session = session.next(format, of_day, device, offset))
   @history.clear()
+}
+
+// The saved show is a real one, and the DJ hasn't agreed to lose it.
+pub data IsLive {}
+
+pub fn open_sample(is_agreed: Bool) fails IsLive {
+  var library = copy shelf.library
+  _ = library.add_new(sample.tracks())
+  rehearsal = sample_session(library)
+  @store.change(session => {
+    if session.clock is :live(_) and not is_agreed { fail IsLive {} }
+    session = copy rehearsal
+  })
+
+  @history.clear()
+  _ = shelf.add_new(sample.tracks())
 }

@@ -27,8 +27,8 @@ fn row_for(track: Track) -> Row {
   }
 }
 
-// The form's first contents, and the id of the track that it corrects.
-data Form { entry: Entry, id: Int? }
+// The form's first contents, and the track that it corrects.
+data Form { entry: Entry, original: Track? }
 
 pub view LibraryPanel() {
   var form: Form? = none
@@ -47,7 +47,7 @@ pub view LibraryPanel() {
     <header>
       <h2 id="library-heading">"Library"</h2>
       <FileButtons/>
-      <button class="primary small" on.click={@form = Form { entry: Entry {}, id: none }}>
+      <button class="primary small" on.click={@form = Form { entry: Entry {}, original: none }}>
         "Add a track"
       </button>
     </header>
@@ -66,7 +66,7 @@ pub view LibraryPanel() {
           "seconds" => "{length_text(row.seconds)}"
           "actions" => <Actions
             track={track}
-            on.edit={@form = Form { entry: Entry.of(track), id: track.id }}
+            on.edit={@form = Form { entry: Entry.of(track), original: track }}
           />
           else => "{@table.cell_text(row, field)}"
         }
@@ -75,7 +75,7 @@ pub view LibraryPanel() {
     if @form is some(open) {
       <TrackDialog
         initial={open.entry}
-        id={open.id}
+        original={open.original}
         on.save={@form = none}
         on.close={@form = none}
       />

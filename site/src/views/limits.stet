@@ -1,6 +1,6 @@
 // The station's limits. A change applies at once, so its effect shows in the running order.
 import time { TimeOfDay }
-import ../rules/limits { CleanHours, Limit, Limits, usual_limits }
+import ../rules/limits { Allowance, CleanHours, Limit, Minutes, usual_limits }
 import ../state/station
 
 pub view LimitsPanel() {
@@ -12,7 +12,7 @@ pub view LimitsPanel() {
       <button
         class="ghost small"
         disabled={@current == usual_limits}
-        on.click={station.set(usual_limits)}
+        on.click={station.change(it => it = usual_limits)}
       >
         "Reset"
       </button>
@@ -24,34 +24,35 @@ pub view LimitsPanel() {
       name="Same artist"
       hint="A collaboration counts toward every credited artist."
       limit={@current.artist}
-      on.change={station.set(Limits { ..@current, artist: value })}
+      on.plays={station.change(it => it.artist.plays = value)}
+      on.minutes={station.change(it => it.artist.minutes = value)}
     />
     <LimitRow
       name="Same album"
       hint="A single with no album doesn't count."
       limit={@current.album}
-      on.change={station.set(Limits { ..@current, album: value })}
+      on.plays={station.change(it => it.album.plays = value)}
+      on.minutes={station.change(it => it.album.minutes = value)}
     />
     <LimitRow
       name="Same song"
       hint="Every version counts as the same song."
       limit={@current.song}
-      on.change={station.set(Limits { ..@current, song: value })}
+      on.plays={station.change(it => it.song.plays = value)}
+      on.minutes={station.change(it => it.song.minutes = value)}
     />
     <LimitRow
       name="Explicit lyrics"
       hint="Enter 0 plays to allow none."
       limit={@current.explicit}
-      on.change={station.set(Limits { ..@current, explicit: value })}
+      on.plays={station.change(it => it.explicit.plays = value)}
+      on.minutes={station.change(it => it.explicit.minutes = value)}
     />
-    <CleanHoursRow
-      hours={@current.clean_hours}
-      on.change={station.set(Limits { ..@current, clean_hours: value })}
-    />
+    <CleanHoursRow hours={@current.clean_hours}/>
   </section>
 }
 
-view LimitRow(name: Str, hint: Str, limit: Limit, on.change: Limit) {
+view LimitRow(name: Str, hint: Str, limit: Limit, on.plays: Allowance, on.minutes: Minutes) {
   <div class="rule" role="group" aria-label={name}>
     <div><b>{name}</b><small>{hint}</small></div>
     <div class="sentence">
@@ -60,21 +61,21 @@ view LimitRow(name: Str, hint: Str, limit: Limit, on.change: Limit) {
         inputmode="numeric"
         aria-label="{name}: plays"
         value={limit.plays}
-        on.change={on.change(Limit { ..limit, plays: value })}
+        on.change={on.plays(value)}
       />
       if limit.plays == 1 { "play in any" } else { "plays in any" }
       <input
         inputmode="numeric"
         aria-label="{name}: minutes"
         value={limit.minutes}
-        on.change={on.change(Limit { ..limit, minutes: value })}
+        on.change={on.minutes(value)}
       />
       "minutes"
     </div>
   </div>
 }
 
-view CleanHoursRow(hours: CleanHours?, on.change: CleanHours?) {
+view CleanHoursRow(hours: CleanHours?) {
   <div class="rule" role="group" aria-label="Explicit lyrics by time of day">
     <div>
       <label>
@@ -82,7 +83,9 @@ view CleanHoursRow(hours: CleanHours?, on.change: CleanHours?) {
           type="checkbox"
           role="switch"
           checked={hours is not none}
-          on.change={on.change(if checked { usual_limits.clean_hours } else { none })}
+          on.change={station.change(
+            it => it.clean_hours = if checked { usual_limits.clean_hours } else { none }
+          )}
         />
         <b>"Clean hours"</b>
       </label>
@@ -94,13 +97,17 @@ view CleanHoursRow(hours: CleanHours?, on.change: CleanHours?) {
         <TimeField
           label="Clean from"
           second={kept.from}
-          on.change={on.change(CleanHours { ..kept, from: value })}
+          on.change={station.change(it => if edit it.clean_hours is some(saved) {
+            saved.from = value
+          })}
         />
         "until"
         <TimeField
           label="Clean until"
           second={kept.until}
-          on.change={on.change(CleanHours { ..kept, until: value })}
+          on.change={station.change(it => if edit it.clean_hours is some(saved) {
+            saved.until = value
+          })}
         />
         if kept.from == kept.until { "(all day)" }
       </div>

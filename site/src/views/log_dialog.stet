@@ -10,7 +10,7 @@ import ../state/studio
 
 pub view LogDialog(on.close) {
   var typed = ""
-  var chosen: Track? = none
+  var chosen_id: Int? = none
   var start: TimeOfDay? = none
   var problem = ""
 
@@ -18,7 +18,8 @@ pub view LogDialog(on.close) {
     shelf.library.search(@typed, 6).flat_map(track => shelf.library.versions(track.song()))
 
   fn save() {
-    (some(track), some(of_day)) = (@chosen, @start) else {
+    chosen = if @chosen_id is some(id) { shelf.library.track(id) } else { none }
+    (some(track), some(of_day)) = (chosen, @start) else {
       @problem = "Pick a track from the list, and say when it started."
       return
     }
@@ -45,8 +46,8 @@ pub view LogDialog(on.close) {
           text={@typed}
           options={@matches}
           no_options="Add it to the library first."
-          on.input={(@typed, @chosen) = (value, none)}
-          on.pick={(@typed, @chosen) = (name_of(value), value)}
+          on.input={(@typed, @chosen_id) = (value, none)}
+          on.pick={(@typed, @chosen_id) = (name_of(value), value.id)}
         >
           view row(track) {
             "{name_of(track)} · {track.credit()} · {length_text(track.seconds)}"

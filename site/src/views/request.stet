@@ -59,7 +59,7 @@ pub view RequestForm() {
     if @adding is some(entry) {
       <TrackDialog
         initial={entry}
-        id={none}
+        original={none}
         on.close={@adding = none}
         on.save={
           desk.choose(value)

@@ -8,24 +8,29 @@ import ../state/editing
 import ../state/shelf
 import ../words
 
-// `id` is that of the track to correct, or none for a new one.
-pub view TrackDialog(initial: Entry, id: Int?, on.save: Track, on.close) {
+// `original` is the track to correct, as it was when the form opened, or none for a new one.
+pub view TrackDialog(initial: Entry, original: Track?, on.save: Track, on.close) {
   var entry = initial
   var problem = ""
 
   fn save() {
-    track = @entry.to_track(id else 0) catch mistake {
+    track = @entry.to_track(original?.id else 0) catch mistake {
       @problem = mistake.advice
       return
     }
 
-    if shelf.library.twin_of(track) is some(twin) and twin.id != id {
+    if shelf.library.twin_of(track) is some(twin) and twin.id != original?.id {
       @problem = "The library already has that version. Give this one another name."
       return
     }
 
-    if id is none { return on.save(shelf.add(track)) }
-    editing.correct(track) catch refusal {
+    was = original else return on.save(shelf.add(track))
+    if shelf.library.track(was.id) != was {
+      @problem = "Another tab has changed or deleted this track. Cancel, and open it again."
+      return
+    }
+
+    editing.correct(was, track) catch refusal {
       @problem = "It's in the queue, and can't be that long. {refusal.reason}"
       return
     }
@@ -33,7 +38,7 @@ pub view TrackDialog(initial: Entry, id: Int?, on.save: Track, on.close) {
     on.save(track)
   }
 
-  live title = if id is none { "Add a track" } else { "Edit the track" }
+  live title = if original is none { "Add a track" } else { "Edit the track" }
 
   // A click outside doesn't close it, since that would lose what has been typed.
   <dialog.AlertDialog aria-label={@title} on.close={on.close()}>
