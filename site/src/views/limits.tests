@@ -21,6 +21,11 @@ test "each limit changes the answer, and is kept" {
   tab.click(role(:tab, "Limits"))
   expect tab.value("Same artist: minutes") == "56" and tab.value("Same album: plays") == "1"
   tab.click("Reset")
+  expect tab.is_visible("Go back to the example limits?")
+  tab.click("Cancel")
+  expect tab.value("Same artist: minutes") == "56"
+  tab.click("Reset")
+  tab.click("Reset them")
   expect tab.value("Same artist: minutes") == "60"
 }
 
@@ -52,6 +57,18 @@ test "the clean hours can begin later, and then a song has to end before they do
   expect answer(tab)[0] == "Play it now"
   set(tab, "Clean from", "21:46")
   expect answer(tab)[0] == "Play it after the 22:00 news"
+}
+
+test "the station's clean hours come back when they're turned on again, even after a reload" {
+  tab = test_tabs.open_tab("/")
+  set(tab, "Clean until", "23:30")
+  for _ in 0..2 {
+    tab.reload()
+    tab.click(role(:tab, "Limits"))
+    tab.click("Clean hours")
+  }
+
+  expect (tab.value("Clean from"), tab.value("Clean until")) == ("06:00", "23:30")
 }
 
 test "a tighter limit marks the songs that break it" {
