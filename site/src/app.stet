@@ -64,6 +64,11 @@ claim never uses Session.next except [studio.go_live]
 claim never uses Session.rehearsal except [studio.sample_session]
 claim before studio.open_sample(is_agreed) { not is_agreed or dialog.confirm returned true }
 
+// Undo doesn't cover the limits or the library, so throwing those away needs a yes too.
+claim before station.reset() { dialog.confirm returned true }
+claim before shelf.clear() { dialog.confirm returned true }
+claim before shelf.remove(_) { dialog.confirm returned true }
+
 table Screen | label: Str {
   requests   | "Requests"
   library    | "Library"

@@ -12,4 +12,6 @@ pub live format = @format_store.value
 // It starts from the newest saved limits, which another tab may have just changed.
 pub fn change(make_change: pure fn(edit Limits)) { @store.change(it => make_change(edit it)) }
 
+pub fn reset() { @store.change(it => it = usual_limits) }
+
 pub fn set_format(chosen: Format) { @format_store.set(chosen) }

@@ -9,11 +9,7 @@ pub view LimitsPanel() {
   <section class="panel limits" aria-labelledby="limits-heading">
     <header>
       <h2 id="limits-heading">"Your station's limits"</h2>
-      <button
-        class="ghost small"
-        disabled={@current == usual_limits}
-        on.click={station.change(it => it = usual_limits)}
-      >
+      <button class="ghost small" disabled={@current == usual_limits} on.click={station.reset()}>
         "Reset"
       </button>
     </header>
