@@ -18,6 +18,7 @@ pub fn Limit.window(self) -> Int { @minutes * minute }
 // No explicit lyrics go out in these hours. They may run over midnight, and they last all day if
 // they end when they begin.
 pub data CleanHours { from: SecondOfDay, until: SecondOfDay }
+pub CleanHours is Json
 
 pub data Limits {
   song: Limit,
@@ -29,12 +30,14 @@ pub data Limits {
 
 pub Limits is Json
 
+pub const usual_clean_hours = CleanHours { from: 6 * hour, until: 22 * hour }
+
 pub const usual_limits = Limits {
   song: Limit { plays: 1, minutes: 180 },
   artist: Limit { plays: 2, minutes: 60 },
   album: Limit { plays: 2, minutes: 120 },
   explicit: Limit { plays: 2, minutes: 30 },
-  clean_hours: CleanHours { from: 6 * hour, until: 22 * hour },
+  clean_hours: usual_clean_hours,
 }
 
 pub fn Limits.on(self, subject: Subject) -> Limit {

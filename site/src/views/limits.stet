@@ -1,5 +1,6 @@
 // The station's limits. A change applies at once, so its effect shows in the running order.
 import time { TimeOfDay }
+import widgets/dialog
 import ../rules/limits { Allowance, CleanHours, Limit, Minutes, usual_limits }
 import ../state/station
 
@@ -9,7 +10,7 @@ pub view LimitsPanel() {
   <section class="panel limits" aria-labelledby="limits-heading">
     <header>
       <h2 id="limits-heading">"Your station's limits"</h2>
-      <button class="ghost small" disabled={@current == usual_limits} on.click={station.reset()}>
+      <button class="ghost small" disabled={@current == usual_limits} on.click={reset()}>
         "Reset"
       </button>
     </header>
@@ -48,6 +49,19 @@ pub view LimitsPanel() {
   </section>
 }
 
+action reset() {
+  skip if running
+
+  if await dialog.confirm(
+    "Go back to the example limits?",
+    detail: "Your station's own limits and clean hours will be lost.",
+    accept: "Reset them",
+    is_destructive: true,
+  ) {
+    station.reset()
+  }
+}
+
 view LimitRow(name: Str, hint: Str, limit: Limit, on.plays: Allowance, on.minutes: Minutes) {
   <div class="rule" role="group" aria-label={name}>
     <div><b>{name}</b><small>{hint}</small></div>
@@ -79,9 +93,7 @@ view CleanHoursRow(hours: CleanHours?) {
           type="checkbox"
           role="switch"
           checked={hours is not none}
-          on.change={station.change(
-            it => it.clean_hours = if checked { usual_limits.clean_hours } else { none }
-          )}
+          on.change={station.turn_clean_hours(checked)}
         />
         <b>"Clean hours"</b>
       </label>
