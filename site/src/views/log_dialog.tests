@@ -31,3 +31,10 @@ test "two songs can't have aired at once" {
   tab.click("Log it")
   expect tab.texts(css(".alert")) == ["Pick a track from the list, and say when it started."]
 }
+
+test "a start that's just ahead of the clock isn't taken for yesterday's without a word" {
+  tab = open_with("heron")
+  tab.click("11 songs have aired")
+  log(tab, "heron", "21:41:35")
+  expect tab.is_visible("“Heron” is logged as 23 h 59 min 55 s ago. If that's wrong, press Undo.")
+}
