@@ -4,7 +4,7 @@ import ../rules/credits
 import ../rules/edits { Correction, Edit }
 import ../rules/requests { Question, Request }
 import ../rules/slots { Play }
-import ../rules/times { to_the_second }
+import ../rules/times { Time, hour, to_the_second }
 import ../rules/tracks { Track }
 import ../words
 import ./shelf
@@ -24,7 +24,11 @@ pub fn apply(change: Edit) {
 pub fn try_to_apply(change: Edit) fails edits.Refusal {
   known = @in_breach.map(play => play.id)
   studio.apply(change)
-  if change is :log(track, _) { warn_of_names(track) }
+  if change is :log(track, start) {
+    warn_if_long_ago(track, start)
+    warn_of_names(track)
+  }
+
   for play in @in_breach {
     if not known.has(play.id) {
       toasts.show("That puts {words.quoted(play.track)} in breach.", kind: :warning)
@@ -60,6 +64,17 @@ pub fn queue_last(track: Track) {
 
   toasts.show("{words.quoted(track)} goes on at {to_the_second(place.start)}.", kind: :success)
   warn_of_names(track)
+}
+
+// A time of day that's still to come is taken as yesterday's, and the log shows no dates.
+fn warn_if_long_ago(track: Track, start: Time) {
+  if studio.now - start <= 12 * hour { return }
+  ago = times.in_words(studio.now - start)
+  toasts.show(
+    "{words.quoted(track)} is logged as {ago} ago. If that's wrong, press Undo.",
+    kind: :warning,
+    duration: 0s,
+  )
 }
 
 // A request's answer says this, but a track can also get into the show without one.
