@@ -1,5 +1,5 @@
 import ./fixtures { at, listing, show_of, track }
-import ./limits { Limit, usual_limits }
+import ./limits { CleanHours, Limit, usual_limits }
 
 const one_an_hour = Limits { ..usual_limits, artist: Limit { plays: 1, minutes: 60 } }
 
@@ -77,4 +77,16 @@ test "explicit lyrics wait for the clean hours to end" {
 test "nothing goes in before the show starts or after it ends" {
   expect start_for(ask(track("R", "Ray"), "20:00", [])) == "21:00:00"
   expect start_for(ask(track("R", "Ray"), "23:30", [])) == "nowhere"
+}
+
+test "it doesn't push an explicit song that's in the clean hours further into them" {
+  question = ask(track("R", "Ray"), "22:25", [
+    ("22:24:40", track("On air", "Bo")),
+    ("22:27:40", track("A", "Ann", is_explicit: true)),
+  ])
+  for (from, until, start) in [("22:30", "06:00", "22:30:40"), ("06:00", "22:40", "22:27:40")] {
+    hours = CleanHours { from: at(from), until: at(until) }
+    limits = Limits { ..one_an_hour, clean_hours: hours }
+    expect start_for(Question { ..question, limits }) == start
+  }
 }
