@@ -65,6 +65,12 @@ spec fn CleanHours.cover(self, time: Int) -> Bool {
   if @from < @until { @from <= of_day < @until } else { of_day >= @from or of_day < @until }
 }
 
+// How many of the seconds from `start` are in them, counted one at a time.
+pub spec fn CleanHours.count(self, start: Int, seconds: Size) -> Int {
+  if seconds == 0 { return 0 }
+  @count(start, seconds - 1) + Int(@cover(start + seconds - 1))
+}
+
 // Whether any second of an explicit song is in the clean hours.
 pub fn Limits.is_indecent(self, play: Play) -> Bool {
   claim result

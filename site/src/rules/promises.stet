@@ -22,6 +22,17 @@ pub proof fn no_song_is_put_in_breach(question: Question, start: Time, after: Li
   }
 }
 
+// No explicit song has one more second in the clean hours, even if it had some there already.
+pub proof fn no_more_explicit_seconds(question: Question, start: Time, after: List<Play>) {
+  require question.allows(start, after)
+  claim every i, was in question.show.plays {
+    play = after[if was.start < start { i } else { i + 1 }]
+    if was.track.is_explicit and question.limits.clean_hours is some(hours) {
+      hours.count(play.start, play.track.seconds) <= hours.count(was.start, was.track.seconds)
+    }
+  }
+}
+
 // Someone who audits the log can put a window anywhere. If they'd have found no song, artist or
 // album over its limit without the request, they find none with it.
 pub proof fn no_window_goes_over(

@@ -58,14 +58,15 @@ fn plays_between(log: [Aired], count: Count, from: Int, until: Int) -> Int {
 }
 
 // Goes round the clock from when the clean hours begin, a minute at a time.
-fn is_rude(aired: Aired, limits: Limits) -> Bool {
-  if not aired.song.is_explicit { return false }
-  hours = limits.clean_hours else return false
-  var minute: Int = hours.from
+fn rude_seconds(aired: Aired, limits: Limits) -> Int {
+  if not aired.song.is_explicit { return 0 }
+  hours = limits.clean_hours else return 0
+  var minute: Int = hours.from, seconds = 0
   loop {
-    if aired.start < minute - 21 * 3600 + 60 and minute - 21 * 3600 < aired.end() { return true }
+    from = minute - 21 * 3600
+    seconds += max(0, min(from + 60, aired.end()) - max(from, aired.start))
     minute = (minute + 60) % 86_400
-    if minute == hours.until { return false }
+    if minute == hours.until { return seconds }
   }
 }
 
@@ -80,10 +81,10 @@ fn is_legal(log: [Aired], limits: Limits) -> Bool {
     }
   }
 
-  not log.any(it => is_rude(it, limits))
+  not log.any(it => rude_seconds(it, limits) > 0)
 }
 
-// How far a song is over each of its limits, and then 1 if it's in the clean hours.
+// How far a song is over each of its limits, and then its seconds in the clean hours.
 fn excesses(aired: Aired, log: [Aired], limits: Limits) -> List<Int> {
   over = counts_of(aired.song).map(count => {
     limit = limit_for(count, limits)
@@ -91,7 +92,7 @@ fn excesses(aired: Aired, log: [Aired], limits: Limits) -> List<Int> {
     max(0, plays_between(log, count, from, aired.start + 1) - limit.plays)
   })
 
-  over + [if is_rude(aired, limits) { 1 } else { 0 }]
+  over + [rude_seconds(aired, limits)]
 }
 
 // For a log that the DJ has already left in breach. The request is at `position` in `tried`.
