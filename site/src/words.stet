@@ -168,6 +168,7 @@ pub fn explanation(reason: Reason, question: Question) -> Text {
     :breaks(:clean_hours) => clean_hours(question.limits)
     :queue_is_locked => "The next song would have to start later."
     :pushes_off(play) => "{quoted(play.track)} would no longer end before the show does."
+    :endangers(play, :clean_hours) if question.limits.is_indecent(play) => "{quoted(play.track)}, queued for {to_the_minute(play.start)}, would then run further into the clean hours."
     :endangers(play, rule) => "{quoted(play.track)}, queued for {to_the_minute(play.start)}, would then be {breach(play.track, rule, question.limits)}."
   }
 }

@@ -87,6 +87,27 @@ pub fn Limits.is_indecent(self, play: Play) -> Bool {
   since_they_began < hours.length() or since_they_began + play.track.seconds > day
 }
 
+// How many seconds of an explicit song are in the clean hours.
+pub fn Limits.indecent_seconds(self, play: Play) -> Int {
+  claim result >= 0 and (result > 0) == @is_indecent(play)
+  claim if play.track.is_explicit and @clean_hours is some(hours) {
+    result == hours.count(play.start, play.track.seconds)
+  }
+
+  if not play.track.is_explicit { return 0 }
+  hours = @clean_hours else return 0
+  proof overlap_is_the_count(hours, play.start, play.track.seconds)
+  hours.overlap(play.start, play.track.seconds)
+}
+
+// Something that's no longer than a day can meet the last hours to begin, and the next.
+fn CleanHours.overlap(self, start: Time, seconds: Int) -> Int {
+  since_they_began = (start - @from).floor_mod(day)
+  of_last = min(@length() - since_they_began, seconds)
+  of_next = min(since_they_began + seconds - day, @length())
+  max(of_last, 0) + max(of_next, 0)
+}
+
 pub fn CleanHours.length(self) -> Int {
   if @from < @until { @until - @from } else { @until - @from + day }
 }
@@ -117,7 +138,7 @@ pub fn Limits.broken_by(self, play: Play, plays: [Play]) -> Rule? {
 // Whether a change leaves a play no worse off. It was `was` among `before`, and is `play` among
 // `after`. One that kept a rule still keeps it, and one that was over a limit is no further over.
 pub spec fn Limits.spare(self, was: Play, before: [Play], play: Play, after: [Play]) -> Bool {
-  (@is_indecent(was) or not @is_indecent(play)) and every subject: Subject {
+  (@is_indecent(was) or not @is_indecent(play)) and @indecent_seconds(play) <= @indecent_seconds(was) and every subject: Subject {
     if play.track.counts_toward(subject) {
       @tally(after, subject, play.start)
         <= max(@on(subject).plays, @tally(before, subject, was.start))
@@ -129,7 +150,7 @@ pub spec fn Limits.spare(self, was: Play, before: [Play], play: Play, after: [Pl
 pub fn Limits.worsened(self, was: Play, before: [Play], play: Play, after: [Play]) -> Rule? {
   claim (result is none) == @spare(was, before, play, after)
 
-  if @is_indecent(play) and not @is_indecent(was) { return :clean_hours }
+  if @indecent_seconds(play) > @indecent_seconds(was) { return :clean_hours }
   for subject in play.track.subjects() {
     tally = @tally(after, subject, play.start)
     if tally > @on(subject).plays and tally > @tally(before, subject, was.start) {

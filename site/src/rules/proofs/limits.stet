@@ -44,3 +44,10 @@ pub proof fn later_plays_dont_count(limits: Limits, plays: [Play], count: Size, 
     limits.tally(plays, subject, time) == limits.tally(plays[..count], subject, time)
   }
 }
+
+proof fn overlap_is_the_count(hours: CleanHours, start: Time, seconds: Size) {
+  require seconds <= day
+  claim hours.overlap(start, seconds) == hours.count(start, seconds)
+
+  if seconds > 0 { overlap_is_the_count(hours, start, seconds - 1) }
+}
