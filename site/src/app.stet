@@ -62,7 +62,10 @@ claim never uses Library.correct except [shelf.correct]
 // the DJ's yes, since it throws the log away.
 claim never uses Session.next except [studio.go_live]
 claim never uses Session.rehearsal except [studio.sample_session]
-claim before studio.open_sample(is_agreed) { not is_agreed or dialog.confirm returned true }
+
+claim before studio.open_sample(is_agreed) {
+  (not is_agreed and not studio.is_live) or dialog.confirm returned true
+}
 
 // Undo doesn't cover the limits or the library, so throwing those away needs a yes too.
 claim before station.reset() { dialog.confirm returned true }
@@ -150,17 +153,16 @@ fn undo() {
 action open_sample() {
   skip if running
 
-  // The saved show decides whether to ask, since another tab may have just gone live.
-  studio.open_sample(false) catch _ {
-    detail =
-      "Its queue, its log of what has aired and the requests that were passed on will be lost."
-    if await dialog.confirm(
-      "Replace your show with the sample?",
-      detail: detail,
-      accept: "Replace it",
-      is_destructive: true,
-    ) {
-      studio.open_sample(true) catch _ { panic("the DJ has agreed") }
-    }
+  // The first try is refused if another tab has just gone live.
+  if not studio.is_live and studio.open_sample(false) { return }
+
+  detail = "Its queue, its log of what has aired and the requests that were passed on will be lost."
+  if await dialog.confirm(
+    "Replace your show with the sample?",
+    detail: detail,
+    accept: "Replace it",
+    is_destructive: true,
+  ) {
+    _ = studio.open_sample(true)
   }
 }

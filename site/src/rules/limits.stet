@@ -100,7 +100,7 @@ pub fn Limits.indecent_seconds(self, play: Play) -> Int {
   hours.overlap(play.start, play.track.seconds)
 }
 
-// Something that's no longer than a day can meet the last hours to begin, and the next.
+// A song is at most a day long, so it can only meet the last clean hours to begin, and the next.
 fn CleanHours.overlap(self, start: Time, seconds: Int) -> Int {
   since_they_began = (start - @from).floor_mod(day)
   of_last = min(@length() - since_they_began, seconds)
@@ -138,7 +138,7 @@ pub fn Limits.broken_by(self, play: Play, plays: [Play]) -> Rule? {
 // Whether a change leaves a play no worse off. It was `was` among `before`, and is `play` among
 // `after`. One that kept a rule still keeps it, and one that was over a limit is no further over.
 pub spec fn Limits.spare(self, was: Play, before: [Play], play: Play, after: [Play]) -> Bool {
-  (@is_indecent(was) or not @is_indecent(play)) and @indecent_seconds(play) <= @indecent_seconds(was) and every subject: Subject {
+  @indecent_seconds(play) <= @indecent_seconds(was) and every subject: Subject {
     if play.track.counts_toward(subject) {
       @tally(after, subject, play.start)
         <= max(@on(subject).plays, @tally(before, subject, was.start))

@@ -17,7 +17,10 @@ pub fn change(make_change: pure fn(edit Limits)) { @store.change(it => make_chan
 
 pub fn turn_clean_hours(is_on: Bool) {
   hours = copy @last_hours.value
-  if is_on { return @store.change(it => it.clean_hours = it.clean_hours else hours) }
+  if is_on {
+    return @store.change(it => it.clean_hours = it.clean_hours else hours)
+  }
+
   if @store.change(it => it.clean_hours.take()) is some(was) { @last_hours.set(was) }
 }
 

@@ -108,18 +108,19 @@ pub fn go_live(format: planning.Format, of_day: Int) fails planning.Problem {
   @history.clear()
 }
 
-// The saved show is a real one, and the DJ hasn't agreed to lose it.
-pub data IsLive {}
-
-pub fn open_sample(is_agreed: Bool) fails IsLive {
+// Returns false if the saved show is a real one, and the DJ hasn't agreed to lose it.
+pub fn open_sample(is_agreed: Bool) -> Bool {
   var library = copy shelf.library
   _ = library.add_new(sample.tracks())
   rehearsal = sample_session(library)
-  @store.change(session => {
-    if session.clock is :live(_) and not is_agreed { fail IsLive {} }
+  is_replaced = @store.change(session => {
+    if session.clock is :live(_) and not is_agreed { return false }
     session = copy rehearsal
+    true
   })
 
+  if not is_replaced { return false }
   @history.clear()
   _ = shelf.add_new(sample.tracks())
+  true
 }

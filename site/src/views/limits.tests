@@ -29,6 +29,20 @@ test "each limit changes the answer, and is kept" {
   expect tab.value("Same artist: minutes") == "60"
 }
 
+test "each field sets its own number, and no other" {
+  tab = test_tabs.open_tab("/")
+  tab.click(role(:tab, "Limits"))
+  fields = ["Same artist", "Same album", "Same song", "Explicit lyrics"].flat_map(name => [
+    "{name}: plays",
+    "{name}: minutes",
+  ])
+  for i, field in fields { tab.type(field, "{11 + i}") }
+  tab.press("enter")
+  tab.reload()
+  tab.click(role(:tab, "Limits"))
+  expect fields.map(field => tab.value(field)) == ["11", "12", "13", "14", "15", "16", "17", "18"]
+}
+
 test "the song limit can be loosened" {
   tab = open_with("kettle logic")
   set(tab, "Same artist: plays", "9")
