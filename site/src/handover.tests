@@ -1,0 +1,55 @@
+// The next DJ sets up while the last show still has songs to air. A test begins at 09:00:00.
+import test_tabs { BrowserTab, css, open_tab }
+import ./steps { answer, ask, order }
+
+with test_tabs
+
+fn fill_in(tab: BrowserTab, start: Str, length: Str) {
+  tab.click(css(".tools button:last-child"))
+  tab.type("Starts at", start)
+  tab.type("Runs for", length)
+}
+
+// A one-hour show from 09:00, with “Heron” queued from 09:03:00 to 09:06:29.
+fn open_with_heron() -> BrowserTab {
+  tab = open_tab("/")
+  fill_in(tab, "09:00", "1 h")
+  tab.click("Start")
+  ask(tab, "heron")
+  tab.click("Queue it for 09:03:00")
+  tab
+}
+
+test "a song that's still to air counts in the next show, until it's removed" {
+  tab = open_with_heron()
+  fill_in(tab, "10:00", "1 h")
+  tab.click("Start")
+  for _ in 0..2 {
+    expect order(tab) == ["09:03:00 Heron 3:29", "10:00:00 News 3:00", "10:03:00 Open time 57:00"]
+    expect tab.texts(css(".sum dd")) == ["0:00", "3:00", "57:00", "1:00:00"]
+    ask(tab, "heron")
+    expect answer(tab)[0] == "Pass it on"
+    tab.reload()
+  }
+
+  tab.click("Remove Heron")
+  ask(tab, "heron")
+  expect tab.is_visible("Queue it for 10:03:00")
+}
+
+test "a kept song holds a request back for just its limit's window" {
+  tab = open_with_heron()
+  fill_in(tab, "10:00", "3 h")
+  tab.click("Start")
+  ask(tab, "heron")
+  expect tab.is_visible("Queue it for 12:03:00")
+}
+
+test "a song that would end after the next show starts is dropped, and doesn't count" {
+  tab = open_with_heron()
+  fill_in(tab, "09:05", "1 h")
+  tab.click("Start")
+  expect order(tab)[0] == "09:05:00 Open time 55:00"
+  ask(tab, "heron")
+  expect tab.is_visible("Queue it for 09:05:00")
+}
