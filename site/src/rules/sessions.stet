@@ -45,6 +45,18 @@ pub fn Session.next(self, format: Format, of_day: Int, device: Int, offset: Int)
       and result.show.plays == planning.carried_over(@show, device + was, offset - was)
   }
 
+  // No limit forgets a song that's due to end before the new show starts. None looks back more than
+  // a day.
+  claim if succeeds and @clock is :live(was) {
+    every play in @show.plays {
+      if play.start > device + was - 1440 * 60 and play.end() - was <= result.show.start - offset {
+        any kept in result.show.plays {
+          kept.track == play.track and kept.start - offset == play.start - was
+        }
+      }
+    }
+  }
+
   claim if succeeds and @clock is not :live(_) {
     result.passed.is_empty() and result.show.plays.is_empty()
   }
