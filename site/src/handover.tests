@@ -53,3 +53,26 @@ test "a song that would end after the next show starts is dropped, and doesn't c
   ask(tab, "heron")
   expect tab.is_visible("Queue it for 09:05:00")
 }
+
+test "a kept song goes on air and then into the log, and outlasts a second new show" {
+  set_time_limit(120s)
+
+  tab = open_with_heron()
+  for start in ["11:00", "10:00"] {
+    fill_in(tab, start, "1 h")
+    tab.click("Start")
+  }
+
+  expect tab.texts(css(".to-come .when small")) == ["Last show"]
+  test_tabs.wait(3m)
+  expect tab.texts(css(".on-air .what b")) == ["Heron"]
+  test_tabs.wait(209s)
+  expect order(tab)[0] == "10:00:00 News 3:00" and tab.is_visible("1 song has aired")
+}
+
+test "the sample's queue is never kept" {
+  tab = open_tab("/")
+  fill_in(tab, "23:00", "1 h")
+  tab.click("Start")
+  expect order(tab) == ["23:00:00 News 3:00", "23:03:00 Open time 57:00"]
+}

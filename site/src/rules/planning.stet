@@ -65,13 +65,13 @@ pub spec fn is_in_format(fixed: Announcement, format: Format) -> Bool {
     or any spot in format.spots { is_the_spot(fixed, spot, fixed.start / 3600) }
 }
 
-// `aired` is what went out before, which the limits go on counting.
-pub fn new_show(format: Format, start: Time, aired: [Play]) -> Show fails Problem {
-  proved require slots.ids_differ(aired)
+// `earlier` is what the show before leaves, which the limits go on counting.
+pub fn new_show(format: Format, start: Time, earlier: [Play]) -> Show fails Problem {
+  proved require slots.ids_differ(earlier)
 
-  // It runs when it was asked to, and its log has what aired, just as that was.
+  // It runs when it was asked to, and it has the earlier songs, just as they were.
   claim if succeeds {
-    result.start == start and result.end == start + format.seconds and result.plays == aired
+    result.start == start and result.end == start + format.seconds and result.plays == earlier
   }
 
   // No hour in the show is without its news, or any of its other announcements.
@@ -91,8 +91,8 @@ pub fn new_show(format: Format, start: Time, aired: [Play]) -> Show fails Proble
   if announcements.any(fixed => fixed.start < start or fixed.end() > end) { fail Problem.cuts_in }
 
   empty = Show.of(format.name, start, end, announcements) else fail Problem.spots_overlap
-  show = empty.with_plays(aired) catch _ { fail Problem.clashes_with_log }
-  if show.plays != aired { fail Problem.clashes_with_log }
+  show = empty.with_plays(earlier) catch _ { fail Problem.clashes_with_log }
+  if show.plays != earlier { fail Problem.clashes_with_log }
   show
 }
 
@@ -140,23 +140,29 @@ fn hourly(format: Format, start: Time, end: Time) -> List<Announcement> {
   found
 }
 
-// The songs of the last day, which is the longest that a limit can look back. `shift` is added to
+// What a show leaves to the next, which begins at `start`: the songs of the last day, which is the
+// longest that a limit can look back, and the queued ones that end by then. `shift` is added to
 // their times, for when the clocks have changed since that show began.
-pub fn carried_over(show: Show, now: Time, shift: Int) -> List<Play> {
+pub fn carried_over(show: Show, now: Time, shift: Int, start: Time) -> List<Play> {
   claim slots.ids_differ(result)
 
-  // No limit forgets a song because a new show has begun, and no song that was only queued counts.
+  // No limit forgets a song because a new show has begun, and no song that it replaces counts.
   claim every play in show.plays {
-    if play.start <= now < play.start + 1440 * 60 {
+    if play.start <= now < play.start + 1440 * 60
+        or (play.start > now and play.end() + shift <= start) {
       result.any(kept => kept.track == play.track and kept.start == play.start + shift)
     }
   }
 
   claim every kept in result {
     show.plays.any(
-      play => play.start <= now and kept.track == play.track and kept.start == play.start + shift
+      play => (play.start <= now or kept.end() <= start)
+        and kept.track == play.track
+        and kept.start == play.start + shift
     )
   }
 
-  show.started_between(now - day, now).map(play => Play { ..copy play, start: play.start + shift })
+  show.plays
+    .filter(play => now - day < play.start and (play.start <= now or play.end() + shift <= start))
+    .map(play => Play { ..copy play, start: play.start + shift })
 }

@@ -73,10 +73,24 @@ test "a start time means the show that's on now, or else the next one" {
   expect start_for(at("23:00"), 2 * hour, day + at("01:00")) == day + at("23:00")
 }
 
-test "what has aired is carried over and never moved, and what was only queued isn't" {
+test "what has aired is carried over and never moved, and what the new show replaces isn't" {
   old_show = show_of([("22:03", track("A", "Ann")), ("22:50", track("B", "Bo"))])
-  aired = carried_over(old_show, at("22:30"), 0)
+  aired = carried_over(old_show, at("22:30"), 0, at("22:00"))
   expect new_show(Format {}, at("23:00"), aired).plays == old_show.plays[..1]
   expect new_show(Format { news_seconds: 240 }, at("22:00"), aired) fails Problem.clashes_with_log
-  expect carried_over(old_show, at("22:30"), -hour).map(play => play.start) == [at("21:03")]
+  expect carried_over(old_show, at("22:30"), -hour, at("21:30")).map(play => play.start)
+    == [at("21:03")]
+}
+
+test "a queued song is kept if it ends on the new show's first second, and not one later" {
+  old_show = show_of([("22:50", track("B", "Bo"))])
+  expect carried_over(old_show, at("22:30"), 0, at("22:53")) == old_show.plays
+  expect carried_over(old_show, at("22:30"), 0, at("22:52:59")).is_empty()
+}
+
+test "a queued song is kept by the new show's clock, if the clocks have changed" {
+  old_show = show_of([("22:50", track("B", "Bo"))])
+  expect carried_over(old_show, at("22:30"), hour, at("23:00")).is_empty()
+  expect carried_over(old_show, at("22:30"), -hour, at("22:00")).map(play => play.start)
+    == [at("21:50")]
 }

@@ -22,6 +22,15 @@ pub proof fn no_song_is_put_in_breach(question: Question, start: Time, after: Li
   }
 }
 
+// A song that was kept from the last show stays at its own time.
+pub proof fn no_kept_song_moves(question: Question, start: Time, after: List<Play>) {
+  require question.allows(start, after)
+  claim every i, was in question.show.plays {
+    if was.start < question.show.start { after[i] == was }
+  }
+
+}
+
 // No explicit song has one more second in the clean hours, even if it had some there already.
 pub proof fn no_more_explicit_seconds(question: Question, start: Time, after: List<Play>) {
   require question.allows(start, after)

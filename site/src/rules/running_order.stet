@@ -37,6 +37,11 @@ pub fn lines(show: Show) -> List<Line> {
     any line in result { line.content == :announcement(fixed) }
   }
 
+  // One that ends before the show starts has no line, and so adds nothing to the totals.
+  claim every line in result {
+    if line.content is :song(play) { play.end() > show.start }
+  }
+
   // Each line starts on the second that the one before it ends, and they add up to the whole show.
   claim result.size > 0
     and result[0].start == show.start
@@ -69,6 +74,25 @@ pub fn lines(show: Show) -> List<Line> {
   }
 
   found
+}
+
+// What's on air and still to come, beginning with any of the last show's songs.
+pub fn to_come(show: Show, now: Time) -> List<Line> {
+  // No song is out of sight before it has ended, and none is listed that the show doesn't have.
+  claim every play in show.plays {
+    if play.end() > now {
+      any line in result { line.content == :song(play) }
+    }
+  }
+
+  claim every line in result {
+    if line.content is :song(play) { show.plays.has(play) }
+  }
+
+  kept = show.plays
+    .filter(play => now < play.end() <= show.start)
+    .map(play => Line { start: play.start, end: play.end(), content: :song(copy play) })
+  kept + lines(show).filter(line => line.end > now)
 }
 
 // Whether nothing in the show is halfway through at this time.

@@ -42,7 +42,7 @@ pub fn Session.next(self, format: Format, of_day: Int, device: Int, offset: Int)
 
   claim if succeeds and @clock is :live(was) {
     result.passed == @passed
-      and result.show.plays == planning.carried_over(@show, device + was, offset - was)
+      and result.show.plays == planning.carried_over(@show, device + was, offset - was, result.show.start)
   }
 
   // No limit forgets a song that's due to end before the new show starts. None looks back more than
@@ -64,9 +64,9 @@ pub fn Session.next(self, format: Format, of_day: Int, device: Int, offset: Int)
   start = planning.start_for(of_day, format.seconds, device + offset)
   :live(was) = @clock
     else return Session { show: planning.new_show(format, start, []), clock: :live(offset) }
-  aired = planning.carried_over(@show, device + was, offset - was)
+  earlier = planning.carried_over(@show, device + was, offset - was, start)
   Session {
-    show: planning.new_show(format, start, aired),
+    show: planning.new_show(format, start, earlier),
     clock: :live(offset),
     passed: copy @passed,
   }

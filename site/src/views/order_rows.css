@@ -11,7 +11,7 @@
 .what { overflow-wrap: anywhere }
 .what b { font-size: .92rem; font-weight: 600 }
 .start, .length, .shift { font-family: var(--font-clock); font-size: .8rem }
-.credit, .length { color: var(--muted-foreground) }
+.credit, .length, .kept { color: var(--muted-foreground) }
 .shift { color: light-dark(#8a5a00, #ffc857); font-weight: 700 }
 .breach, .lamp { color: var(--alarm); font-weight: 700 }
 

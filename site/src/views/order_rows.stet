@@ -41,6 +41,7 @@ view SongRow(play: Play) {
     <span class="when">
       <span class="start">{to_the_second(play.start)}</span>
       if play.start <= studio.now { <small class="lamp">"On air"</small> }
+      if play.start < studio.show.start { <small class="kept">"Last show"</small> }
       if @was < play.start {
         <small class="shift">"+{length_text(play.start - @was)}"</small>
       }

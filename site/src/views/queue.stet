@@ -44,7 +44,7 @@ fn Part.key(self) -> Int {
 }
 
 pub view Queue() {
-  live layout = lay_out(running_order.lines(desk.preview).filter(line => line.end > studio.now))
+  live layout = lay_out(running_order.to_come(desk.preview, studio.now))
   live board = sortable.board(
     @layout.runs,
     play => play.id,

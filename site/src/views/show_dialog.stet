@@ -50,7 +50,7 @@ pub view ShowDialog(on.close) {
       <h2>"Start a show"</h2>
       <p class="muted">
         if studio.is_live {
-          "It replaces this show and its queue. The last 24 hours' songs still count toward the limits."
+          "It replaces this show, but keeps the queued songs that end by its start. Those and the last 24 hours' songs count toward the limits."
         } else {
           "It replaces the sample, and runs on this device's clock."
         }
