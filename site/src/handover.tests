@@ -10,6 +10,8 @@ fn fill_in(tab: BrowserTab, start: Str, length: Str) {
   tab.type("Runs for", length)
 }
 
+fn told(tab: BrowserTab) -> List<Text> { tab.texts(css(".handover")) }
+
 // A one-hour show from 09:00, with “Heron” queued from 09:03:00 to 09:06:29.
 fn open_with_heron() -> BrowserTab {
   tab = open_tab("/")
@@ -23,6 +25,7 @@ fn open_with_heron() -> BrowserTab {
 test "a song that's still to air counts in the next show, until it's removed" {
   tab = open_with_heron()
   fill_in(tab, "10:00", "1 h")
+  expect told(tab) == ["1 queued song is kept and none dropped."]
   tab.click("Start")
   for _ in 0..2 {
     expect order(tab) == ["09:03:00 Heron 3:29", "10:00:00 News 3:00", "10:03:00 Open time 57:00"]
@@ -48,6 +51,7 @@ test "a kept song holds a request back for just its limit's window" {
 test "a song that would end after the next show starts is dropped, and doesn't count" {
   tab = open_with_heron()
   fill_in(tab, "09:05", "1 h")
+  expect told(tab) == ["1 queued song is dropped and none kept."]
   tab.click("Start")
   expect order(tab)[0] == "09:05:00 Open time 55:00"
   ask(tab, "heron")
@@ -73,6 +77,26 @@ test "a kept song goes on air and then into the log, and outlasts a second new s
 test "the sample's queue is never kept" {
   tab = open_tab("/")
   fill_in(tab, "23:00", "1 h")
+  expect told(tab).is_empty()
   tab.click("Start")
   expect order(tab) == ["23:00:00 News 3:00", "23:03:00 Open time 57:00"]
+}
+
+test "the form's figures follow its start and the clock" {
+  set_time_limit(120s)
+
+  // These two run from 09:06:29 to 09:12:57.
+  tab = open_with_heron()
+  tab.click(test_tabs.role(:tab, "Library"))
+  for title in ["Apricot Sky", "Cold Chips"] { tab.click("Queue {title} (Original)") }
+  fill_in(tab, "09:11", "1 h")
+  expect told(tab) == ["2 queued songs are kept and 1 dropped."]
+  test_tabs.wait(3m)
+  expect told(tab) == ["1 queued song is kept and 1 dropped."]
+  tab.type("Starts at", "09:08")
+  expect told(tab) == ["2 queued songs are dropped and none kept."]
+  tab.click("Start")
+  expect order(tab)[..2] == ["09:03:00 Heron 3:29", "09:08:00 Open time 52:00"]
+  tab.click("New show")
+  expect told(tab) == ["Nothing is queued, so no song is kept or dropped."]
 }

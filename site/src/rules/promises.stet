@@ -28,7 +28,6 @@ pub proof fn no_kept_song_moves(question: Question, start: Time, after: List<Pla
   claim every i, was in question.show.plays {
     if was.start < question.show.start { after[i] == was }
   }
-
 }
 
 // No explicit song has one more second in the clean hours, even if it had some there already.

@@ -42,7 +42,8 @@ pub fn Session.next(self, format: Format, of_day: Int, device: Int, offset: Int)
 
   claim if succeeds and @clock is :live(was) {
     result.passed == @passed
-      and result.show.plays == planning.carried_over(@show, device + was, offset - was, result.show.start)
+      and result.show.plays
+        == planning.carried_over(@show, device + was, offset - was, result.show.start)
   }
 
   // No limit forgets a song that's due to end before the new show starts. None looks back more than
@@ -54,6 +55,15 @@ pub fn Session.next(self, format: Format, of_day: Int, device: Int, offset: Int)
           kept.track == play.track and kept.start - offset == play.start - was
         }
       }
+    }
+  }
+
+  // The form's figures are what happens to the queue.
+  claim if @handover(format.seconds, of_day, device, offset) returns figures {
+    if succeeds and @clock is :live(was) {
+      figures is some(told)
+        and told.kept == result.show.plays.count(play => play.start > device + offset)
+        and told.kept + told.dropped == @show.plays.count(play => play.start > device + was)
     }
   }
 
@@ -70,6 +80,24 @@ pub fn Session.next(self, format: Format, of_day: Int, device: Int, offset: Int)
     clock: :live(offset),
     passed: copy @passed,
   }
+}
+
+// How many of the queued songs a new show would keep, and how many it would drop.
+pub data Handover { kept: Int, dropped: Int }
+
+// Returns none for a rehearsal, which leaves nothing.
+pub fn Session.handover(
+  self,
+  seconds: times.Length,
+  of_day: Int,
+  device: Int,
+  offset: Int,
+) -> Handover? {
+  :live(was) = @clock else return none
+  start = planning.start_for(of_day, seconds, device + offset)
+  kept = planning.carried_over(@show, device + was, offset - was, start)
+    .count(play => play.start > device + offset)
+  Handover { kept, dropped: @show.plays.count(play => play.start > device + was) - kept }
 }
 
 pub fn Session.toggle_clock(edit self, device: Int) { @clock = @clock.toggled(device) }

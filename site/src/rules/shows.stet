@@ -4,8 +4,8 @@ import ./slots { Announcement, Play, announcements_are_in_order, is_clear, plays
 import ./times { Time }
 
 // The plays are all that has aired and all that's queued, and the clock decides which is which.
-// Some may be from before the show, since a limit looks back past its start. If it was set up early,
-// those include the last show's songs that are still to air, which are said to be kept.
+// Some may be from before the show, since a limit looks back past its start. If it was set up
+// early, those include the last show's songs that are still to air, which are said to be kept.
 pub type Show {
   pub readonly name: Text,
   pub readonly start: Time,

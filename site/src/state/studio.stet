@@ -19,6 +19,7 @@ live store =
   storage.slot("session", sample_session(sample.library()), on.outside_change: @history.clear())
 
 var device_time = read_device()
+var device_offset = utc_offset()
 
 pub live show = @store.value.show
 pub live clock = @store.value.clock
@@ -44,7 +45,7 @@ task tick {
   run while @clock is not :paused(_)
 
   loop {
-    @device_time = read_device()
+    (@device_time, @device_offset) = (read_device(), utc_offset())
     await sleep(Duration.from_ms(1000 - Clock.now().ms() % 1000))
   }
 }
@@ -101,9 +102,13 @@ pub fn apply(wanted: edits.Edit) fails edits.Refusal {
   change(session => session.apply(wanted, time))
 }
 
+pub fn handover(seconds: times.Length, of_day: Int) -> sessions.Handover? {
+  @store.value.handover(seconds, of_day, @device_time, @device_offset)
+}
+
 pub fn go_live(format: planning.Format, of_day: Int) fails planning.Problem {
   (device, offset) = (read_device(), utc_offset())
-  @device_time = device
+  (@device_time, @device_offset) = (device, offset)
   @store.change(session => session = session.next(format, of_day, device, offset))
   @history.clear()
 }

@@ -3,3 +3,4 @@
 .spot b { font-weight: 600 }
 .heading { color: var(--muted-foreground); font-size: .82rem }
 .add { justify-self: start }
+.handover { font-weight: 600 }

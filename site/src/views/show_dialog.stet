@@ -3,6 +3,7 @@ import icons { Icon }
 import time { TimeOfDay }
 import widgets/dialog
 import ../rules/planning { Format, MinutesPast, Spot }
+import ../rules/sessions { Handover }
 import ../rules/times { hour, length_text, minute, read_length }
 import ../state/station
 import ../state/studio
@@ -27,6 +28,12 @@ pub view ShowDialog(on.close) {
   })
 
   var problem = ""
+
+  live handover = if @start is some(of_day) {
+    studio.handover(@seconds, of_day.ms_since_midnight() / 1000)
+  } else {
+    none
+  }
 
   fn begin() fails Mistake {
     of_day = @start else fail Mistake { advice: "Say when the show starts." }
@@ -69,6 +76,9 @@ pub view ShowDialog(on.close) {
           </select>
         </label>
       </div>
+      if @handover is some(songs) {
+        <p class="handover" role="status">{handover_text(songs)}</p>
+      }
       <Announcements news_length={edit @news_length} spots={edit @spots}/>
       if not @problem.is_empty() { <p class="alert danger" role="alert">{@problem}</p> }
       <footer>
@@ -117,6 +127,17 @@ view Announcements(edit news_length: Text, edit spots: List<SpotEntry>) {
     </button>
   </div>
 }
+
+fn handover_text(songs: Handover) -> Text {
+  match (songs.kept, songs.dropped) {
+    (0, 0) => "Nothing is queued, so no song is kept or dropped."
+    (0, dropped) => "{queued_songs_are(dropped)} dropped and none kept."
+    (kept, 0) => "{queued_songs_are(kept)} kept and none dropped."
+    (kept, dropped) => "{queued_songs_are(kept)} kept and {dropped} dropped."
+  }
+}
+
+fn queued_songs_are(count: Int) -> Text { count.with_noun("queued song is", "queued songs are") }
 
 // The hour that has begun, or the next one if it's nearly here.
 fn suggested_start() -> Int {
