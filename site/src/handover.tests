@@ -100,3 +100,24 @@ test "the form's figures follow its start and the clock" {
   tab.click("New show")
   expect told(tab) == ["Nothing is queued, so no song is kept or dropped."]
 }
+
+test "a request and a hold move the new show's songs, and leave a kept one" {
+  tab = open_with_heron()
+  fill_in(tab, "10:00", "1 h")
+  tab.click("Start")
+  expect tab.is_disabled("Hold 15 s")
+  for song in ["satsuma", "marigold"] {
+    ask(tab, song)
+    tab.click("Queue it for 10:03:00")
+  }
+
+  tab.click("Hold 15 s")
+  expect order(tab)[..5] == [
+    "09:03:00 Heron 3:29",
+    "10:00:00 News 3:00",
+    "10:03:00 Open time 0:15",
+    "10:03:15 Marigold 3:35",
+    "10:06:50 Satsuma 3:26",
+  ]
+  expect tab.is_visible("Move Marigold") and not tab.is_visible("Move Heron")
+}

@@ -24,6 +24,7 @@ pub type Edit =
 pub table Refusal | reason: Str {
   not_queued      | "That song is no longer in the queue."
   overruns        | "The last song wouldn't end before the show does."
+  kept_overruns   | "A song from the last show wouldn't end before this one starts."
   not_yet         | "That time hasn't come yet."
   overlaps        | "Something else was on air for part of that time."
 }
@@ -75,7 +76,8 @@ spec fn is_logged(show: Show, after: [Play], now: Time, track: Track, start: Tim
 pub spec fn Edit.may_give(self, show: Show, now: Time, after: [Play]) -> Bool {
   match self {
     :remove(id) => after == show.plays.filter(play => play.id != id)
-    :close_up(_) | :hold(_) | :move(_, _) => is_rearranged(show.plays, after, now)
+    :close_up(_) | :hold(_) | :move(_, _) =>
+      is_rearranged(show.plays, after, show.settled_until(now))
     :correct(correction) => is_corrected(show.plays, after, now, correction)
     :log(track, start) => is_logged(show, after, now, track, start)
   }
@@ -86,11 +88,24 @@ pub fn edited(show: Show, now: Time, change: Edit) -> Show fails Refusal {
   claim if succeeds { result.has_frame_of(show) }
   claim if succeeds { change.may_give(show, now, result.plays) }
 
+  // A song that was kept from the last show never ends up in this one, and only a correction or a
+  // logged song can push it.
+  claim if succeeds {
+    every was in show.plays {
+      every play in result.plays {
+        if play.id == was.id and was.start > now and was.end() <= show.start {
+          play.end() <= show.start and (play == was or change is :correct(_) | :log(_, _))
+        }
+      }
+    }
+  }
+
+  settled = show.settled_until(now)
   match change {
     :remove(id) => removed(show, id)
-    :close_up(id) => closed_up(show, now, id)
-    :hold(seconds) => held(show, now, seconds)
-    :move(id, to) => moved(show, now, id, to)
+    :close_up(id) => closed_up(show, settled, id)
+    :hold(seconds) => held(show, settled, seconds)
+    :move(id, to) => moved(show, settled, id, to)
     :correct(correction) => corrected(show, now, correction)
     :log(track, start) => logged(show, now, track, start)
   }
@@ -101,6 +116,15 @@ fn laid_out(show: Show, wanted: [Play]) -> Show fails Refusal {
   proved require slots.ids_differ(wanted)
 
   show.with_plays(wanted) catch _ { fail Refusal.overruns }
+}
+
+// Whether a song that was kept from the last show would no longer end before this one starts.
+fn lets_in_kept_song(show: Show, now: Time, after: Show) -> Bool {
+  show.plays.any(
+    was => was.start > now
+      and was.end() <= show.start
+      and after.plays.any(play => play.id == was.id and play.end() > show.start)
+  )
 }
 
 fn removed(show: Show, id: Int) -> Show fails Refusal {
@@ -207,7 +231,9 @@ fn corrected(show: Show, now: Time, correction: Correction) -> Show fails Refusa
     }
   }
 
-  laid_out(show, show.plays.map(play => up_to_date(play, now, correction)))
+  after = laid_out(show, show.plays.map(play => up_to_date(play, now, correction)))
+  if lets_in_kept_song(show, now, after) { fail Refusal.kept_overruns }
+  after
 }
 
 fn up_to_date(play: Play, now: Time, correction: Correction) -> Play {
@@ -239,6 +265,7 @@ fn logged(show: Show, now: Time, track: Track, start: Time) -> Show fails Refusa
     show.announcements,
     show.position_at(now + 1) + 1,
   )
+  if lets_in_kept_song(show, now, after) { fail Refusal.kept_overruns }
   after
 }
 

@@ -75,6 +75,43 @@ test "a logged song has to fit between what has aired, and may push the queue" {
   expect after(:log(song, at("21:43")), now: "21:44").starts_with("21:43:00 L, 21:46:00 A")
 }
 
+// The first three were kept from the last show.
+fn set_up_early() -> Show {
+  show_of([
+    ("20:45", track("A", "Ann")),
+    ("20:48", track("B", "Bo", seconds: 120)),
+    ("20:56", track("C", "Cy", seconds: 240)),
+    ("21:00", track("D", "Di")),
+    ("21:03", track("E", "Ed", seconds: 100)),
+    ("21:10", track("F", "Flo")),
+  ])
+}
+
+fn early(change: Edit) -> Text {
+  listing(edited(set_up_early(), at("20:44"), change)).join(", ")
+}
+
+test "a kept song can be removed, but isn't held, dragged or closed up" {
+  expect early(:remove(0)).starts_with("20:48:00 B, 20:56:00 C")
+  expect early(:hold(15)).starts_with("20:45:00 A, 20:48:00 B, 20:56:00 C, 21:00:15 D")
+  expect early(
+    each(Edit.move(0, :after(3)), Edit.move(3, :before(2)), Edit.close_up(2))
+  ) fails Refusal.not_queued
+}
+
+test "a kept song can be pushed by a longer one, but not into the show" {
+  plays = set_up_early().plays
+  (first, last) = (plays[0].track, plays[2].track)
+  expect early(:correct(Correction { was: first, track: Track { ..first, seconds: 540 } }))
+    .starts_with("20:45:00 A, 20:54:00 B, 20:56:00 C")
+  expect early(:correct(Correction {
+    was: last,
+    track: Track { ..last, seconds: 241 },
+  })) fails Refusal.kept_overruns
+
+  expect early(:log(track("L", "Lu", seconds: 421), at("20:44"))) fails Refusal.kept_overruns
+}
+
 type Id = Int where 0 <= it <= 6
 type Minute = Int where 40 <= it <= 70
 type Step = close_up(Id) | hold(times.Length) | before(Id, Id) | after(Id, Id)
@@ -110,7 +147,7 @@ fn meets_news(play: Play) -> Bool { play.start < at("22:03") and ending(play) > 
 
 fn waiting(plays: [Play], now: Time, id: Int) -> Int fails Refusal {
   for i, play in plays {
-    if play.id == id and play.start > now { return i }
+    if play.id == id and play.start > now and play.start >= at("21:00") { return i }
   }
 
   fail Refusal.not_queued
@@ -135,7 +172,7 @@ fn plainly_wanted(show: Show, now: Time, change: Edit) -> List<Play> fails Refus
       plays = sooner(plays, i, plays[i].start - free)
     }
     :hold(seconds) => {
-      i = plays.count(play => play.start <= now)
+      i = plays.count(play => play.start <= now or play.start < at("21:00"))
       if i == plays.size { fail Refusal.not_queued }
       plays[i].start += seconds
     }
@@ -186,6 +223,11 @@ fn plainly_edited(show: Show, now: Time, change: Edit) -> List<Play> fails Refus
   }
 
   if free > at("23:00") { fail Refusal.overruns }
+  kept = show.plays.filter(play => now < play.start < at("21:00")).map(play => play.id)
+  if plays.any(play => kept.has(play.id) and ending(play) > at("21:00")) {
+    fail Refusal.kept_overruns
+  }
+
   plays
 }
 
@@ -212,9 +254,9 @@ fn drawn_edit(edit dice: random.Rng, show: Show, now: Time) -> Edit {
   }
 }
 
-test "every kind of edit agrees with a plain model, as the clock runs on" (seed: u64) {
-  var dice = random.new(seed), show = evening()
-  var now: Time = at("21:35") + 60 * dice.below(30)
+fn expect_agreement(take first: Show, from: Str, seed: u64) {
+  var dice = random.new(seed), show = first
+  var now: Time = at(from) + 60 * dice.below(30)
   for _ in 0..20 {
     if dice.below(3) == 0 { now += near_a_minute(edit dice, 8) }
     change = drawn_edit(edit dice, show, now)
@@ -227,4 +269,12 @@ test "every kind of edit agrees with a plain model, as the clock runs on" (seed:
     expect show.plays == expected
     expect Set.of(show.plays.map(play => play.id)).size == show.plays.size
   }
+}
+
+test "every kind of edit agrees with a plain model, as the clock runs on" (seed: u64) {
+  expect_agreement(evening(), "21:35", seed)
+}
+
+test "every kind of edit agrees with a plain model, in a show that has kept songs" (seed: u64) {
+  expect_agreement(set_up_early(), "20:25", seed)
 }

@@ -11,6 +11,7 @@ import ./queue { Queue }
 
 pub view RunningOrder() {
   live has_queue = not studio.show.queue(studio.now).is_empty()
+  live can_hold = not studio.show.queue(studio.show.settled_until(studio.now)).is_empty()
 
   task follow_the_request {
     restart on desk.track, desk.can_move_queue
@@ -25,7 +26,7 @@ pub view RunningOrder() {
       if desk.place is not none { <span class="with-request">"with the request in it"</span> }
       <button
         class="ghost small hold"
-        disabled={not @has_queue}
+        disabled={not @can_hold}
         data-tip="Running late? Start the next song 15 seconds later."
         on.click={editing.apply(:hold(15))}
       >

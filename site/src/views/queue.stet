@@ -1,4 +1,4 @@
-// What's on air and still to come. Queued songs can be dragged, and the lines between them can't.
+// What's on air and still to come. The show's own queued songs can be dragged, and no other line.
 import extra/sortable
 import ../rules/running_order { Line }
 import ../rules/slots { Play }
@@ -13,7 +13,7 @@ data Layout { parts: List<Part> = [], runs: List<List<Play>> = [] }
 
 fn queued_song(line: Line) -> Play? {
   :song(play) = line.content else return none
-  if play.start > studio.now and not desk.is_request(play) { play } else { none }
+  if play.start > studio.show.settled_until(studio.now) and not desk.is_request(play) { play } else { none }
 }
 
 fn lay_out(lines: [Line]) -> Layout {
