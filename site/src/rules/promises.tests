@@ -119,7 +119,7 @@ fn appended(log: [Aired], song: Song, from: Int) -> List<Aired> {
 fn plain_earliest(case: Case) -> (Int, List<Aired>)? {
   (log, now, limits) = (case.log, case.now, case.limits)
   was_legal = is_legal(log, limits)
-  for start in now..show_end {
+  for start in max(now, 0)..show_end {
     if start % 60 > 1 { continue }
     var tried = appended(log.filter(it => it.start < start or it.start <= now), case.song, start)
     position = tried.size - 1
@@ -140,10 +140,15 @@ fn plain_earliest(case: Case) -> (Int, List<Aired>)? {
 }
 
 // A song that would break a limit is left out, unless the DJ overrules those.
-fn log_of(songs: [(Wait, Song)], limits: Limits, is_overruled: Bool = false) -> List<Aired> {
+fn log_of(
+  songs: [(Wait, Song)],
+  limits: Limits,
+  is_overruled: Bool = false,
+  begins: Int = 0,
+) -> List<Aired> {
   var log = List<Aired>()
   for (wait, next) in songs {
-    from = log.last().map(it => it.end()) else 0
+    from = log.last().map(it => it.end()) else begins
     longer = appended(log, next, from + wait * 60)
     if longer.any(it => it.end() > show_end) { continue }
     if is_overruled or is_legal(longer, limits) { log = longer }
@@ -233,6 +238,30 @@ fn drawn_clean_hours(edit dice: random.Rng) -> CleanHours? {
   CleanHours { from: at("20:50") + dice.below(140) * 60, until: at("20:50") + dice.below(140) * 60 }
 }
 
+// The log and the clock begin this many minutes before the show does.
+fn drawn_case(edit dice: random.Rng, early: Int) -> Case {
+  limits = Limits {
+    song: drawn_limit(edit dice),
+    artist: drawn_limit(edit dice),
+    album: drawn_limit(edit dice),
+    explicit: drawn_limit(edit dice),
+    clean_hours: drawn_clean_hours(edit dice),
+  }
+
+  var songs = List<(Wait, Song)>()
+  for _ in 0..dice.below(30) {
+    songs.push((max(0, dice.below(20) - 10), drawn_song(edit dice)))
+  }
+
+  Case {
+    log: log_of(songs, limits, is_overruled: dice.below(3) == 0, begins: -early * 60),
+    song: drawn_song(edit dice),
+    now: if early == 0 { dice.below(120) * 60 } else { (dice.below(early) - early) * 60 },
+    can_move_queue: dice.below(3) > 0,
+    limits,
+  }
+}
+
 // A generated list is mostly short, and a limit only bites in a busy show. So these go by a seed.
 test "the search agrees with a plain model of every limit, even in a show that's in breach" (
   seed: u64,
@@ -240,26 +269,12 @@ test "the search agrees with a plain model of every limit, even in a show that's
   set_time_limit(120s)
 
   var dice = random.new(seed)
-  for _ in 0..5 {
-    limits = Limits {
-      song: drawn_limit(edit dice),
-      artist: drawn_limit(edit dice),
-      album: drawn_limit(edit dice),
-      explicit: drawn_limit(edit dice),
-      clean_hours: drawn_clean_hours(edit dice),
-    }
+  for _ in 0..5 { expect_agreement(drawn_case(edit dice, 0)) }
+}
 
-    var songs = List<(Wait, Song)>()
-    for _ in 0..dice.below(30) {
-      songs.push((max(0, dice.below(20) - 10), drawn_song(edit dice)))
-    }
+test "the search agrees with that model while the last show has songs to air" (seed: u64) {
+  set_time_limit(120s)
 
-    expect_agreement(Case {
-      log: log_of(songs, limits, is_overruled: dice.below(3) == 0),
-      song: drawn_song(edit dice),
-      now: dice.below(120) * 60,
-      can_move_queue: dice.below(3) > 0,
-      limits,
-    })
-  }
+  var dice = random.new(seed)
+  for _ in 0..2 { expect_agreement(drawn_case(edit dice, 30)) }
 }
