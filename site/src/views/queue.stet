@@ -13,7 +13,11 @@ data Layout { parts: List<Part> = [], runs: List<List<Play>> = [] }
 
 fn queued_song(line: Line) -> Play? {
   :song(play) = line.content else return none
-  if play.start > studio.show.settled_until(studio.now) and not desk.is_request(play) { play } else { none }
+  if play.start > studio.show.settled_until(studio.now) and not desk.is_request(play) {
+    play
+  } else {
+    none
+  }
 }
 
 fn lay_out(lines: [Line]) -> Layout {

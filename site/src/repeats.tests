@@ -1,0 +1,51 @@
+// One song under other titles and credits, in the sample show. Tomo Reyes's “Window Seat” is on
+// air, and Inés Okafor's “Marigold” aired at 21:26:12.
+import test_tabs { BrowserTab, css, open_tab, role }
+import ./steps { answer, ask, import_file }
+
+with test_tabs
+
+// Each row has a title and its artists.
+fn open_with_rows(rows: [Text]) -> BrowserTab {
+  tab = open_tab("/")
+  tab.click(role(:tab, "Library"))
+  lines = rows.map(row => "{row},3:00,no\n")
+  import_file(tab, "title,artists,length,explicit\n{lines.join("")}")
+  expect tab.is_visible("Added {rows.size.with_noun("track", "tracks")}.")
+  tab.click(role(:tab, "Requests"))
+  tab
+}
+
+test "a note after a title doesn't make it another song" {
+  titles: List<Text> = ["Window Seat (Live)", "Window Seat - 2011 Remaster"]
+  tab = open_with_rows(titles.map(title => "{title},Tomo Reyes"))
+  for title in titles {
+    ask(tab, title)
+    expect tab.value("Which song?") == title and tab.count(css(".version")) == 1
+    expect answer(tab)[0] == "Pass it on"
+    expect tab.texts(css(".reasons b"))[0] == "Too soon for this song"
+    expect tab.texts(css(".reasons p"))[0]
+      == "The limit is 1 in 180 minutes. It would come after “Window Seat” at 21:38."
+  }
+}
+
+test "a song counts for each artist who's credited on it, and for no other" {
+  tab = open_with_rows(["Marigold,Zed; Inés Okafor", "Marigold,Yan", "Marigold Days,Inés Okafor"])
+  ask(tab, "marigold zed")
+  expect answer(tab)[0] == "Pass it on"
+  ask(tab, "marigold yan")
+  expect answer(tab)[0] == "Play it now"
+  ask(tab, "marigold days")
+  expect answer(tab)[0] == "Play it now"
+}
+
+test "a bracket at the start of a title is part of it" {
+  tab = open_with_rows(["(I Can't) Stop,Zed", "(I Can't) Go,Zed", "(I Can't) Stop [Live],Zed"])
+  ask(tab, "(I Can't) Stop")
+  tab.click("Play it next")
+  expect steps.order(tab)[1] == "21:42:50 (I Can't) Stop 3:00"
+  ask(tab, "(I Can't) Go")
+  expect answer(tab)[0] == "Play it now"
+  ask(tab, "(I Can't) Stop [Live]")
+  expect answer(tab)[0] == "Pass it on"
+}
