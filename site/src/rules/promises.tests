@@ -13,8 +13,16 @@ type Record = shore | sampler
 type Minutes = Int where 1 <= it <= 12
 type Wait = Int where 0 <= it <= 9
 
+// What's written after a title, which no limit takes any notice of.
+table Note | written: Str {
+  plain    | ""
+  live     | " (Live)"
+  remaster | " - 2011 Remaster"
+}
+
 data Song {
   title: Int,
+  note: Note = :plain,
   lead: Act,
   guest: Act?,
   record: Record? = none,
@@ -34,11 +42,11 @@ const news_end = 3780
 fn Aired.end(self) -> Int { @start + @song.minutes * 60 }
 
 // What a limit is kept for.
-type Count = song(title: Int, lead: Act) | act(Act) | record(Record) | explicit
+type Count = song(title: Int, Act) | act(Act) | record(Record) | explicit
 
 fn counts_of(song: Song) -> List<Count> {
   var found: List<Count> = [:song(song.title, song.lead), :act(song.lead)]
-  if song.guest is some(act) { found.push(:act(act)) }
+  if song.guest is some(act) { found.extend([:song(song.title, act), :act(act)]) }
   if song.record is some(record) { found.push(:record(record)) }
   if song.is_explicit { found.push(:explicit) }
   found
@@ -160,7 +168,7 @@ fn log_of(
 fn as_track(song: Song) -> Track {
   guest = if song.guest is some(act) { "+{act.name}" } else { "" }
   track(
-    "Song {song.title}",
+    "Song {song.title}{song.note.written}",
     "{song.lead.name}{guest}",
     seconds: song.minutes * 60,
     album: song.record.map(it => "{it.name}") else "",
@@ -217,6 +225,7 @@ test "the search agrees with a plain model of the artist limit" (
 fn drawn_song(edit dice: random.Rng) -> Song {
   Song {
     title: dice.below(3),
+    note: Note.all[dice.below(3)],
     lead: Act.all[dice.below(4)],
     guest: Act.all.get(dice.below(10)),
     record: Record.all.get(dice.below(4)),
