@@ -21,11 +21,16 @@ pub fn doubt(artist: Name) -> Text {
 // The name of a subject that this track counts toward.
 pub fn subject_name(track: Track, subject: Subject) -> Text {
   match subject {
-    :song(_, _) => "this song"
+    :song(_, key) => "this song{by_whom(track, key)}"
     :artist(key) => track.artists.first_where(artist => artist.key == key)?.written else key
     :album(key) => "the album {track.album?.written else key}"
     :explicit => "explicit lyrics"
   }
+}
+
+// A collaboration has a song limit for each of its artists, which this tells apart.
+pub fn by_whom(track: Track, key: Str) -> Text {
+  if track.artists.size == 1 { "" } else { " by {subject_name(track, :artist(key))}" }
 }
 
 pub fn limit_text(limit: Limit) -> Text {

@@ -1,6 +1,6 @@
 // Finds the artists in a title, a version and the names typed with them. README.md gives the rule.
 import unicode
-import ./names { Name }
+import ./names { Name, is_dash, is_opening }
 
 // A title without its guests, and every artist once.
 pub data Credits { title: Name?, artists: List<Name> }
@@ -291,8 +291,6 @@ fn ends_in(text: Str, kind: fn(Char) -> Bool) -> Bool {
   rest.next_back() is some(c) and kind(c)
 }
 
-fn is_opening(c: Char) -> Bool { c is '(' | '[' | '{' | '（' | '［' | '【' }
 fn is_closing(c: Char) -> Bool { c is ')' | ']' | '}' | '）' | '］' | '】' }
 fn is_bracket(c: Char) -> Bool { is_opening(c) or is_closing(c) }
-fn is_dash(c: Char) -> Bool { c is '-' | '–' | '—' }
 fn can_hang(c: Char) -> Bool { c.is_space() or is_dash(c) or c == ',' }

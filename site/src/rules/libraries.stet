@@ -1,6 +1,6 @@
 // The tracks that the station has.
 import json { Json }
-import ./tracks { Subject, Track }
+import ./tracks { Song, Subject, Track }
 import ./names
 
 pub type Library { pub readonly tracks: List<Track> = [], pub readonly next_id: Int = 1 }
@@ -92,7 +92,7 @@ pub fn Library.add_new(edit self, tracks: [Track]) -> Import {
   claim every track in result.differing { tracks.has(track) and @twin_of(track) is not none }
 
   // A sheet may have tens of thousands of rows, so each is only compared with its own song.
-  var versions = Map<Subject, List<Track>>()
+  var versions = Map<Song, List<Track>>()
   for track in @tracks { versions.get_or_insert(track.song(), []).push(track) }
 
   var added = List<Track>(), differing = List<Track>()
@@ -131,15 +131,15 @@ fn differs(track: Track, twin: Track) -> Bool {
     or track.subjects().any(subject => not twin.counts_toward(subject))
 }
 
-pub fn Library.versions(self, song: Subject) -> List<Track> {
-  @tracks.filter(track => track.counts_toward(song))
+pub fn Library.versions(self, song: Song) -> List<Track> {
+  @tracks.filter(track => track.song() == song)
 }
 
 // Up to `most` songs with every typed word in their title, artists or album. Each song is given
 // once, by its first version that matches, and those whose title starts with the text come first.
 pub fn Library.search(self, typed: Str, most: Size) -> List<Track> {
   wanted = names.Name.of(typed)?.key else ""
-  var found = List<Track>(), songs = Set<Subject>()
+  var found = List<Track>(), songs = Set<Song>()
   for track in @tracks {
     if has_words(track, wanted) and songs.add(track.song()) { found.push(track) }
   }

@@ -88,6 +88,35 @@ pub proof fn every_credit_counts(question: Question, start: Time, after: List<Pl
   }
 }
 
+// If a song is allowed once in a window, no listener hears a request that soon after any recording
+// of it, whichever artist they share and whichever show that was in.
+pub proof fn no_song_follows_itself(
+  question: Question,
+  start: Time,
+  after: List<Play>,
+  earlier: Size,
+  key: Text,
+) {
+  require question.allows(start, after), question.limits.song.plays == 1
+  require earlier < question.show.position_at(start)
+
+  spec track = question.request.track
+  spec heard = question.show.plays[earlier]
+
+  require heard.track.title.stem == track.title.stem
+  require heard.track.artists.any(it => it.key == key), track.artists.any(it => it.key == key)
+
+  claim start - heard.start >= question.limits.song.minutes * 60
+
+  spec song = Subject.song(track.title.stem, key)
+  spec position = question.show.position_at(start)
+  prove after[earlier] == heard
+  prove after[position].track.counts_toward(song)
+  prove question.limits.counts(after[position], song, start)
+  prove question.limits.tally(after, song, start) <= 1
+  prove not question.limits.counts(after[earlier], song, start)
+}
+
 // Once a track has been corrected, each of its plays counts toward the new artists and no others,
 // whether it has aired or is queued. No other play's credits change.
 pub proof fn corrected_credits_count(

@@ -17,11 +17,14 @@ pub data Track {
 
 pub Track is Json
 
-// Something that the station limits. The texts are the keys of names.
-pub type Subject = song(title: Text, lead_artist: Text) | artist(Text) | album(Text) | explicit
+// Something that the station limits. The texts are the keys of names, and the stem of a title.
+pub type Subject = song(stem: Text, artist: Text) | artist(Text) | album(Text) | explicit
+
+// What the library files a song's versions under. The song limit goes by a wider rule.
+pub data Song { title: Text, lead_artist: Text }
 
 // Every version of a song has the same title and the same first artist.
-pub fn Track.song(self) -> Subject { :song(@title.key, @artists[0].key) }
+pub fn Track.song(self) -> Song { Song { title: @title.key, lead_artist: @artists[0].key } }
 
 pub fn Track.is_same_version_as(self, other: Track) -> Bool {
   @title.key == other.title.key
@@ -31,7 +34,7 @@ pub fn Track.is_same_version_as(self, other: Track) -> Bool {
 
 pub fn Track.counts_toward(self, subject: Subject) -> Bool {
   match subject {
-    :song(title, lead_artist) => @title.key == title and @artists[0].key == lead_artist
+    :song(stem, key) => @title.stem == stem and @artists.any(artist => artist.key == key)
     :artist(key) => @artists.any(artist => artist.key == key)
     :album(key) => @album is some(album) and album.key == key
     :explicit => @is_explicit
@@ -45,8 +48,8 @@ pub fn Track.subjects(self) -> List<Subject> {
   // A collaboration counts toward every credited artist.
   claim every artist in @artists { result.has(:artist(artist.key)) }
 
-  var subjects: List<Subject> = [@song()]
-  for artist in @artists { subjects.push(:artist(artist.key)) }
+  var subjects = @artists.map(artist => Subject.song(@title.stem, artist.key))
+  subjects.append(@artists.map(artist => Subject.artist(artist.key)))
   if @album is some(album) { subjects.push(:album(album.key)) }
   if @is_explicit { subjects.push(:explicit) }
   subjects

@@ -3,7 +3,8 @@ import ./fixtures { track }
 test "a collaboration counts toward every credited artist" {
   duet = track("Tide", "Ann+Bo+Cy", album: "Shore", is_explicit: true)
   expect duet.subjects() == [
-    :song("tide", "ann"), :artist("ann"), :artist("bo"), :artist("cy"), :album("shore"), :explicit,
+    :song("tide", "ann"), :song("tide", "bo"), :song("tide", "cy"), :artist("ann"), :artist("bo"),
+    :artist("cy"), :album("shore"), :explicit,
   ]
   expect duet.counts_toward(:artist("cy")) and not duet.counts_toward(:artist("di"))
   expect duet.credit() == "Ann, Bo & Cy"
@@ -14,7 +15,7 @@ test "a clean single counts toward no album, and isn't explicit" {
 }
 
 test "a remix is the same song, and someone else's song of that name isn't" {
-  song = track("Tide", "Ann").song()
+  song = Subject.song("tide", "ann")
   expect track("TIDE", "Ann+Bo", seconds: 400).counts_toward(song)
   expect not track("Tide", "Bo").counts_toward(song)
 }

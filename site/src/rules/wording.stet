@@ -3,7 +3,6 @@
 // them to say what's right, and they shouldn't be tidied up to.
 import ./limits { Limit, Limits }
 import ./slots { Announcement, Play }
-import ./tracks { Track }
 
 // Whether a play starts in the limit's minutes that end with the second `time`.
 spec fn is_in_window(play: Play, limit: Limit, time: Int) -> Bool {
@@ -26,13 +25,13 @@ pub proof fn the_album_limit(limits: Limits, plays: [Play], key: Text, time: Int
     == plays.count(play => is_in_window(play, limits.album, time) and play.track.album?.key == key)
 }
 
-// "Same song. Every version counts as the same song."
-pub proof fn the_song_limit(limits: Limits, plays: [Play], track: Track, time: Int) {
-  claim limits.on(track.song()) == limits.song
-  claim limits.tally(plays, track.song(), time) == plays.count(
+// "Same song. It counts each credited artist's plays of a title, in any version."
+pub proof fn the_song_limit(limits: Limits, plays: [Play], stem: Text, key: Text, time: Int) {
+  claim limits.on(:song(stem, key)) == limits.song
+  claim limits.tally(plays, :song(stem, key), time) == plays.count(
     play => is_in_window(play, limits.song, time)
-      and play.track.title.key == track.title.key
-      and play.track.artists[0].key == track.artists[0].key
+      and play.track.title.stem == stem
+      and play.track.artists.any(credited => credited.key == key)
   )
 }
 
@@ -49,9 +48,9 @@ pub proof fn what_a_play_has_to_keep(limits: Limits, play: Play, plays: [Play]) 
   spec time = play.start
   claim limits.are_kept_by(play, plays)
     == (not limits.is_indecent(play)
-      and limits.tally(plays, track.song(), time) <= limits.song.plays
       and (every artist in track.artists {
-        limits.tally(plays, :artist(artist.key), time) <= limits.artist.plays
+        limits.tally(plays, :song(track.title.stem, artist.key), time) <= limits.song.plays
+          and limits.tally(plays, :artist(artist.key), time) <= limits.artist.plays
       })
       and (if track.album is some(album) {
         limits.tally(plays, :album(album.key), time) <= limits.album.plays

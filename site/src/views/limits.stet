@@ -33,7 +33,7 @@ pub view LimitsPanel() {
     />
     <LimitRow
       name="Same song"
-      hint="Every version counts as the same song."
+      hint="It counts each credited artist's plays of a title, in any version. “Tide (Live)” counts as “Tide”."
       limit={@current.song}
       on.plays={station.change(it => it.song.plays = value)}
       on.minutes={station.change(it => it.song.minutes = value)}

@@ -183,7 +183,7 @@ view LimitLane(lane: Lane) {
 
 fn lane_name(lane: Lane) -> Text {
   match lane.subject {
-    :song(_, _) => "This song"
+    :song(_, key) => "This song{words.by_whom(lane.track, key)}"
     :artist(_) => words.subject_name(lane.track, lane.subject)
     :album(key) => "Album: {lane.track.album?.written else key}"
     :explicit => "Explicit lyrics"
