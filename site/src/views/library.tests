@@ -189,3 +189,18 @@ test "imported names stay listed until they're corrected or hidden, and skipped 
   tab.click("Hide the list")
   expect tab.count(css(".doubtful")) == 0
 }
+
+fn warnings(tab: BrowserTab) -> List<Text> { tab.texts(css(".toast[data-kind=warning]")) }
+
+test "a blank explicit cell is taken as clean, with a warning that stays until it's dismissed" {
+  tab = open_library("zed")
+  import_file(tab, "title,artists,length,explicit\nFilth,Zed,3:00,\nCalm,Zed,3:00,no")
+  expect tab.is_visible("Added 2 tracks.")
+  expect tab.texts(css(".library .title")) == ["Calm", "Filth"]
+  tab.click(role(:tab, "Requests"))
+  test_tabs.wait(10m)
+  expect warnings(tab) == ["1 added track had a blank explicit cell, and is taken as clean."]
+  tab.click("Dismiss")
+  test_tabs.wait(1s)
+  expect warnings(tab).is_empty()
+}
