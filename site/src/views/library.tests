@@ -204,3 +204,35 @@ test "a blank explicit cell is taken as clean, with a warning that stays until i
   test_tabs.wait(1s)
   expect warnings(tab).is_empty()
 }
+
+table Mark | written: Str {
+  empty    | ""
+  spaces   | "  "
+  clean    | "no"
+  explicit | "yes"
+}
+
+// The sample's library has the last of these already.
+table Song | written: Str {
+  tide     | "Tide,Ann"
+  wave     | "Wave,Ann"
+  foam     | "Foam,Bo"
+  heron    | "Heron,Wren Adeyemi"
+}
+
+test "the warning counts just the added tracks whose own row was blank" (rows: [(Song, Mark)]) {
+  set_time_limit(120s)
+
+  tab = open_tab("/")
+  tab.click(role(:tab, "Library"))
+  lines = rows.map(((song, mark)) => "{song.written},3:29,{mark.written}\n")
+  import_file(tab, "title,artists,length,explicit\n{lines.join("")}")
+  guesses = [Song.tide, :wave, :foam].count(
+    song => rows.first_where(row => row.0 == song)?.1 is some(:empty | :spaces)
+  )
+  expect warnings(tab).filter(text => text.contains("blank")) == match guesses {
+    0 => []
+    1 => ["1 added track had a blank explicit cell, and is taken as clean."]
+    else => ["{guesses} added tracks had a blank explicit cell, and are taken as clean."]
+  }
+}
