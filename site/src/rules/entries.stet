@@ -75,9 +75,12 @@ const columns: List<Text> = ["title", "version", "artists", "album", "length", "
 // What's wrong with a spreadsheet, as a sentence.
 pub data BadSheet { message: Text }
 
+// `unmarked` has the positions of the tracks that are taken as clean for want of a yes or a no.
+pub data Sheet { tracks: List<Track> = [], unmarked: Set<Int> = Set() }
+
 // Reads every row of a CSV file, or none of them. The tracks' ids are left for the library to give.
-pub fn read_sheet(text: Str) -> List<Track> fails BadSheet {
-  var found = List<Track>()
+pub fn read_sheet(text: Str) -> Sheet fails BadSheet {
+  var found = Sheet {}
   {
     var sheet = csv.named_reader(text, csv.guess_separator(text))
     sheet.rename_columns(name => name.trim().lower_ascii())
@@ -86,7 +89,8 @@ pub fn read_sheet(text: Str) -> List<Track> fails BadSheet {
     }
 
     while sheet.next() {
-      found.push(read_row(sheet) catch mistake {
+      if cell(sheet, "explicit").is_blank() { _ = found.unmarked.add(found.tracks.size) }
+      found.tracks.push(read_row(sheet) catch mistake {
         fail BadSheet { message: "Line {sheet.line}: {mistake.advice}" }
       })
     }

@@ -65,7 +65,7 @@ test "every marked guest is credited, and leaves the title" (
 ) {
   (title, artist) = ("Tide{written(in_title)}", "Ann{written(in_name)}")
   typed = Entry { title, artists: [artist], length: "3:00" }.to_track(0)
-  expect read_sheet("title,artists,length,explicit\n{title},{artist},3:00,no") == [typed]
+  expect read_sheet("title,artists,length,explicit\n{title},{artist},3:00,no").tracks == [typed]
   expect typed.title.written == "Tide{in_title.map(it => "{it.setting.left}").join("")}"
 
   var guests = List<Text>()
@@ -95,7 +95,7 @@ test "a marked guest is credited, whichever field they're in" (field: Field, men
     expect made.counts_toward(:artist(fixtures.name(mention.guest.written).key))
   }
 
-  expect read_sheet(write_sheet([made])) == [made]
+  expect read_sheet(write_sheet([made])).tracks == [made]
 }
 
 test "a band's own name is left whole" {
@@ -134,7 +134,7 @@ test "every artist who's entered is credited, in order, from the form or any she
 
   sheet.write_row(["Length", "Notes", "Artists", "Explicit", "Title"])
   sheet.write_row(["3:00", "Zed", entered.join(";"), "no", "Tide"])
-  expect read_sheet(sheet.take_text()) == [typed]
+  expect read_sheet(sheet.take_text()).tracks == [typed]
 }
 
 test "an entry needs a title, an artist and a length" {
@@ -158,12 +158,12 @@ test "a sheet that was written reads back" {
     },
     Track { ..track("Étude", "Cy", seconds: 3601), version: "Original" },
   ]
-  expect read_sheet(write_sheet(all)) == all
+  expect read_sheet(write_sheet(all)).tracks == all
 }
 
 test "an artist isn't taken for a guest because another comes first in a sheet" {
   typed = Entry { title: "Tide", artists: ["Ann", "Ft. Worth Five"], length: "3:00" }.to_track(0)
-  expect read_sheet(write_sheet([typed])) == [typed]
+  expect read_sheet(write_sheet([typed])).tracks == [typed]
 }
 
 const scraps: List<Text> = [
@@ -209,7 +209,7 @@ test "a track comes back the same from a sheet or the form" (
   }
 
   made = entry.to_track(0) catch _ { return }
-  expect read_sheet(write_sheet([made])) == [made]
+  expect read_sheet(write_sheet([made])).tracks == [made]
   expect Entry.of(made).to_track(0) == made
 }
 

@@ -56,8 +56,9 @@ pub fn Library.remove(edit self, id: Int) {
 
 pub fn Library.clear(edit self) { @tracks.clear() }
 
-// `differing` has the tracks that were left out, though the library's version isn't what they say.
-pub data Import { added: List<Track> = [], differing: List<Track> = [] }
+// `positions` says where each added track was in the list that it came from. `differing` has the
+// tracks that were left out, though the library's version isn't what they say.
+pub data Import { added: List<Track> = [], positions: List<Size> = [], differing: List<Track> = [] }
 
 // Whether every limit would count a play of `kept` if it would count one of `track`, and they're
 // the same length and equally explicit.
@@ -84,8 +85,8 @@ pub fn Library.add_new(edit self, tracks: [Track]) -> Import {
       or any added in result.added { added == Track { ..track, id: added.id } }
   }
 
-  claim every added in result.added {
-    any track in tracks { added == Track { ..track, id: added.id } }
+  claim result.positions.size == result.added.size and every i, added in result.added {
+    tracks.get(result.positions[i]) is some(track) and added == Track { ..track, id: added.id }
   }
 
   // It only reports a track that the library has a version of.
@@ -95,7 +96,7 @@ pub fn Library.add_new(edit self, tracks: [Track]) -> Import {
   var versions = Map<Song, List<Track>>()
   for track in @tracks { versions.get_or_insert(track.song(), []).push(track) }
 
-  var added = List<Track>(), differing = List<Track>()
+  var added = List<Track>(), positions = List<Size>(), differing = List<Track>()
   for i, track in tracks {
     invariant every done in tracks[..i] {
       differing.has(done) or any kept in @tracks { stands_for(kept, done) }
@@ -119,9 +120,10 @@ pub fn Library.add_new(edit self, tracks: [Track]) -> Import {
     kept = @add(track)
     known.push(kept)
     added.push(kept)
+    positions.push(i)
   }
 
-  Import { added, differing }
+  Import { added, positions, differing }
 }
 
 // A sheet with no album column, or only the first artist, says nothing against the library.

@@ -190,7 +190,10 @@ test "imported names stay listed until they're corrected or hidden, and skipped 
   expect tab.count(css(".doubtful")) == 0
 }
 
-fn warnings(tab: BrowserTab) -> List<Text> { tab.texts(css(".toast[data-kind=warning]")) }
+// What each warning says, without its button.
+fn warnings(tab: BrowserTab) -> List<Text> {
+  tab.texts(css(".toast[data-kind=warning]")).map(text => text.replace(" ×", ""))
+}
 
 test "a blank explicit cell is taken as clean, with a warning that stays until it's dismissed" {
   tab = open_library("zed")

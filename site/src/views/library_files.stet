@@ -41,13 +41,14 @@ action import_sheet(file: File) {
   queue if running
 
   text = await Files.read_text(file) else return refuse("Save it as CSV in UTF-8.")
-  found = entries.read_sheet(text) catch bad { return refuse(bad.message) }
-  Import { added, differing } = shelf.add_new(found)
+  sheet = entries.read_sheet(text) catch bad { return refuse(bad.message) }
+  Import { added, positions, differing } = shelf.add_new(sheet.tracks)
 
   var news = "Added {added.size.with_noun("track", "tracks")}."
-  skipped = found.size - added.size - differing.size
+  skipped = sheet.tracks.size - added.size - differing.size
   if skipped > 0 { news.add(" Skipped {skipped} that the library already had.") }
   toasts.show(news, kind: :success)
+  warn_of_guesses(positions.count(position => sheet.unmarked.has(position)))
 
   @left_out = differing
   if not differing.is_empty() {
@@ -66,6 +67,13 @@ action import_sheet(file: File) {
   }
 
   toasts.show("Added {count} that may be several artists. {detail}", kind: :warning, duration: 0s)
+}
+
+fn warn_of_guesses(count: Int) {
+  if count == 0 { return }
+  added = count.with_noun("added track", "added tracks")
+  are = if count == 1 { "is" } else { "are" }
+  toasts.show("{added} had a blank explicit cell, and {are} taken as clean.", kind: :warning, duration: 0s)
 }
 
 fn doubtful_in(tracks: [Track]) -> List<Name> {
