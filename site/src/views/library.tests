@@ -239,3 +239,14 @@ test "the warning counts just the added tracks whose own row was blank" (rows: [
     else => ["{guesses} added tracks had a blank explicit cell, and are taken as clean."]
   }
 }
+
+test "an empty row is skipped, and still counts as a line" {
+  tab = open_library("zed")
+  text = "title,artists,length,explicit\nFilth,Zed,3:00,\n,,,\nCalm,Zed,3:00,no"
+  import_file(tab, "{text}\n,Zed,3:00,no")
+  expect tab.is_visible("Nothing was imported. Line 5: Give the track a title.")
+  expect tab.texts(css(".library .title")).is_empty() and warnings(tab).is_empty()
+  import_file(tab, text)
+  expect tab.is_visible("Added 2 tracks.")
+  expect warnings(tab) == ["1 added track had a blank explicit cell, and is taken as clean."]
+}
