@@ -114,7 +114,12 @@ const bands: List<Text> = [
 ]
 
 type Band = Int where 0 <= it < bands.size
-type Separator = comma | semicolon | tab
+
+table Separator | written: Str {
+  comma         | ","
+  semicolon     | ";"
+  tab           | "\t"
+}
 
 test "every artist who's entered is credited, in order, from the form or any sheet" (
   lead: Band,
@@ -227,5 +232,32 @@ test "a bad sheet says where it's wrong" {
   expect read_sheet("{header}A,Ann\n") fails BadSheet { message: "Line 2 can't be read as CSV." }
   expect read_sheet("title,artists,length\n") fails BadSheet {
     message: "It has no “explicit” column.",
+  }
+}
+
+const blanks: List<Text> = ["", " ", "\u{a0}", `""`, `" "`]
+type Blank = Int where 0 <= it < blanks.size
+
+// It may have any number of cells, and come before any line of the sheet.
+data EmptyRow { before: Line, cells: List<Blank> }
+type Line = Int where 0 <= it <= 3
+
+test "empty rows change nothing that a sheet says, except the line that a mistake is on" (
+  empty_rows: [EmptyRow],
+  separator: Separator,
+) {
+  lines: List<Text> = ["title,artists,length,explicit", "A,Ann,3:00,", "B,Bo,3:00,yes", ""]
+  var text = ""
+  for i, line in lines {
+    for row in empty_rows.filter(it => it.before == i) {
+      text.add("{row.cells.map(cell => copy blanks[cell]).join(separator.written)}\r\n")
+    }
+
+    if not line.is_empty() { text.add("{line.replace(",", separator.written)}\r\n") }
+  }
+
+  expect read_sheet(text) == read_sheet(lines.join("\n"))
+  expect read_sheet(text + ",,,no".replace(",", separator.written)) fails BadSheet {
+    message: "Line {4 + empty_rows.size}: Give the track a title.",
   }
 }
