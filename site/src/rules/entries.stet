@@ -1,5 +1,6 @@
 // A track as someone typed it, in a form or a spreadsheet, and how that becomes a Track.
 import csv
+import unicode
 import ./credits { Credits }
 import ./names { Name }
 import ./times
@@ -82,45 +83,80 @@ pub data Sheet { tracks: List<Track> = [], unmarked: Set<Int> = Set() }
 pub fn read_sheet(text: Str) -> Sheet fails BadSheet {
   var found = Sheet {}
   {
-    var sheet = csv.named_reader(text, csv.guess_separator(text))
-    sheet.rename_columns(name => name.trim().lower_ascii())
-    for needed in ["title", "artists", "length", "explicit"] {
-      if not sheet.names.has(needed) { fail BadSheet { message: "It has no “{needed}” column." } }
+    // A named reader would refuse an empty row for having too few cells, or take it for the header.
+    var sheet = csv.reader(text, separator_of(text))
+    header = if next_filled(edit sheet) {
+      sheet.row.map(name => name.trim().lower_ascii())
+    } else {
+      []
     }
 
-    while sheet.next() {
-      if cell(sheet, "explicit").is_blank() { _ = found.unmarked.add(found.tracks.size) }
-      found.tracks.push(read_row(sheet) catch mistake {
+    named = header.filter(name => not name.is_empty())
+    if Set.of(named).size < named.size { fail unreadable(sheet.line) }
+    for needed in ["title", "artists", "length", "explicit"] {
+      if not header.has(needed) { fail BadSheet { message: "It has no “{needed}” column." } }
+    }
+
+    while next_filled(edit sheet) {
+      if sheet.row.size != header.size { fail unreadable(sheet.line) }
+      row = Row { header, cells: sheet.row }
+      if row.cell("explicit").is_blank() { _ = found.unmarked.add(found.tracks.size) }
+      found.tracks.push(read_row(row) catch mistake {
         fail BadSheet { message: "Line {sheet.line}: {mistake.advice}" }
       })
     }
   } catch csv.ParseError(error) {
-    fail BadSheet { message: "Line {error.line} can't be read as CSV." }
+    fail unreadable(error.line)
   }
 
   found
 }
 
-fn read_row(sheet: csv.Reader) -> Track fails Mistake {
-  is_explicit = match cell(sheet, "explicit").trim().lower_ascii() {
+// The guess goes by the first lines, so it isn't shown those that could be empty rows.
+fn separator_of(text: Str) -> csv.Separator {
+  filled = text.lines().filter(line => {
+    (_, rest) = unicode.split_prefix_where(line, c => c.is_space() or c is ',' | ';' | '|' | '"')
+    not rest.is_empty()
+  })
+
+  csv.guess_separator(filled.join("\n"))
+}
+
+fn unreadable(line: Int) -> BadSheet { BadSheet { message: "Line {line} can't be read as CSV." } }
+
+// Goes to the next row that has a cell which isn't blank, and returns false if there's none.
+fn next_filled(edit sheet: csv.Reader) -> Bool fails csv.ParseError {
+  while sheet.next() {
+    if sheet.row.any(cell => not unicode.trim(cell).is_empty()) { return true }
+  }
+
+  false
+}
+
+data Row { header: [Text], cells: [Text] }
+
+fn Row.cell(self, column: Str) -> Text {
+  csv.unescape_formula(@cells[@header.find(column) else return ""])
+}
+
+fn read_row(row: Row) -> Track fails Mistake {
+  is_explicit = match row.cell("explicit").trim().lower_ascii() {
     "yes" | "y" | "true" | "1" => true
     "no" | "n" | "false" | "0" | "" => false
     else => fail Mistake.bad_explicit
   }
 
   entry = Entry {
-    title: cell(sheet, "title"),
-    version: cell(sheet, "version"),
-    artists: [cell(sheet, "artists")],
-    album: cell(sheet, "album"),
-    length: cell(sheet, "length"),
+    title: row.cell("title"),
+    version: row.cell("version"),
+    artists: [row.cell("artists")],
+    album: row.cell("album"),
+    length: row.cell("length"),
     is_explicit,
   }
 
   entry.to_track(0)
 }
-
-fn cell(sheet: csv.Reader, column: Str) -> Text { csv.unescape_formula(sheet.get(column) else "") }
 
 pub fn write_sheet(all: [Track]) -> Text {
   var sheet = csv.Writer.for_people(',')

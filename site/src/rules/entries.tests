@@ -230,9 +230,15 @@ test "a bad sheet says where it's wrong" {
   }
 
   expect read_sheet("{header}A,Ann\n") fails BadSheet { message: "Line 2 can't be read as CSV." }
+  expect read_sheet("\ntitle,{header}") fails BadSheet { message: "Line 2 can't be read as CSV." }
   expect read_sheet("title,artists,length\n") fails BadSheet {
     message: "It has no “explicit” column.",
   }
+}
+
+test "empty rows don't hide a sheet's separator" {
+  rows = "title;artists;length;explicit\nA;Ann;3:00;no"
+  expect read_sheet(" \n".repeat(30) + rows) == read_sheet(rows)
 }
 
 const blanks: List<Text> = ["", " ", "\u{a0}", `""`, `" "`]
