@@ -14,7 +14,10 @@ fn at(time: Str) -> Time { day + (times.read_length(time) else panic("that's no 
 pub fn now() -> Time { at("21:41:30") }
 
 pub fn tracks() -> List<Track> {
-  sheet = entries.read_sheet(records.utf8_lossy()) catch _ { panic("the sample's records can't be read") }
+  sheet = entries.read_sheet(records.utf8_lossy()) catch _ {
+    panic("the sample's records can't be read")
+  }
+
   sheet.tracks
 }
 

@@ -73,7 +73,11 @@ fn warn_of_guesses(count: Int) {
   if count == 0 { return }
   added = count.with_noun("added track", "added tracks")
   are = if count == 1 { "is" } else { "are" }
-  toasts.show("{added} had a blank explicit cell, and {are} taken as clean.", kind: :warning, duration: 0s)
+  toasts.show(
+    "{added} had a blank explicit cell, and {are} taken as clean.",
+    kind: :warning,
+    duration: 0s,
+  )
 }
 
 fn doubtful_in(tracks: [Track]) -> List<Name> {
