@@ -19,6 +19,7 @@ import ./views/passed { PassedOn }
 import ./views/request { RequestForm }
 import ./views/show_dialog { ShowDialog }
 import ./views/timeline { Timeline }
+import ./views/warnings { Warnings }
 
 // These claims cover every handler on every screen.
 
@@ -85,6 +86,7 @@ view Page() {
   <div class="page">
     <Masthead/>
     <OnAir/>
+    <Warnings/>
     <main class="studio">
       <tabs.Panel id="screens">
         match @screen {

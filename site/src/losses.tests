@@ -113,3 +113,15 @@ test "a dismissed notice doesn't come back when the DJ enters the limits again" 
   change(tab, :limits)
   expect notices(tab).is_empty()
 }
+
+test "a loss is reported, and can be dismissed, in a browser that can't save" {
+  tab = test_tabs.open_blank_tab()
+  tab.store(:local, "limits", "oops")
+  tab.set_storage_full(true)
+  tab.visit("/")
+  expect notices(tab) == [lost_limits]
+  change(tab, :limits)
+  expect notices(tab) == [lost_limits]
+  tab.click("Dismiss this notice")
+  expect notices(tab).is_empty()
+}

@@ -3,10 +3,12 @@ import storage
 import ../rules/libraries { Import }
 import ../rules/tracks { Track }
 import ../sample/sample
+import ./losses
 import ./studio
 
 // Another tab may have corrected a track that only Undo still has a play of.
-live store = storage.slot("library", sample.library(), on.outside_change: studio.forget_history())
+live slot = storage.slot("library", sample.library(), on.outside_change: studio.forget_history())
+live store = losses.reported(:library, @slot)
 
 pub live library = @store.value
 

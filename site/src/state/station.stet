@@ -2,8 +2,10 @@
 import storage
 import ../rules/limits { Limits, usual_clean_hours, usual_limits }
 import ../rules/planning { Format }
+import ./losses
 
-live store = storage.slot("limits", usual_limits)
+live slot = storage.slot("limits", usual_limits)
+live store = losses.reported(:limits, @slot)
 live format_store = storage.slot("format", Format {})
 
 // The clean hours as they were when they were last turned off.

@@ -8,6 +8,7 @@ import ../rules/requests { Question, Request }
 import ../rules/sessions { Session, Step }
 import ../rules/times { Time }
 import ../sample/sample
+import ./losses
 import ./shelf
 import ./station
 import ../rules/libraries
@@ -15,8 +16,10 @@ import ../rules/libraries
 // There's no Redo, so none stands for the present when a step is taken out.
 var history = undo.History<Step?>.new(max_steps: 50)
 
-live store =
+live slot =
   storage.slot("session", sample_session(sample.library()), on.outside_change: @history.clear())
+
+live store = losses.reported(:show, @slot)
 
 var device_time = read_device()
 var device_offset = utc_offset()
