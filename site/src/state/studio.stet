@@ -31,6 +31,9 @@ pub live can_undo = @history.can_undo()
 pub live now = @clock.read(@device_time)
 pub live is_live = @clock is :live(_)
 
+// What the device's own clock reads. A live show's differs once the clocks have changed.
+pub live device_clock = @device_time + @device_offset
+
 fn sample_session(library: libraries.Library) -> Session {
   Session.rehearsal(sample.show(library), sample.now())
 }

@@ -1,5 +1,7 @@
 // What could make any answer wrong, and so is said on every screen.
+import ../rules/times { to_the_minute }
 import ../state/losses { Part }
+import ../state/studio
 
 pub view Warnings() {
   if not losses.parts.is_empty() {
@@ -11,6 +13,11 @@ pub view Warnings() {
         "Dismiss"
       </button>
     </div>
+  }
+  if studio.is_live and studio.now != studio.device_clock {
+    <p class="clock-warning alert danger" role="status">
+      "This device's clock reads {to_the_minute(studio.device_clock)}, and the show's doesn't, so the news and the clean hours may be at the wrong times. Start a new show to put that right."
+    </p>
   }
 }
 
