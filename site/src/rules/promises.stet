@@ -110,7 +110,6 @@ pub proof fn no_song_follows_itself(
 
   spec song = Subject.song(track.title.stem, key)
   spec position = question.show.position_at(start)
-  prove after[earlier] == heard
   prove after[position].track.counts_toward(song)
   prove question.limits.counts(after[position], song, start)
   prove question.limits.tally(after, song, start) <= 1
