@@ -120,4 +120,5 @@ test "a request and a hold move the new show's songs, and leave a kept one" {
     "10:06:50 Satsuma 3:26",
   ]
   expect tab.is_visible("Move Marigold") and not tab.is_visible("Move Heron")
+  expect tab.is_visible("Unprotect Marigold") and not tab.is_visible("Unprotect Heron")
 }

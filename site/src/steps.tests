@@ -37,3 +37,8 @@ pub fn import_file(tab: BrowserTab, text: Str) {
   tab.add_file("tracks.csv", "text/csv", text.bytes)
   tab.type(css("input[type=file]"), "tracks.csv")
 }
+
+// The titles of the songs that are marked as protected.
+pub fn protected(tab: BrowserTab) -> List<Text> {
+  tab.texts(css(".to-come .line:has(small.protected) .what b"))
+}

@@ -18,6 +18,7 @@ pub type Edit =
   | close_up(id: Int)            // Takes out the open time before this song.
   | hold(seconds: times.Length)  // Starts the next song later.
   | move(id: Int, to: Beside)
+  | protect(id: Int, is_protected: Bool)
   | correct(Correction)
   | log(Track, start: Time)  // Records a song that has aired.
 
@@ -40,6 +41,12 @@ spec fn is_kept(was: Play, play: Play, now: Time) -> Bool {
 spec fn is_rearranged(before: [Play], after: [Play], now: Time) -> Bool {
   after.size == before.size and every was in before {
     any play in after { is_kept(was, play, now) }
+  }
+}
+
+spec fn is_marked(before: [Play], after: [Play], id: Int, is_protected: Bool) -> Bool {
+  after.size == before.size and every i, was in before {
+    after[i] == if was.id == id { Play { ..was, protection: is_protected } } else { was }
   }
 }
 
@@ -78,6 +85,7 @@ pub spec fn Edit.may_give(self, show: Show, now: Time, after: [Play]) -> Bool {
     :remove(id) => after == show.plays.filter(play => play.id != id)
     :close_up(_) | :hold(_) | :move(_, _) =>
       is_rearranged(show.plays, after, show.settled_until(now))
+    :protect(id, is_protected) => is_marked(show.plays, after, id, is_protected)
     :correct(correction) => is_corrected(show.plays, after, now, correction)
     :log(track, start) => is_logged(show, after, now, track, start)
   }
@@ -106,6 +114,7 @@ pub fn edited(show: Show, now: Time, change: Edit) -> Show fails Refusal {
     :close_up(id) => closed_up(show, settled, id)
     :hold(seconds) => held(show, settled, seconds)
     :move(id, to) => moved(show, settled, id, to)
+    :protect(id, is_protected) => marked(show, settled, id, is_protected)
     :correct(correction) => corrected(show, now, correction)
     :log(track, start) => logged(show, now, track, start)
   }
@@ -215,6 +224,18 @@ fn moved(show: Show, now: Time, id: Int, to: Beside) -> Show fails Refusal {
   }
 
   after
+}
+
+fn marked(show: Show, now: Time, id: Int, is_protected: Bool) -> Show fails Refusal {
+  claim succeeds == any play in show.plays { play.id == id and play.start > now }
+  claim if succeeds {
+    result.has_frame_of(show) and is_marked(show.plays, result.plays, id, is_protected)
+  }
+
+  var plays = copy show.plays
+  position = queued_position(plays, now, id)
+  plays[position].protection = is_protected
+  laid_out(show, plays)
 }
 
 fn corrected(show: Show, now: Time, correction: Correction) -> Show fails Refusal {

@@ -194,6 +194,10 @@ fn plainly_wanted(show: Show, now: Time, change: Edit) -> List<Play> fails Refus
         }
       }
     }
+    :protect(id, is_protected) => {
+      i = waiting(plays, now, id)
+      plays[i].protection = is_protected
+    }
     :correct(Correction { was, track: song }) => for edit play in plays {
       took = play.track.seconds
       if play.track.title == was.title { play.track = copy song }
@@ -240,7 +244,7 @@ fn drawn_edit(edit dice: random.Rng, show: Show, now: Time) -> Edit {
   (id, other) = (dice.below(9), dice.below(9))
   seconds = near_a_minute(edit dice, 6)
   song = Track { ..track("New {id}", "Ann+Guest {other}", seconds: seconds), id: 7 * dice.below(2) }
-  match dice.below(8) {
+  match dice.below(10) {
     0 => :remove(id)
     1 => :close_up(id)
     2 => :hold(seconds)
@@ -250,6 +254,7 @@ fn drawn_edit(edit dice: random.Rng, show: Show, now: Time) -> Edit {
       was: Track { ..(show.plays.get(other)?.track else track("Unplayed", "Ann")), id: song.id },
       track: song,
     })
+    6 | 7 => :protect(id, dice.below(3) > 0)
     else => :log(song, now + 180 - near_a_minute(edit dice, 15))
   }
 }

@@ -18,8 +18,15 @@ pub fn Request.is_same_as(self, other: Request) -> Bool {
   @track.song() == other.track.song() and @listener == other.listener
 }
 
-// All that the answer to a request depends on.
-pub data Question { request: Request, show: Show, limits: Limits, now: Time }
+// All that the answer to a request depends on. `is_protected` is the mark that its song starts
+// with.
+pub data Question {
+  request: Request,
+  show: Show,
+  limits: Limits,
+  now: Time,
+  is_protected: Bool = true,
+}
 
 // The same question, with the name of the listener who asked.
 pub fn Question.by(self, listener: Text?) -> Question {
@@ -38,7 +45,13 @@ pub type Obstacle =
 
 // The request as a play.
 fn Question.play(self, start: Time) -> Play {
-  Play { id: @show.next_id, track: @request.track, start, requested_by: @request.listener }
+  Play {
+    id: @show.next_id,
+    track: @request.track,
+    start,
+    requested_by: @request.listener,
+    protection: @is_protected,
+  }
 }
 
 // Where the song at position `i` is after another is inserted at `position`.

@@ -210,13 +210,17 @@ spec fn Step.has_since_aired(self, play: Play, now: Time) -> Bool {
   play.start <= now and (play.start > @time or (play.start == @time and now > @time + 10))
 }
 
-// Whether going back would leave all that has since aired just as it is.
+// Whether going back would leave all that has since aired just as it was heard.
 spec fn Step.spares_what_aired(self, now: Time) -> Bool {
   (every play in @after.show.plays {
-    if @has_since_aired(play, now) { @before.show.plays.has(play) }
+    if @has_since_aired(play, now) {
+      any was in @before.show.plays { was.unmarked() == play.unmarked() }
+    }
   })
     and every play in @before.show.plays {
-      if @has_since_aired(play, now) { @after.show.plays.has(play) }
+      if @has_since_aired(play, now) {
+        any other in @after.show.plays { other.unmarked() == play.unmarked() }
+      }
     }
 }
 
@@ -237,8 +241,8 @@ pub fn Session.undo(edit self, step: Step, now: Time) fails CantUndo {
   // A change may start a song that very second. If that was a slip, there's a moment to take it
   // back.
   since = if now - step.time <= seconds_of_grace { step.time } else { step.time - 1 }
-  would_have_aired = step.before.show.started_between(since, now)
-  aired = @show.started_between(since, now)
+  would_have_aired = step.before.show.started_between(since, now).map(play => play.unmarked())
+  aired = @show.started_between(since, now).map(play => play.unmarked())
   prove if step.spares_what_aired(now) { would_have_aired == aired } by {
     same_members_sorted(would_have_aired, aired, (a, b) => a.start < b.start)
   }

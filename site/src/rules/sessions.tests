@@ -53,3 +53,13 @@ test "steps are undone in turn, and never out of it" {
   session.undo(first, tonight("21:07"))
   expect session == live_show()
 }
+
+test "a mark can be taken back after its song has started, since that changes nothing that aired" {
+  var session = live_show()
+  _ = queue(edit session, "A", "21:10", "21:05")
+  before = copy session
+  session.apply(:protect(session.show.plays[0].id, false), tonight("21:06"))
+  step = Step.between(before, session, tonight("21:06")) else panic("it changed")
+  session.undo(step, tonight("21:11"))
+  expect session == before
+}

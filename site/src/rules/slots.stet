@@ -6,10 +6,24 @@ import ./tracks { Track }
 part proofs/slots
 
 // A song at its place in the show. It keeps its id when it moves.
-pub data Play { key id: Int, track: Track, start: Time, requested_by: Text? = none }
+pub data Play {
+  key id: Int,
+  track: Track,
+  start: Time,
+  requested_by: Text? = none,
+  protection: Bool? = none,
+}
+
 pub Play is Json
 
 pub fn Play.end(self) -> Int { @start + @track.seconds }
+
+// No swap drops a protected song. A show that was saved before there were marks has none set, and
+// then it goes by whether the song has a listener's name.
+pub fn Play.is_protected(self) -> Bool { @protection else (@requested_by is not none) }
+
+// The play as a listener hears it, to whom its mark makes no difference.
+pub fn Play.unmarked(self) -> Play { Play { ..copy self, protection: none } }
 
 // The news, or anything else that has to go out at an exact time.
 pub data Announcement { name: Text, start: Time, seconds: Length, is_news: Bool = false }

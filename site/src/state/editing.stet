@@ -48,7 +48,14 @@ pub fn correct(was: Track, track: Track) fails edits.Refusal {
 // The DJ's own choice is checked just as a listener's is, but goes after all that's queued.
 pub fn queue_last(track: Track) {
   request = Request { track }
-  question = Question { request, show: studio.show, limits: station.limits, now: studio.now }
+  question = Question {
+    request,
+    show: studio.show,
+    limits: station.limits,
+    now: studio.now,
+    is_protected: false,
+  }
+
   from = studio.show.plays.last().map(play => play.end()) else studio.now
   place = question.earliest(from) else {
     toasts.show(

@@ -1,6 +1,6 @@
 .line {
   display: grid;
-  grid-template-columns: 4.1rem minmax(0, 1fr) auto 1.75rem;
+  grid-template-columns: 4.1rem minmax(0, 1fr) auto 3.5rem;
   align-items: center;
   gap: .5rem;
   padding: .28rem .2rem .28rem 1.4rem;
@@ -33,4 +33,9 @@
 .refusal::after { flex: 1 }
 
 .open .link { margin-left: .6rem; font-size: .82rem }
-.remove { width: 1.75rem; min-width: 0; height: 1.75rem; color: var(--muted-foreground) }
+
+/* The two buttons share the last column. */
+.protect, .remove { grid-area: 1 / 4; width: 1.75rem; min-width: 0; height: 1.75rem; color: var(--muted-foreground) }
+.remove { justify-self: end }
+.protected { color: light-dark(#5538d0, #b9adff); font-weight: 700 }
+.protected :global(svg) { fill: currentColor }

@@ -36,19 +36,36 @@ view Refusals(line: Line) {
 
 view SongRow(play: Play) {
   live was = studio.show.plays.first_where(other => other.id == play.id)?.start else play.start
+  live can_protect = play.start > studio.show.settled_until(studio.now)
 
   <div class="line song" class.on-air={play.start <= studio.now}>
     <span class="when">
       <span class="start">{to_the_second(play.start)}</span>
       if play.start <= studio.now { <small class="lamp">"On air"</small> }
       if play.start < studio.show.start { <small class="kept">"Last show"</small> }
+      if @can_protect and play.is_protected() { <small class="protected">"Protected"</small> }
       if @was < play.start {
         <small class="shift">"+{length_text(play.start - @was)}"</small>
       }
     </span>
     <Song play={play}/>
+    if @can_protect { <ProtectButton play={play}/> }
     <RemoveButton play={play}/>
   </div>
+}
+
+view ProtectButton(play: Play) {
+  <button
+    class="ghost icon small protect"
+    class.protected={play.is_protected()}
+    aria-label="{if play.is_protected() { "Unprotect" } else { "Protect" }} {play.track.title}"
+    data-tip={
+      if play.is_protected() { "Let a swap drop it" } else { "Stop swaps from dropping it" }
+    }
+    on.click={editing.apply(:protect(play.id, not play.is_protected()))}
+  >
+    <Icon name={icons.shield}/>
+  </button>
 }
 
 view RemoveButton(play: Play) {
