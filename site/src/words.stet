@@ -91,6 +91,10 @@ pub fn headline(verdict: Verdict, now: Time) -> Text {
   }
 }
 
+pub fn already_coming(play: Play) -> Text {
+  "It's already coming up: {quoted(play.track)} ({play.track.version}) at {to_the_second(play.start)}."
+}
+
 // The line under the headline, which says exactly when.
 pub fn timing(verdict: Verdict, question: Question) -> Text {
   place = verdict.place() else {

@@ -63,6 +63,24 @@ pub fn Verdict.place(self) -> Place? {
   }
 }
 
+// The first queued song that counts as the request's, which may be one that was kept.
+pub fn already_coming(question: Question) -> Play? {
+  claim every play in question.show.plays {
+    if play.start > question.now and play.track.counts_as(question.request.track) {
+      result is some(first) and first.start <= play.start
+    }
+  }
+
+  claim if result is some(play) {
+    question.show.plays.has(play)
+      and play.start > question.now
+      and play.track.counts_as(question.request.track)
+  }
+
+  question.show.queue(question.now)
+    .first_where(play => play.track.counts_as(question.request.track))
+}
+
 // The song or announcement that a request follows, and the open time between them.
 pub data Cue { after: Content, wait: Int }
 

@@ -54,3 +54,9 @@ test "only the songs that move are listed as moving" {
     it => ("{it.play.track.title}", it.play.start - it.from, it.crosses_announcement)
   ) == [("C", 180, false), ("D", 420, true), ("E", 180, false)]
 }
+
+test "a song is coming up until it starts, under any note or any of its artists" {
+  expect already_coming(ask(track("B (Live)", "Ray+Bo"), "21:49:59"))?.start == at("21:50")
+  expect already_coming(ask(track("B", "Bo"), "21:50")) is none
+  expect already_coming(ask(each(track("B", "Ann"), track("R", "Bo")), "21:40")) is none
+}

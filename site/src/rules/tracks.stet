@@ -41,6 +41,15 @@ pub fn Track.counts_toward(self, subject: Subject) -> Bool {
   }
 }
 
+// Whether the song limit counts the two as one song.
+pub fn Track.counts_as(self, other: Track) -> Bool {
+  claim result == any subject: Subject {
+    subject is :song(_, _) and @counts_toward(subject) and other.counts_toward(subject)
+  }
+
+  other.artists.any(artist => @counts_toward(:song(other.title.stem, artist.key)))
+}
+
 // All that a play of this track counts toward.
 pub fn Track.subjects(self) -> List<Subject> {
   claim every subject: Subject { result.has(subject) == @counts_toward(subject) }

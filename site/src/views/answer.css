@@ -23,7 +23,8 @@ header {
   overflow-wrap: anywhere;
 }
 p { margin: 0 }
-.timing { font-size: 1rem; font-weight: 600; font-variant-numeric: tabular-nums }
+.timing, .coming { font-size: 1rem; font-weight: 600; font-variant-numeric: tabular-nums }
+.coming { overflow-wrap: anywhere }
 .effect { font-size: .88rem }
 
 h3 { margin: 0 0 .5rem; font-size: .9rem }

@@ -15,6 +15,9 @@ pub view Answer() {
     <section id="answer" tabindex="-1" class="panel answer {tone(verdict)}" aria-label="The answer">
       <header>
         <h2 class="headline" aria-live="polite">{words.headline(verdict, question.now)}</h2>
+        if advice.already_coming(question) is some(play) {
+          <p class="coming">{words.already_coming(play)}</p>
+        }
         <p class="timing">{words.timing(verdict, question)}</p>
         if verdict.place() is some(place) { <p class="effect">{words.effect(question, place)}</p> }
       </header>

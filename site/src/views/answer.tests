@@ -144,3 +144,33 @@ test "through a run of requests, each answer matches the running order, and Undo
 
   expect tab.is_disabled("Undo")
 }
+
+test "a queued song is said to be coming up, and the one on air isn't" {
+  tab = open_with("porch light")
+  expect answer(tab)[..2]
+    == ["Pass it on", "It's already coming up: “Porch Light” (Original) at 22:21:40."]
+  ask(tab, "window seat")
+  expect answer(tab)[0] == "Pass it on" and tab.count(css(".coming")) == 0
+}
+
+test "what's coming up is the first such song as it's queued, and not as it's previewed" {
+  tab = open_tab("/")
+  tab.click(test_tabs.role(:tab, "Limits"))
+  for limit in ["Same song", "Same artist"] {
+    tab.type("{limit}: plays", "9")
+    tab.press("enter")
+  }
+
+  tab.click(test_tabs.role(:tab, "Requests"))
+  for version in ["Album version", "Radio edit"] {
+    ask(tab, "afterglow")
+    tab.click(version)
+    tab.click("Play it next")
+  }
+
+  ask(tab, "afterglow")
+  tab.click("Radio edit")
+  expect order(tab)[2] == "21:45:48 Afterglow Avenue 2:58"
+  expect answer(tab)[..2]
+    == ["Play it now", "It's already coming up: “Afterglow Avenue” (Radio edit) at 21:42:50."]
+}
