@@ -7,6 +7,7 @@ import ./limits { CleanHours, Limit, Limits, usual_limits }
 import ./requests { Request }
 import ./tracks { Track }
 import ./shows
+import ./swaps
 
 type Act = ann | bo | cy | di
 type Record = shore | sampler
@@ -27,6 +28,7 @@ data Song {
   guest: Act?,
   record: Record? = none,
   is_explicit: Bool = false,
+  is_protected: Bool = false,
   minutes: Minutes,
 }
 
@@ -177,19 +179,27 @@ fn as_track(song: Song) -> Track {
 }
 
 fn show_of_log(log: [Aired]) -> shows.Show {
-  plays =
-    log.map(it => Play { id: it.start, track: as_track(it.song), start: at("21:00") + it.start })
+  plays = log.map(it => Play {
+    id: it.start,
+    track: as_track(it.song),
+    start: at("21:00") + it.start,
+    protection: it.song.is_protected,
+  })
+
   show_of([]).with_plays(plays) catch _ { panic("the log overruns") }
 }
 
-fn expect_agreement(case: Case) {
-  question = Question {
+fn question_of(case: Case) -> Question {
+  Question {
     request: Request { track: as_track(case.song), can_move_queue: case.can_move_queue },
     show: show_of_log(case.log),
     limits: case.limits,
     now: at("21:00") + case.now,
   }
+}
 
+fn expect_agreement(case: Case) {
+  question = question_of(case)
   found = question.earliest(question.now)
   (start, log) = plain_earliest(case) else {
     expect found is none
@@ -286,4 +296,42 @@ test "the search agrees with that model while the last show has songs to air" (s
 
   var dice = random.new(seed)
   for _ in 0..2 { expect_agreement(drawn_case(edit dice, 30)) }
+}
+
+// The best three swaps, each as the request's start, the songs moved and the dropped song's start.
+fn plain_offer(case: Case) -> List<(Int, Int, Int)> {
+  plain_start = plain_earliest(case).map(found => found.0) else show_end
+  requested = counts_of(case.song).filter(count => count is :song(_, _))
+  var found = List<(Int, Int, Int)>()
+  for dropped in case.log {
+    if dropped.start <= case.now or dropped.start < 0 or dropped.song.is_protected { continue }
+    if counts_of(dropped.song).any(count => requested.has(count)) { continue }
+    rest = case.log.filter(it => it != dropped)
+    (start, log) = plain_earliest(Case { ..case, log: rest }) else continue
+    after = log.filter(it => it.start != start)
+    moved = List.filled_by(rest.size, i => rest[i] != after[i]).count(has_moved => has_moved)
+    if start < plain_start { found.push((start, moved, dropped.start)) }
+  }
+
+  found.sort_by(((start, moved, due)) => (start, moved, -due))
+  found[..min(3, found.size)]
+}
+
+// A swap is wanted most when the show is full, so half of these are filled to the end.
+test "the offer of swaps agrees with that model, tried without each song in turn" (seed: u64) {
+  set_time_limit(120s)
+
+  var dice = random.new(seed)
+  var case = drawn_case(edit dice, if dice.below(4) == 0 { 30 } else { 0 })
+  for _ in 0..30 * dice.below(2) {
+    song = Song { ..drawn_song(edit dice), title: dice.below(20) }
+    longer = appended(case.log, song, 0)
+    if longer.all(it => it.end() <= show_end) { case.log = longer }
+  }
+
+  for edit it in case.log { it.song.is_protected = dice.below(5) == 0 }
+  question = question_of(case)
+  offer = swaps.offer(question, question.earliest(question.now)?.start else question.show.end)
+  expect offer.map(it => (it.place.start - at("21:00"), it.moved, it.dropped.start - at("21:00")))
+    == plain_offer(case)
 }
