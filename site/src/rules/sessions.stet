@@ -7,6 +7,7 @@ import ./planning { Format }
 import ./requests { Question, Request }
 import ./shows { Show }
 import ./slots { Play }
+import ./swaps
 import ./times { Time }
 
 // `passed` has the requests that were passed on, for the next DJ.
@@ -21,8 +22,8 @@ pub type Session {
   claim every method {
     if old @clock is :live(_) or @clock is :live(_) { @clock == old @clock }
   }
-  // The songs change in just three ways.
-  claim every method except [insert, apply, undo] { @show == old @show }
+  // The songs change in just four ways.
+  claim every method except [insert, swap, apply, undo] { @show == old @show }
 
 pub Session is Json
 
@@ -145,6 +146,22 @@ pub fn Session.insert(edit self, asked: Question, start: Time, listener: Text?) 
 
   @show = question.try_at(start) catch _ { fail Stale {} }
   @forget_passed(question.request)
+}
+
+// Says yes to a request in place of a queued song. `start` is its place without that song.
+pub fn Session.swap(edit self, asked: Question, dropped: Play, start: Time, listener: Text?)
+    fails Stale {
+  claim if fails { self == old self }
+
+  if asked.show != @show or not @show.plays.has(dropped) or not swaps.may_drop(asked, dropped) {
+    fail Stale {}
+  }
+
+  // Both halves are done on a copy, so that a refusal drops nothing.
+  rest = swaps.without(asked, dropped)
+  var swapped = Session { ..copy self, show: rest.show }
+  swapped.insert(rest, start, listener)
+  self = swapped
 }
 
 pub fn Session.apply(edit self, change: Edit, now: Time) fails edits.Refusal {

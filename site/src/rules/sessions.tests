@@ -63,3 +63,58 @@ test "a mark can be taken back after its song has started, since that changes no
   session.undo(step, tonight("21:11"))
   expect session == before
 }
+
+// A live show with A at 21:10 and B at 21:13, neither protected, and Sam's request passed on.
+fn before_a_swap() -> (Session, Question) {
+  var session = live_show()
+  _ = queue(edit session, "A", "21:10", "21:05")
+  _ = queue(edit session, "B", "21:13", "21:05")
+  for id in session.show.plays.map(play => play.id) {
+    session.apply(:protect(id, false), tonight("21:05"))
+  }
+
+  request = Request { track: track("R", "Ray", seconds: 200) }
+  session.pass_on(Request { ..request, listener: "Sam" })
+  asked = Question { request, show: session.show, limits: usual_limits, now: tonight("21:09") }
+  (session, asked)
+}
+
+test "a swap gives what removing the song and then saying yes would" {
+  (before, asked) = before_a_swap()
+  dropped = before.show.plays[each(0, 1)]
+  var session = copy before, by_hand = copy before
+  session.swap(asked, dropped, tonight("21:10"), "Sam")
+  by_hand.apply(:remove(dropped.id), asked.now)
+  by_hand.insert(Question { ..asked, show: by_hand.show }, tonight("21:10"), "Sam")
+  expect session == by_hand and session.passed.is_empty()
+}
+
+test "a swap is taken back whole, until a song that it changed would have started" {
+  (before, asked) = before_a_swap()
+  var session = copy before
+  session.swap(asked, before.show.plays[0], tonight("21:20"), "Sam")
+  step = Step.between(before, session, asked.now) else panic("it changed")
+  expect session.undo(step, tonight("21:10")) fails CantUndo.has_aired
+  session.undo(step, tonight("21:09:59"))
+  expect session == before
+}
+
+test "a refused swap drops nothing" {
+  (before, asked) = before_a_swap()
+  (first, start) = (before.show.plays[0], tonight("21:20"))
+  var session = copy before
+  expect session.swap(asked, first, tonight("21:59"), none) fails Stale {}
+  expect session.swap(Question { ..asked, now: first.start }, first, start, none) fails Stale {}
+  expect session == before
+
+  // The song has been protected since the swap was found.
+  session.apply(:protect(first.id, true), asked.now)
+  marked = copy session
+  for question in [asked, Question { ..asked, show: marked.show }] {
+    for dropped in [first, marked.show.plays[0]] {
+      expect session.swap(question, dropped, start, none) fails Stale {}
+    }
+  }
+
+  expect session == marked
+}
