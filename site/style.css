@@ -54,6 +54,21 @@ dialog p { margin: 0 }
 .side-by-side { display: grid; grid-auto-columns: minmax(0, 1fr); grid-auto-flow: column; gap: .75rem }
 .side-by-side input { width: 100% }
 
+.choice {
+  display: grid;
+  grid-template-columns: auto minmax(0, 1fr) auto;
+  align-items: center;
+  gap: 0 .55rem;
+  padding: .4rem .6rem;
+  border: 1px solid var(--border);
+  border-radius: var(--radius);
+  cursor: pointer;
+}
+.choice:has(:checked) { border-color: var(--primary); background: color-mix(in srgb, var(--primary) 9%, transparent) }
+.choice input { margin: 0 }
+.choice b { font-weight: 600 }
+.choice small { display: block; color: var(--muted-foreground); font-size: .78rem; font-weight: 400 }
+
 .pill { padding: .1rem .55rem; border-radius: 1rem; background: var(--tone-fill); color: #17130d; font-size: .78rem; font-weight: 700; white-space: nowrap }
 .explicit { margin-left: .4rem; padding: 0 .28rem; border-radius: 3px; background: var(--muted-foreground); color: var(--panel); font-size: .68rem; font-weight: 700; text-decoration: none; vertical-align: .1em }
 

@@ -36,7 +36,19 @@ claim before studio.insert(asked, start, _) {
   }) or (desk.question == asked and desk.place?.start == start)
 }
 
-claim never uses Session.insert except [studio.insert]
+// So is a swap, which is the one that's chosen, for the song that it names and at the place shown.
+claim before studio.swap(asked, dropped, start, _) {
+  asked.show == studio.show
+    and asked.limits == station.limits
+    and asked.now == studio.now
+    and desk.question == asked
+    and desk.swap is some(chosen)
+    and chosen.dropped == dropped
+    and chosen.place.start == start
+}
+
+claim never uses Session.insert except [studio.insert, studio.swap]
+claim never uses Session.swap except [studio.swap]
 
 // A form may have been open for a while, so what it logs or corrects is checked against the
 // library.

@@ -42,3 +42,17 @@ pub fn import_file(tab: BrowserTab, text: Str) {
 pub fn protected(tab: BrowserTab) -> List<Text> {
   tab.texts(css(".to-come .line:has(small.protected) .what b"))
 }
+
+// The swaps on offer, each as the dropped song, the request's start and the songs moved.
+pub fn offer(tab: BrowserTab) -> List<Text> {
+  (songs, gains) = (tab.texts(css(".offer .swap b")), tab.texts(css(".offer .swap small")))
+  List.filled_by(songs.size, i => {
+    title = songs[i].cut_text("”").0.replace("Drop “", "")
+    said = gains[i].words().list()
+    "{title}, {said[4]} {said[6].to_int() else 0}"
+  })
+}
+
+pub fn choose(tab: BrowserTab, position: Int) {
+  tab.click(css(".offer .swap:nth-of-type({position + 2}) input"))
+}

@@ -6,6 +6,7 @@ import ./rules/names { Name }
 import ./rules/requests { Place, Question }
 import ./rules/running_order { Content }
 import ./rules/slots { Play }
+import ./rules/swaps { Swap }
 import ./rules/times { Time, length_text, to_the_minute, to_the_second }
 import ./rules/tracks { Subject, Track }
 
@@ -135,6 +136,28 @@ pub fn effect(question: Question, place: Place) -> Text {
   }
 
   text
+}
+
+// A swap's start, and how many other songs it moves.
+pub fn swap_gain(swap: Swap) -> Text {
+  moved = if swap.moved == 0 {
+    "no other song moves"
+  } else {
+    swap.moved.with_noun("other song moves", "other songs move")
+  }
+
+  "The request starts at {to_the_second(swap.place.start)}, and {moved}."
+}
+
+// Which song a swap drops, and what the request follows.
+pub fn swap_plan(swap: Swap, now: Time) -> Text {
+  goes = "{quoted(swap.dropped.track)} goes"
+  start = to_the_second(swap.place.start)
+  cue = advice.cue(swap.place, now)
+    else return "{goes}, and the request is the next thing on, at {start}."
+  after = if cue.after is :song(play) { quoted(play.track) } else { content_name(cue.after) }
+  wait = if cue.wait > 0 { " and {times.in_words(cue.wait)} of open time" } else { "" }
+  "{goes}, and the request follows {after}{wait}, at {start}."
 }
 
 // What was checked for a place, with how much of each limit the request would use.

@@ -3,6 +3,7 @@ import widgets/toasts
 import ../rules/credits
 import ../rules/edits { Correction, Edit }
 import ../rules/requests { Question, Request }
+import ../rules/shows { Show }
 import ../rules/slots { Play }
 import ../rules/times { Time, hour, to_the_second }
 import ../rules/tracks { Track }
@@ -11,10 +12,10 @@ import ./shelf
 import ./station
 import ./studio
 
-pub live in_breach = studio.show.plays.filter(play => is_in_breach(play))
+pub live in_breach = breaches(studio.show)
 
-fn is_in_breach(play: Play) -> Bool {
-  station.limits.broken_by(play, studio.show.plays) is not none
+pub fn breaches(show: Show) -> List<Play> {
+  show.plays.filter(play => station.limits.broken_by(play, show.plays) is not none)
 }
 
 pub fn apply(change: Edit) {

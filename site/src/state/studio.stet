@@ -6,6 +6,7 @@ import ../rules/edits
 import ../rules/planning
 import ../rules/requests { Question, Request }
 import ../rules/sessions { Session, Step }
+import ../rules/slots { Play }
 import ../rules/times { Time }
 import ../sample/sample
 import ./losses
@@ -97,6 +98,10 @@ pub fn undo_change() fails sessions.CantUndo {
 
 pub fn insert(asked: Question, start: Time, listener: Text?) fails sessions.Stale {
   change(session => session.insert(asked, start, listener))
+}
+
+pub fn swap(asked: Question, dropped: Play, start: Time, listener: Text?) fails sessions.Stale {
+  change(session => session.swap(asked, dropped, start, listener))
 }
 
 pub fn pass_on(request: Request) { change(session => session.pass_on(request)) }

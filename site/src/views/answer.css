@@ -41,3 +41,4 @@ li p { color: var(--muted-foreground); line-height: 1.35 }
 
 footer { display: flex; flex-wrap: wrap; gap: .5rem; margin-top: auto }
 footer input { flex: 1 1 7rem; width: 7rem }
+footer .swap { max-width: 100%; height: auto; padding-block: .4rem; white-space: normal; overflow-wrap: anywhere }

@@ -8,6 +8,7 @@ import ../state/desk
 import ../state/studio
 import ../words
 import ./callers { Callers }
+import ./offer { Offer }
 import ./parts { tone }
 
 pub view Answer() {
@@ -26,6 +27,7 @@ pub view Answer() {
       }
       <Reasons question={question} verdict={verdict}/>
       <UnlockHint/>
+      <Offer verdict={verdict}/>
       <Decision verdict={verdict}/>
     </section>
   } else {
@@ -80,7 +82,12 @@ view Decision(verdict: Verdict) {
       value={desk.listener}
       on.input={desk.set_listener(value)}
     />
-    if verdict.place() is some(place) {
+    // These are two buttons, so that a key that's meant for a swap never gives a plain yes.
+    if desk.swap is some(swap) {
+      <button class="primary swap" on.click={accept()}>
+        "Drop {words.quoted(swap.dropped.track)} and queue it for {to_the_second(swap.place.start)}"
+      </button>
+    } else if verdict.place() is some(place) {
       <button class="primary" on.click={accept()}>
         if verdict is :play_now(_) {
           "Play it next"
@@ -89,7 +96,7 @@ view Decision(verdict: Verdict) {
         }
       </button>
     }
-    <button class.primary={verdict is :pass_on} on.click={pass_on()}>"Pass to the next DJ"</button>
+    <button class.primary={desk.place is none} on.click={pass_on()}>"Pass to the next DJ"</button>
   </footer>
 }
 

@@ -1,6 +1,7 @@
 .order { display: flex; flex-direction: column; gap: .6rem; padding-inline: 0; padding-bottom: 0 }
 header { display: flex; flex-wrap: wrap; align-items: center; gap: .25rem .6rem; padding-inline: var(--panel-padding) }
 .with-request { color: var(--muted-foreground); font-size: .8rem; font-style: italic }
+.swapped { order: 1; flex-basis: 100%; overflow-wrap: anywhere }
 
 .hold { margin: -.4rem -.5rem -.4rem auto }
 .breaches { margin: 0; padding-inline: var(--panel-padding); color: var(--alarm); font-size: .85rem; font-weight: 600 }

@@ -5,6 +5,7 @@ import ../rules/times { length_text, to_the_minute }
 import ../state/desk
 import ../state/editing
 import ../state/studio
+import ../words
 import ./log_dialog { LogDialog }
 import ./order_rows { AiredRow }
 import ./queue { Queue }
@@ -13,8 +14,15 @@ pub view RunningOrder() {
   live has_queue = not studio.show.queue(studio.now).is_empty()
   live can_hold = not studio.show.queue(studio.show.settled_until(studio.now)).is_empty()
 
+  // A swap may drop a song that's in breach, or clear another's.
+  live breaches = if desk.swap is none {
+    editing.in_breach.size
+  } else {
+    editing.breaches(desk.preview).size
+  }
+
   task follow_the_request {
-    restart on desk.track, desk.can_move_queue
+    restart on desk.track, desk.can_move_queue, desk.swap?.dropped.id
 
     await next_draw()
     reveal_request()
@@ -23,7 +31,12 @@ pub view RunningOrder() {
   <section class="panel order" aria-labelledby="order-heading">
     <header>
       <h2 id="order-heading">"Running order"</h2>
-      if desk.place is not none { <span class="with-request">"with the request in it"</span> }
+      if desk.place is not none {
+        <span class="with-request" class.swapped={desk.swap is not none}>
+          "with the request in it"
+          if desk.swap is some(swap) { ", and without {words.quoted(swap.dropped.track)}" }
+        </span>
+      }
       <button
         class="ghost small hold"
         disabled={not @can_hold}
@@ -33,9 +46,9 @@ pub view RunningOrder() {
         "Hold 15 s"
       </button>
     </header>
-    if not editing.in_breach.is_empty() {
+    if @breaches > 0 {
       <p class="breaches" role="status">
-        "{editing.in_breach.size.with_noun("song is", "songs are")} in breach of a limit."
+        "{@breaches.with_noun("song is", "songs are")} in breach of a limit."
       </p>
     }
     <div id="order-scroller" class="scroller" tabindex="-1">

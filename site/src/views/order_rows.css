@@ -1,4 +1,4 @@
-.line {
+.line, .dropped {
   display: grid;
   grid-template-columns: 4.1rem minmax(0, 1fr) auto 3.5rem;
   align-items: center;
@@ -7,10 +7,10 @@
   border-radius: var(--radius);
   line-height: 1.25;
 }
-.line small { display: block; font-size: .76rem }
+.line small, .dropped small { display: block; font-size: .76rem }
 .what { overflow-wrap: anywhere }
 .what b { font-size: .92rem; font-weight: 600 }
-.start, .length, .shift { font-family: var(--font-clock); font-size: .8rem }
+.start, .due, .length, .shift { font-family: var(--font-clock); font-size: .8rem }
 .credit, .length, .kept { color: var(--muted-foreground) }
 .shift { color: light-dark(#8a5a00, #ffc857); font-weight: 700 }
 .breach, .lamp { color: var(--alarm); font-weight: 700 }
@@ -19,6 +19,8 @@
 
 .requested { margin-block: .15rem; background: var(--tone-fill); color: #17130d; --muted-foreground: #3d3523; --panel: var(--tone-fill) }
 .requested .when small { font-weight: 700 }
+
+.dropped { margin-block: .15rem; outline: 1px dashed var(--alarm); outline-offset: -1px; color: var(--alarm); font-size: .92rem; font-weight: 600; overflow-wrap: anywhere }
 
 .fixed { margin-block: .15rem; background: var(--fixed); color: var(--panel) }
 .fixed .what { display: flex; align-items: center; gap: .35rem }

@@ -27,7 +27,7 @@ pub view LineRow(line: Line) {
 view Refusals(line: Line) {
   track = desk.track else return
 
-  for attempt in desk.attempts if line.start <= attempt.start < line.end key attempt.start {
+  for attempt in desk.shown_attempts if line.start <= attempt.start < line.end key attempt.start {
     <p class="refusal">
       <Icon name={icons.x} aria-label="Not here"/>{words.label(attempt.obstacle, track)}
     </p>
@@ -80,13 +80,22 @@ view RemoveButton(play: Play) {
 }
 
 view RequestRow(play: Play) {
-  verdict = desk.verdict else return
+  verdict = desk.shown_verdict else return
 
   <div class="line song requested {tone(verdict)}">
     <span class="when">
       <span class="start">{to_the_second(play.start)}</span><small>"Request"</small>
     </span>
     <Song play={play}/>
+  </div>
+}
+
+// The song that the chosen swap would drop, at the time that it was due.
+pub view DroppedRow(play: Play) {
+  <div class="dropped">
+    <span class="due">{to_the_second(play.start)}</span>
+    <span><del>"{play.track.title}"</del> " " <small>"Dropped by this swap"</small></span>
+    <ProtectButton play={play}/>
   </div>
 }
 

@@ -5,10 +5,10 @@ import ../rules/slots { Play }
 import ../state/desk
 import ../state/editing
 import ../state/studio
-import ./order_rows { LineRow }
+import ./order_rows { DroppedRow, LineRow }
 
 // The queued songs are in runs, each of which is a list that a song can be dropped in.
-type Part = line(Line) | run(Size)
+type Part = line(Line) | run(Size) | dropped(Play)
 data Layout { parts: List<Part> = [], runs: List<List<Play>> = [] }
 
 fn queued_song(line: Line) -> Play? {
@@ -20,9 +20,15 @@ fn queued_song(line: Line) -> Play? {
   }
 }
 
-fn lay_out(lines: [Line]) -> Layout {
-  var layout = Layout {}
+// The song that a swap drops is listed ahead of the first line that starts no sooner than it would.
+fn lay_out(lines: [Line], dropped: Play?) -> Layout {
+  var layout = Layout {}, unlisted = copy dropped
   for line in lines {
+    if unlisted is some(gone) and gone.start <= line.start {
+      layout.parts.push(:dropped(gone))
+      unlisted = none
+    }
+
     play = queued_song(line) else {
       layout.parts.push(:line(line))
       continue
@@ -36,6 +42,7 @@ fn lay_out(lines: [Line]) -> Layout {
     layout.runs[layout.runs.size - 1].push(play)
   }
 
+  if unlisted is some(gone) { layout.parts.push(:dropped(gone)) }
   layout
 }
 
@@ -43,12 +50,13 @@ fn lay_out(lines: [Line]) -> Layout {
 fn Part.key(self) -> Int {
   match self {
     :line(line) => line.start
-    :run(index) => -1 - index
+    :dropped(_) => -1
+    :run(index) => -2 - index
   }
 }
 
 pub view Queue() {
-  live layout = lay_out(running_order.to_come(desk.preview, studio.now))
+  live layout = lay_out(running_order.to_come(desk.preview, studio.now), desk.swap?.dropped)
   live board = sortable.board(
     @layout.runs,
     play => play.id,
@@ -66,6 +74,7 @@ pub view Queue() {
     for part in @layout.parts key part.key() {
       match part {
         :line(line) => <LineRow line={line}/>
+        :dropped(play) => <DroppedRow play={play}/>
         :run(index) => <sortable.Column
           board={@board}
           index={index}

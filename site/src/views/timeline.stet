@@ -43,7 +43,7 @@ pub view Timeline() {
   }
 
   <section
-    class="panel whole-row timeline {desk.verdict.map(it => tone(it)) else "tone-later"}"
+    class="panel whole-row timeline {desk.shown_verdict.map(it => tone(it)) else "tone-later"}"
     aria-labelledby="timeline-heading"
   >
     <header>
@@ -123,7 +123,7 @@ view Tried(track: tracks.Track) {
   <div class="lane">
     <span class="name"><b>"Places tried"</b></span>
     <div class="track tried" aria-hidden="true">
-      for attempt in desk.attempts key attempt.start {
+      for attempt in desk.shown_attempts key attempt.start {
         <span
           class="no"
           style.left="{across(attempt.start)}%"
