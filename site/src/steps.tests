@@ -56,3 +56,10 @@ pub fn offer(tab: BrowserTab) -> List<Text> {
 pub fn choose(tab: BrowserTab, position: Int) {
   tab.click(css(".offer .swap:nth-of-type({position + 2}) input"))
 }
+
+// The Library screen has to be open.
+pub fn queue_last(tab: BrowserTab, title: Str) {
+  tab.type(css(".library input[type=search]"), title)
+  test_tabs.wait(1s)
+  tab.click("Queue {title} (Original)")
+}

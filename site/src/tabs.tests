@@ -35,6 +35,37 @@ test "a yes isn't applied to a running order that the DJ wasn't shown" {
   expect order(open_tab("/")) == shown
 }
 
+test "a swap drops nothing if another tab has just protected its song" {
+  tab = open_with("afterglow")
+  steps.choose(tab, 0)
+  theirs = change_unheard(tab, other => other.click("Protect Pocket Money"))
+  tab.click("Drop “Pocket Money” and queue it for 21:42:50")
+  expect tab.is_visible("The show has just changed. Here's the new answer.")
+  expect steps.offer(tab) == ["Last Orders, 22:07:27, 4"] and tab.is_checked("Drop nothing")
+  expect order(open_tab("/")) == theirs
+}
+
+test "a choice doesn't pass to a song that another tab has queued under the same id" {
+  // With “Heron” in it, a show that ends at 09:10 has no room for the request.
+  tab = open_tab("/")
+  tab.store(:local, "session", json.encode(live_session(format: Format { seconds: 600 })))
+  tab.click("Remove Tide")
+  tab.click(role(:tab, "Library"))
+  steps.queue_last(tab, "Heron")
+  tab.click(role(:tab, "Requests"))
+  ask(tab, "northbound")
+  steps.choose(tab, 0)
+  expect tab.is_visible("Drop “Heron” and queue it for 09:03:00")
+  _ = change_unheard(tab, other => {
+    other.click("Remove Heron")
+    other.click(role(:tab, "Library"))
+    steps.queue_last(other, "Satsuma")
+  })
+
+  tab.click("Drop “Heron” and queue it for 09:03:00")
+  expect steps.offer(tab) == ["Satsuma, 09:03:00, 0"] and tab.is_checked("Drop nothing")
+}
+
 test "Undo never erases what another tab has just done" {
   tab = open_tab("/")
   tab.click("Remove Small Hours")
@@ -133,10 +164,10 @@ test "changing one limit leaves another that a second tab has just changed" {
 }
 
 // A live show that begins as a test does, with one song queued and one passed on.
-fn live_session() -> Session {
+fn live_session(format: Format = Format {}) -> Session {
   now = 1_803_891_600
   var session = Session.rehearsal(fixtures.show_of([]), 0)
-      .next(Format {}, now % 86_400, now, 0) catch _ {
+      .next(format, now % 86_400, now, 0) catch _ {
     panic("it's the usual format")
   }
 

@@ -27,6 +27,17 @@ test "each credited artist has a lane, with the times that are closed to them" {
   expect spans(tab, ".block.fixed[data-tip^='22:00']", "22:00:00", "22:03:00")
 }
 
+test "a chosen swap is drawn in place of the plain answer" {
+  tab = open_with("afterglow")
+  steps.choose(tab, 0)
+  test_tabs.wait(1s)
+  expect tab.texts(css(".limit .title")) == ["Window Seat", "Paper Lanterns", "Window Seat"]
+  expect tab.count(css(".block[data-tip*='Pocket Money']")) == 0
+    and tab.count(css(".tried .no")) == 0
+  expect spans(tab, ".block.requested", "21:42:50", "21:46:27")
+  expect spans(tab, ".markers .place", "21:42:50", "21:42:50")
+}
+
 test "an explicit version shows the clean hours" {
   tab = open_with("bad influence")
   expect spans(tab, ".closed.clean_hours", "20:52:10", "22:00:00")
