@@ -2,7 +2,7 @@
 import json { Json }
 import ./slots { Play }
 import ./times { Time, day, hour, minute }
-import ./tracks { Subject }
+import ./tracks { Subject, Track }
 
 part proofs/limits
 
@@ -57,7 +57,10 @@ pub fn Limits.counts(self, play: Play, subject: Subject, time: Int) -> Bool {
 
 // How many plays count toward the subject in the window that ends at `time`.
 pub fn Limits.tally(self, plays: [Play], subject: Subject, time: Int) -> Int {
-  plays.count(play => @counts(play, subject, time))
+  claim result == plays.count(play => @counts(play, subject, time))
+
+  since = time - @on(subject).window()
+  plays.count(play => since < play.start <= time and play.track.counts_toward(subject))
 }
 
 spec fn CleanHours.cover(self, time: Int) -> Bool {
@@ -94,10 +97,18 @@ pub fn Limits.indecent_seconds(self, play: Play) -> Int {
     result == hours.count(play.start, play.track.seconds)
   }
 
-  if not play.track.is_explicit { return 0 }
+  @indecent_seconds_at(play.track, play.start)
+}
+
+pub fn Limits.indecent_seconds_at(self, track: Track, start: Time) -> Int {
+  claim if track.is_explicit and @clean_hours is some(hours) {
+    result == hours.count(start, track.seconds)
+  }
+
+  if not track.is_explicit { return 0 }
   hours = @clean_hours else return 0
-  proof overlap_is_the_count(hours, play.start, play.track.seconds)
-  hours.overlap(play.start, play.track.seconds)
+  proof overlap_is_the_count(hours, start, track.seconds)
+  hours.overlap(start, track.seconds)
 }
 
 // A song is at most a day long, so it can only meet the last clean hours to begin, and the next.

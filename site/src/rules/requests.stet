@@ -1,13 +1,14 @@
 // Where a request can go. `Question.allows` says what a good place is, and the code below is proved
 // to find the first one.
 import json { Json }
-import ./limits { Limits, Rule }
+import ./limits { Limit, Limits, Rule }
 import ./shows { Show }
 import ./slots { Announcement, Play }
 import ./times { Time, overlap }
 import ./tracks { Subject, Track }
 
 part proofs/requests
+part screening
 part skipping
 
 pub data Request { track: Track, listener: Text? = none, can_move_queue: Bool = true }
@@ -106,6 +107,7 @@ pub fn Question.try_at(self, start: Time) -> Show fails Obstacle {
 
   before = @show.plays
   position = @show.position_at(start)
+  if @overruns(@push(start, position)) { fail Obstacle.pushes_off(before[before.size - 1]) }
   show = @show.with_plays(before[..position] + [@play(start)] + before[position..]) catch _ {
     fail Obstacle.pushes_off(before[before.size - 1])
   }
@@ -192,12 +194,32 @@ pub fn Question.earliest(self, from: Time) -> Place? {
     if start >= from and @allows(start, after) { result is some(place) and place.start <= start }
   }
 
+  @earliest_before(from, @show.end, @suspects())
+}
+
+// `suspects` are the subjects whose limits the screen checks, and only make it faster.
+pub fn Question.earliest_before(self, from: Time, until: Time, suspects: [Subject]) -> Place? {
+  claim if result is some(place) {
+    from <= place.start < until
+      and @allows(place.start, place.show.plays)
+      and place.show.has_frame_of(@show)
+  }
+
+  claim every start: Time, after: List<Play> {
+    if from <= start < until and @allows(start, after) {
+      result is some(place) and place.start <= start
+    }
+  }
+
+  watches = suspects.map(subject => @watch(subject))
   var start: Int = max(from, @show.start)
-  while start < @show.end {
+  while start < until {
     invariant every sooner: Time, after: List<Play> {
       if from <= sooner < start { not @allows(sooner, after) }
     }
 
+    start = @next_hope(start, until, watches)
+    if start >= until { break }
     show = @try_at(start) catch obstacle {
       start = @next_chance(start, obstacle)
       continue

@@ -67,7 +67,7 @@ pub spec fn is_first_clear(
 }
 
 // A song is never cut short. One that wouldn't end before an announcement waits until it's over.
-fn first_clear(announcements: [Announcement], from: Int, seconds: Length) -> Int {
+pub fn first_clear(announcements: [Announcement], from: Int, seconds: Length) -> Int {
   proved require announcements_are_in_order(announcements)
   claim is_first_clear(announcements, from, seconds, result)
 

@@ -3,7 +3,6 @@ import ./requests { Place, Question }
 import ./slots { Play }
 import ./times { Time }
 import ./edits
-import ./advice
 
 // `place` is the request's in the show without `dropped`, and `moved` counts the songs it pushes.
 pub data Swap { dropped: Play, place: Place, moved: Int }
@@ -29,12 +28,21 @@ pub fn without(question: Question, dropped: Play) -> Question {
 // show's end.
 pub fn offer(question: Question, until: Time) -> List<Swap> {
   var best = List<Swap>()
+  suspects = question.suspects()
   for dropped in question.show.plays {
     if not may_drop(question, dropped) { continue }
     rest = without(question, dropped)
-    place = rest.earliest(rest.now) else continue
-    if place.start >= until { continue }
-    best.push(Swap { dropped, moved: advice.shifts(rest, place).size, place })
+
+    // Once the offer is full, a swap has to beat its last. This song is due later, so a tie will
+    // do.
+    too_late = if best.get(most_offered - 1) is some(last) {
+      last.place.start + Int(rest.moves_at(last.place.start) <= last.moved)
+    } else {
+      until
+    }
+
+    place = rest.earliest_before(rest.now, too_late, suspects) else continue
+    best.push(Swap { dropped, moved: rest.moves_at(place.start), place })
     best.sort_by(swap => (swap.place.start, swap.moved, -swap.dropped.start))
     best.truncate(most_offered)
   }

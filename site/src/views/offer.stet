@@ -26,7 +26,9 @@ pub view Offer(verdict: Verdict) {
       </label>
       for swap in desk.offer key swap.dropped.id { <SwapChoice swap={swap}/> }
       if desk.swap is some(swap) and desk.swapped is some(question) {
-        <p class="plan">"{words.swap_plan(swap, question.now)} {words.effect(question, swap.place)}"</p>
+        <p class="plan">
+          "{words.swap_plan(swap, question.now)} {words.effect(question, swap.place)}"
+        </p>
       }
     </fieldset>
   } else if verdict is :pass_on {

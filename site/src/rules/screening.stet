@@ -1,0 +1,139 @@
+// Rules out starts by their numbers alone. `try_at` copies the show and counts every limit for
+// every song, which is too slow to do at each start for each song that a swap could drop. The
+// screen may let a bad start through, and is proved never to stop a good one.
+part of requests
+
+// What a request that starts then does to the queue. `pushed` has the new starts of the songs from
+// `position` on, as far as they move.
+data Push { start: Time, position: Size, pushed: List<Int> }
+
+fn Question.push(self, start: Time, position: Size) -> Push {
+  var pushed = List<Int>(), free = start + @request.track.seconds
+  for play in @show.plays[position..] {
+    if play.start >= free { break }
+    later = slots.first_clear(@show.announcements, free, play.track.seconds)
+    pushed.push(later)
+    free = later + play.track.seconds
+  }
+
+  Push { start, position, pushed }
+}
+
+// How many songs a request would move, if it may start then.
+pub fn Question.moves_at(self, start: Time) -> Int {
+  @push(start, @show.position_at(start)).pushed.size
+}
+
+fn Question.overruns(self, push: Push) -> Bool {
+  last = push.pushed.last() else return false
+  last + @show.plays[push.position + push.pushed.size - 1].track.seconds > @show.end
+}
+
+// The subjects that have enough plays from now on to go over their limits, with the request's
+// first.
+pub fn Question.suspects(self) -> List<Subject> {
+  var counts = Map.of(@request.track.subjects(), subject => (copy subject, 1))
+  for play in @show.plays {
+    for subject in play.track.subjects() {
+      if play.start + @limits.on(subject).window() > @now { counts.get_or_insert(subject, 0) += 1 }
+    }
+  }
+
+  counts.retain((subject, count) => count > @limits.on(subject).plays)
+  counts.keys()
+}
+
+// A song that counts toward a subject, and the most that its window may hold after a request.
+data Rival { index: Size, start: Time, most: Int }
+
+// All that it takes to check one subject's limit at any start.
+data Watch { subject: Subject, limit: Limit, is_requested: Bool, rivals: List<Rival> }
+
+fn Question.watch(self, subject: Subject) -> Watch {
+  limit = @limits.on(subject)
+  var rivals = List<Rival>()
+  for index, play in @show.plays {
+    if play.start + limit.window() > @now and play.track.counts_toward(subject) {
+      most = max(limit.plays, @limits.tally(@show.plays, subject, play.start))
+      rivals.push(Rival { index, start: play.start, most })
+    }
+  }
+
+  Watch { subject, limit, is_requested: @request.track.counts_toward(subject), rivals }
+}
+
+fn Push.start_of(self, rival: Rival) -> Int {
+  if @position <= rival.index < @position + @pushed.size {
+    @pushed[rival.index - @position]
+  } else {
+    rival.start
+  }
+}
+
+// How many of the rivals and the request would be in the window that ends at `time`.
+fn Watch.tally(self, push: Push, time: Int) -> Int {
+  since = time - @limit.window()
+  @rivals.count(rival => since < push.start_of(rival) <= time)
+    + Int(@is_requested and since < push.start <= time)
+}
+
+// Who would be the first to go over a limit: the request, or the rival at this position.
+type Culprit = request | rival(Size)
+
+fn Watch.culprit(self, push: Push) -> Culprit? {
+  if @is_requested and @tally(push, push.start) > @limit.plays { return :request }
+  :rival(
+    try @rivals.find_where(
+      rival => rival.index >= push.position and @tally(push, push.start_of(rival)) > rival.most
+    )
+  )
+}
+
+// The first of the pushed songs that would run further into the clean hours.
+fn Question.first_indecent(self, push: Push) -> Size? {
+  for i, later in push.pushed {
+    play = @show.plays[push.position + i]
+    if @limits.indecent_seconds_at(play.track, later) > @limits.indecent_seconds(play) { return i }
+  }
+
+  none
+}
+
+// Whether a start can be seen not to work. `position` is the request's among the songs.
+fn Question.is_hopeless(self, start: Time, position: Size, watches: [Watch]) -> Bool {
+  track = @request.track
+  if start + track.seconds > @show.end
+      or not slots.is_clear(@show.announcements, start, track.seconds)
+      or @limits.indecent_seconds_at(track, start) > 0 {
+    return true
+  }
+
+  if not @request.can_move_queue
+      and @show.plays.get(position) is some(next)
+      and next.start < start + track.seconds {
+    return true
+  }
+
+  push = @push(start, position)
+  @overruns(push)
+    or watches.any(watch => watch.culprit(push) is not none)
+    or @first_indecent(push) is not none
+}
+
+// The first start from `from` that the screen lets through, or else `until` or later.
+fn Question.next_hope(self, from: Time, until: Time, watches: [Watch]) -> Int {
+  var start: Int = from, position = @show.position_at(from)
+  while start < until {
+    if position < @show.plays.size and @show.plays[position].start < start {
+      position += 1
+    } else if start < slots.end_before(@show.plays, position) {
+      start = slots.end_before(@show.plays, position)
+    } else if @is_hopeless(start, position, watches) {
+      start += 1
+    } else {
+      break
+    }
+  }
+
+  start
+}
