@@ -96,3 +96,14 @@ test "the swaps keep up with a running clock in a full show, whether or not ther
   wait(10s)
   expect tab.is_visible("No swap would help.")
 }
+
+test "the reasons keep up too, in a full show that has open time after every song" {
+  set_time_limit(120s)
+
+  tab = open_full([], 20)
+  ask(tab, "song 0450")
+  tab.click("Run the clock")
+  wait(20s)
+  expect tab.texts(css(".clock")) == ["00:00:20"]
+  expect tab.texts(css(".reasons b"))[0] == "Puts “Song 0450” in breach"
+}

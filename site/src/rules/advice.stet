@@ -1,5 +1,5 @@
 // What the DJ is told to do with a request, and why it can't go any sooner.
-import ./requests { Obstacle, Place, Question }
+import ./requests { Obstacle, Place, Question, Sighting }
 import ./running_order { Content }
 import ./shows { Show }
 import ./slots { Play }
@@ -142,10 +142,14 @@ pub data Attempt { start: Time, obstacle: Obstacle }
 // counts as one place for as long as the obstacle stays the same.
 pub fn attempts(question: Question, until: Time) -> List<Attempt> {
   var found = List<Attempt>(), previous = Obstacle.occupied
+  watches = question.watches(question.suspects())
   for line in running_order.lines(question.show) {
-    var start: Int = max(question.now, line.start)
+    var start: Int = max(question.now, line.start), seen: Sighting? = none
     while start < min(line.end, until) {
-      obstacle = obstacle_at(question, start)
+      // A full try is too slow to make at every second of open time.
+      sighting = question.sighting(start, watches)
+      obstacle = if sighting == seen { copy previous } else { obstacle_at(question, start) }
+      seen = sighting
       if is_worth_telling(obstacle, previous) { found.push(Attempt { start, obstacle }) }
       previous = obstacle
 

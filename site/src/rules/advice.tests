@@ -1,5 +1,6 @@
+import random
 import ./fixtures { at, show_of, track }
-import ./limits { usual_limits }
+import ./limits { CleanHours, Limit, Limits, usual_limits }
 import ./requests { Request }
 import ./tracks { Track }
 
@@ -59,4 +60,67 @@ test "a song is coming up until it starts, under any note or any of its artists"
   expect already_coming(ask(track("B (Live)", "Ray+Bo"), "21:49:59"))?.start == at("21:50")
   expect already_coming(ask(track("B", "Bo"), "21:50")) is none
   expect already_coming(ask(each(track("B", "Ann"), track("R", "Bo")), "21:40")) is none
+}
+
+// The places that don't work, with a full try at each start.
+fn plain_attempts(question: Question, until: Time) -> List<Attempt> {
+  var found = List<Attempt>(), previous = Obstacle.occupied
+  for line in running_order.lines(question.show) {
+    var start: Int = max(question.now, line.start)
+    while start < min(line.end, until) {
+      obstacle = obstacle_at(question, start)
+      if is_worth_telling(obstacle, previous) { found.push(Attempt { start, obstacle }) }
+      previous = obstacle
+      if line.content is not :open { break }
+      start = question.next_chance(start, obstacle)
+    }
+
+    if line.content is not :open { previous = :occupied }
+  }
+
+  found
+}
+
+fn drawn_track(edit dice: random.Rng) -> Track {
+  track(
+    "Song {dice.below(12)}",
+    "Artist {dice.below(8)}",
+    seconds: 60 + dice.below(400),
+    album: "Album {dice.below(8)}",
+    is_explicit: dice.below(3) == 0,
+  )
+}
+
+fn drawn_limit(edit dice: random.Rng) -> Limit {
+  Limit { plays: 1 + dice.below(2), minutes: 1 + dice.below(40) }
+}
+
+test "passing over the seconds that look alike loses no reason" (seed: u64) {
+  set_time_limit(120s)
+
+  var dice = random.new(seed), show = show_of([])
+  for id in 0..30 {
+    start = (show.plays.last()?.end() else at("20:50")) + max(0, dice.below(300) - 100)
+    play = Play { id, track: drawn_track(edit dice), start }
+    show = show.with_plays(show.plays + [play]) catch _ { break }
+  }
+
+  question = Question {
+    request: Request { track: drawn_track(edit dice), can_move_queue: dice.below(4) > 0 },
+    show,
+    limits: Limits {
+      song: drawn_limit(edit dice),
+      artist: drawn_limit(edit dice),
+      album: drawn_limit(edit dice),
+      explicit: drawn_limit(edit dice),
+      clean_hours: CleanHours {
+        from: at("21:00") + dice.below(7200),
+        until: at("21:00") + dice.below(7200),
+      },
+    },
+    now: at("21:00") + dice.below(7200),
+  }
+
+  until = verdict(question).place()?.start else show.end
+  expect attempts(question, until) == plain_attempts(question, until)
 }

@@ -211,7 +211,7 @@ pub fn Question.earliest_before(self, from: Time, until: Time, suspects: [Subjec
     }
   }
 
-  watches = suspects.map(subject => @watch(subject))
+  watches = @watches(suspects)
   var start: Int = max(from, @show.start)
   while start < until {
     invariant every sooner: Time, after: List<Play> {

@@ -47,7 +47,7 @@ pub fn Question.suspects(self) -> List<Subject> {
 data Rival { index: Size, start: Time, most: Int }
 
 // All that it takes to check one subject's limit at any start.
-data Watch { subject: Subject, limit: Limit, is_requested: Bool, rivals: List<Rival> }
+pub type Watch { subject: Subject, limit: Limit, is_requested: Bool, rivals: List<Rival> }
 
 fn Question.watch(self, subject: Subject) -> Watch {
   limit = @limits.on(subject)
@@ -60,6 +60,10 @@ fn Question.watch(self, subject: Subject) -> Watch {
   }
 
   Watch { subject, limit, is_requested: @request.track.counts_toward(subject), rivals }
+}
+
+pub fn Question.watches(self, subjects: [Subject]) -> List<Watch> {
+  subjects.map(subject => @watch(subject))
 }
 
 fn Push.start_of(self, rival: Rival) -> Int {
@@ -136,4 +140,27 @@ fn Question.next_hope(self, from: Time, until: Time, watches: [Watch]) -> Int {
   }
 
   start
+}
+
+// All that the screen sees at a start. If it watches every suspect, two starts in the same open
+// time that look alike have the same obstacle.
+pub type Sighting {
+  clash: Obstacle?,
+  is_indecent: Bool,
+  pushes: Bool,
+  overruns: Bool,
+  culprits: List<Culprit?>,
+  first_indecent: Size?,
+}
+
+pub fn Question.sighting(self, start: Time, watches: [Watch]) -> Sighting {
+  push = @push(start, @show.position_at(start))
+  Sighting {
+    clash: @clash_at(start),
+    is_indecent: @limits.indecent_seconds_at(@request.track, start) > 0,
+    pushes: not push.pushed.is_empty(),
+    overruns: @overruns(push),
+    culprits: watches.map(watch => watch.culprit(push)),
+    first_indecent: @first_indecent(push),
+  }
 }
