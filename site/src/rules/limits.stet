@@ -59,8 +59,10 @@ pub fn Limits.counts(self, play: Play, subject: Subject, time: Int) -> Bool {
 pub fn Limits.tally(self, plays: [Play], subject: Subject, time: Int) -> Int {
   claim result == plays.count(play => @counts(play, subject, time))
 
-  since = time - @on(subject).window()
-  plays.count(play => since < play.start <= time and play.track.counts_toward(subject))
+  window = @on(subject).window()
+  plays.count(
+    play => play.start <= time < play.start + window and play.track.counts_toward(subject)
+  )
 }
 
 spec fn CleanHours.cover(self, time: Int) -> Bool {

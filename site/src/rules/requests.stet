@@ -8,6 +8,7 @@ import ./times { Time, overlap }
 import ./tracks { Subject, Track }
 
 part proofs/requests
+part proofs/screening
 part screening
 part skipping
 
@@ -88,6 +89,13 @@ pub spec fn Question.allows(self, start: Time, after: [Play]) -> Bool {
       @limits.spare(was, before, play, after)
         and if was.start <= @now or not @request.can_move_queue { play == was }
     }
+}
+
+// How many of the other songs start at another time in `after`.
+pub spec fn Question.moves(self, start: Time, after: [Play]) -> Int {
+  position = @show.position_at(start)
+  range_list(0, @show.plays.size)
+    .count(i => after[shifted(i, position)].start != @show.plays[i].start)
 }
 
 // Returns the show with the request in it, or else says what's in the way.

@@ -8,8 +8,14 @@ part of requests
 data Push { start: Time, position: Size, pushed: List<Int> }
 
 fn Question.push(self, start: Time, position: Size) -> Push {
+  proved require position == @show.position_at(start)
+  claim result.start == start and @is_push(result)
+
   var pushed = List<Int>(), free = start + @request.track.seconds
-  for play in @show.plays[position..] {
+  for k, play in @show.plays[position..] {
+    invariant pushed.size == k and @are_pushed(start, position, pushed)
+    invariant free == @free_before(start, position, pushed, k)
+
     if play.start >= free { break }
     later = slots.first_clear(@show.announcements, free, play.track.seconds)
     pushed.push(later)
@@ -21,10 +27,33 @@ fn Question.push(self, start: Time, position: Size) -> Push {
 
 // How many songs a request would move, if it may start then.
 pub fn Question.moves_at(self, start: Time) -> Int {
-  @push(start, @show.position_at(start)).pushed.size
+  claim every after: List<Play> {
+    if @allows(start, after) { result == @moves(start, after) }
+  }
+
+  push = @push(start, @show.position_at(start))
+  prove every after: List<Play> {
+    if @allows(start, after) { push.pushed.size == @moves(start, after) }
+  } by {
+    push_is_the_layout(self, push, after)
+    pushed_songs_are_the_moved(self, push, after, @show.plays.size)
+  }
+
+  push.pushed.size
 }
 
 fn Question.overruns(self, push: Push) -> Bool {
+  proved require @is_push(push)
+  claim every after: List<Play> {
+    if @allows(push.start, after) { not result }
+  }
+
+  prove every after: List<Play> {
+    if @allows(push.start, after) { @is_after(push, after) }
+  } by {
+    push_is_the_layout(self, push, after)
+  }
+
   last = push.pushed.last() else return false
   last + @show.plays[push.position + push.pushed.size - 1].track.seconds > @show.end
 }
@@ -50,9 +79,13 @@ data Rival { index: Size, start: Time, most: Int }
 pub type Watch { subject: Subject, limit: Limit, is_requested: Bool, rivals: List<Rival> }
 
 fn Question.watch(self, subject: Subject) -> Watch {
+  claim @is_watch(result)
+
   limit = @limits.on(subject)
   var rivals = List<Rival>()
   for index, play in @show.plays {
+    invariant @are_rivals(subject, rivals) and every rival in rivals { rival.index < index }
+
     if play.start + limit.window() > @now and play.track.counts_toward(subject) {
       most = max(limit.plays, @limits.tally(@show.plays, subject, play.start))
       rivals.push(Rival { index, start: play.start, most })
@@ -63,6 +96,8 @@ fn Question.watch(self, subject: Subject) -> Watch {
 }
 
 pub fn Question.watches(self, subjects: [Subject]) -> List<Watch> {
+  claim every watch in result { @is_watch(watch) }
+
   subjects.map(subject => @watch(subject))
 }
 
@@ -95,6 +130,17 @@ fn Watch.culprit(self, push: Push) -> Culprit? {
 
 // The first of the pushed songs that would run further into the clean hours.
 fn Question.first_indecent(self, push: Push) -> Size? {
+  proved require @is_push(push)
+  claim every after: List<Play> {
+    if @allows(push.start, after) { result is none }
+  }
+
+  prove every after: List<Play> {
+    if @allows(push.start, after) { @is_after(push, after) }
+  } by {
+    push_is_the_layout(self, push, after)
+  }
+
   for i, later in push.pushed {
     play = @show.plays[push.position + i]
     if @limits.indecent_seconds_at(play.track, later) > @limits.indecent_seconds(play) { return i }
@@ -105,6 +151,18 @@ fn Question.first_indecent(self, push: Push) -> Size? {
 
 // Whether a start can be seen not to work. `position` is the request's among the songs.
 fn Question.is_hopeless(self, start: Time, position: Size, watches: [Watch]) -> Bool {
+  proved require position == @show.position_at(start)
+    and every watch in watches { @is_watch(watch) }
+  claim every after: List<Play> {
+    if @allows(start, after) { not result }
+  }
+
+  prove every after: List<Play> {
+    if @allows(start, after) { @passes_first_look(start) }
+  } by {
+    allowed_start_passes(self, start, after)
+  }
+
   track = @request.track
   if start + track.seconds > @show.end
       or not slots.is_clear(@show.announcements, start, track.seconds)
@@ -119,6 +177,14 @@ fn Question.is_hopeless(self, start: Time, position: Size, watches: [Watch]) -> 
   }
 
   push = @push(start, position)
+  prove every watch in watches {
+    every after: List<Play> {
+      if @allows(start, after) { watch.culprit(push) is none }
+    }
+  } by {
+    good_place_has_no_culprit(self, watch, push, after)
+  }
+
   @overruns(push)
     or watches.any(watch => watch.culprit(push) is not none)
     or @first_indecent(push) is not none
@@ -126,8 +192,20 @@ fn Question.is_hopeless(self, start: Time, position: Size, watches: [Watch]) -> 
 
 // The first start from `from` that the screen lets through, or else `until` or later.
 fn Question.next_hope(self, from: Time, until: Time, watches: [Watch]) -> Int {
+  proved require every watch in watches { @is_watch(watch) }
+  claim result >= from
+  claim every sooner: Time, after: List<Play> {
+    if from <= sooner < result { not @allows(sooner, after) }
+  }
+
   var start: Int = from, position = @show.position_at(from)
   while start < until {
+    invariant start >= from and position <= @show.plays.size
+    invariant every i in 0..position { @show.plays[i].start < start }
+    invariant every sooner: Time, after: List<Play> {
+      if from <= sooner < start { not @allows(sooner, after) }
+    }
+
     if position < @show.plays.size and @show.plays[position].start < start {
       position += 1
     } else if start < slots.end_before(@show.plays, position) {
