@@ -110,7 +110,7 @@ pub fn edited(show: Show, now: Time, change: Edit) -> Show fails Refusal {
 
   settled = show.settled_until(now)
   match change {
-    :remove(id) => removed(show, id)
+    :remove(id) => show.without(id)
     :close_up(id) => closed_up(show, settled, id)
     :hold(seconds) => held(show, settled, seconds)
     :move(id, to) => moved(show, settled, id, to)
@@ -134,13 +134,6 @@ fn lets_in_kept_song(show: Show, now: Time, after: Show) -> Bool {
       and was.end() <= show.start
       and after.plays.any(play => play.id == was.id and play.end() > show.start)
   )
-}
-
-fn removed(show: Show, id: Int) -> Show fails Refusal {
-  claim succeeds and result.has_frame_of(show)
-  claim succeeds and result.plays == show.plays.filter(play => play.id != id)
-
-  laid_out(show, show.plays.filter(play => play.id != id))
 }
 
 fn closed_up(show: Show, now: Time, id: Int) -> Show fails Refusal {

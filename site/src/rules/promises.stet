@@ -5,6 +5,7 @@ import ./limits
 import ./requests { Question }
 import ./shows { Show }
 import ./slots { Play }
+import ./swaps
 import ./times { Time }
 import ./tracks { Subject }
 
@@ -20,6 +21,61 @@ pub proof fn no_song_is_put_in_breach(question: Question, start: Time, after: Li
       and play.start >= was.start
       and if question.limits.are_kept_by(was, before) { question.limits.are_kept_by(play, after) }
   }
+}
+
+// A swap loses the song that it named, and no other. What's left keeps its track, its listener and
+// its mark, and whatever had started or was kept stays at its own time.
+pub proof fn a_swap_drops_just_its_song(
+  question: Question,
+  dropped: Play,
+  start: Time,
+  after: List<Play>,
+) {
+  require question.show.plays.has(dropped), swaps.may_drop(question, dropped)
+  require swaps.without(question, dropped).allows(start, after)
+
+  claim after.size == question.show.plays.size
+  claim every was in question.show.plays {
+    if was != dropped {
+      any play in after { play == Play { ..was, start: play.start } }
+    }
+  }
+
+  claim every was in question.show.plays {
+    if was.start <= question.now or was.start < question.show.start { after.has(was) }
+  }
+
+  claim every was in question.show.plays {
+    if was.is_protected() { was != dropped }
+  }
+
+  spec rest = swaps.without(question, dropped)
+  no_kept_song_moves(rest, start, after)
+  prove every i, was in rest.show.plays {
+    if was.start <= question.now or was.start < question.show.start { after[i] == was }
+  }
+}
+
+// A song that kept every rule before a swap, with the dropped song counted, still does after it.
+pub proof fn no_swap_puts_a_song_in_breach(
+  question: Question,
+  dropped: Play,
+  start: Time,
+  after: List<Play>,
+) {
+  spec rest = swaps.without(question, dropped)
+
+  require rest.allows(start, after)
+
+  claim every i, was in rest.show.plays {
+    play = after[if was.start < start { i } else { i + 1 }]
+    play.id == was.id
+      and if question.limits.are_kept_by(was, question.show.plays) {
+        question.limits.are_kept_by(play, after)
+      }
+  }
+
+  no_song_is_put_in_breach(rest, start, after)
 }
 
 // A song that was kept from the last show stays at its own time.

@@ -151,6 +151,25 @@ pub fn Session.insert(edit self, asked: Question, start: Time, listener: Text?) 
 // Says yes to a request in place of a queued song. `start` is its place without that song.
 pub fn Session.swap(edit self, asked: Question, dropped: Play, start: Time, listener: Text?)
     fails Stale {
+  spec is_on_offer =
+    asked.show == old @show and asked.show.plays.has(dropped) and swaps.may_drop(asked, dropped)
+
+  // A good swap is made just as it was shown, and no other is ever made.
+  claim every shown: List<Play> {
+    if is_on_offer and swaps.without(asked, dropped).allows(start, shown) {
+      succeeds and is_as_shown(@show.plays, shown, start, listener)
+    }
+  }
+
+  claim if succeeds {
+    is_on_offer and swaps.without(asked, dropped).by(listener).allows(start, @show.plays)
+  }
+
+  // The dropped song isn't passed on.
+  claim if succeeds {
+    @passed == (old @passed).filter(other => not other.is_same_as(asked.by(listener).request))
+  }
+
   claim if fails { self == old self }
 
   if asked.show != @show or not @show.plays.has(dropped) or not swaps.may_drop(asked, dropped) {

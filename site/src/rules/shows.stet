@@ -46,7 +46,7 @@ pub spec fn Show.has_frame_of(self, other: Show) -> Bool {
 pub data Overrun { play: Play }
 
 // The same show with these songs, each pushed later if it has to be. Every change to the songs goes
-// through here, and so none can move an announcement.
+// through here or `without`, and so none can move an announcement.
 pub fn Show.with_plays(self, wanted: [Play]) -> Show fails Overrun {
   proved require slots.ids_differ(wanted)
   claim if succeeds {
@@ -71,8 +71,18 @@ pub fn Show.with_plays(self, wanted: [Play]) -> Show fails Overrun {
   }
 
   if plays.last() is some(last) and last.end() > @end { fail Overrun { play: last } }
-  Show { ..copy self, plays, next_id: (plays.map(play => play.id).max() else 0) + 1 }
+  Show { ..copy self, plays, next_id: id_after(plays) }
 }
+
+// The same show, with open time where this song was.
+pub fn Show.without(self, id: Int) -> Show {
+  claim result.has_frame_of(self) and result.plays == @plays.filter(play => play.id != id)
+
+  plays = @plays.filter(play => play.id != id)
+  Show { ..copy self, plays, next_id: id_after(plays) }
+}
+
+fn id_after(plays: [Play]) -> Int { (plays.map(play => play.id).max() else 0) + 1 }
 
 // How many songs start before this time, which is the position of one that's inserted there.
 pub fn Show.position_at(self, time: Int) -> Size {
