@@ -12,12 +12,24 @@ fn Question.push(self, start: Time, position: Size) -> Push {
   claim result.start == start and @is_push(result)
 
   var pushed = List<Int>(), free = start + @request.track.seconds
+
+  // No announcement comes between `free` and this, so most songs needn't look through them.
+  var clear_until = 0
   for k, play in @show.plays[position..] {
     invariant pushed.size == k and @are_pushed(start, position, pushed)
     invariant free == @free_before(start, position, pushed, k)
+    invariant every fixed in @show.announcements {
+      fixed.end() <= free or clear_until <= fixed.start
+    }
 
     if play.start >= free { break }
-    later = slots.first_clear(@show.announcements, free, play.track.seconds)
+    var later = free
+    if free + play.track.seconds > clear_until {
+      later = slots.first_clear(@show.announcements, free, play.track.seconds)
+      clear_until =
+        @show.announcements.first_where(fixed => fixed.end() > later)?.start else @show.end
+    }
+
     pushed.push(later)
     free = later + play.track.seconds
   }
