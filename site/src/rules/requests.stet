@@ -222,6 +222,7 @@ pub fn Question.earliest_before(self, from: Time, until: Time, suspects: [Subjec
   watches = @watches(suspects)
   var start: Int = max(from, @show.start)
   while start < until {
+    // No second that has been passed over would work.
     invariant every sooner: Time, after: List<Play> {
       if from <= sooner < start { not @allows(sooner, after) }
     }

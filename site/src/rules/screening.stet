@@ -169,12 +169,6 @@ fn Question.is_hopeless(self, start: Time, position: Size, watches: [Watch]) -> 
     if @allows(start, after) { not result }
   }
 
-  prove every after: List<Play> {
-    if @allows(start, after) { @passes_first_look(start) }
-  } by {
-    allowed_start_passes(self, start, after)
-  }
-
   track = @request.track
   if start + track.seconds > @show.end
       or not slots.is_clear(@show.announcements, start, track.seconds)

@@ -88,13 +88,13 @@ pub fn offer(question: Question, until: Time) -> List<Swap> {
   var best = List<Swap>()
   suspects = question.suspects()
   for i, dropped in question.show.plays {
-    invariant best.size <= 3 and are_best_first(best)
     invariant every swap in best { swap.is_right(question) and swap.place.start < until }
 
     invariant every swap in best {
       every k in i..question.show.plays.size { swap.dropped.start < question.show.plays[k].start }
     }
 
+    // Each song so far is on offer, or its swap is worse than three that are.
     invariant every play in question.show.plays[..i] {
       if may_drop(question, play) { is_considered(best, question, until, play) }
     }

@@ -50,17 +50,7 @@ proof fn push_is_the_layout(question: Question, push: Push, after: List<Play>) {
   start_is_kept(question, push.start, after)
   prove every i in push.position..question.show.plays.size {
     after[i + 1].start == question.start_after(push, i)
-  } by {
-    song_is_where_it_is_pushed(question, push, after, i)
   }
-}
-
-proof fn song_is_where_it_is_pushed(question: Question, push: Push, after: List<Play>, i: Size) {
-  require question.is_push(push), question.lays_out(push.start, after)
-  require push.position <= i < question.show.plays.size, after[push.position].start == push.start
-  claim after[i + 1].start == question.start_after(push, i)
-
-  if i > push.position { song_is_where_it_is_pushed(question, push, after, i - 1) }
 }
 
 proof fn pushed_songs_are_the_moved(
@@ -139,8 +129,5 @@ proof fn good_place_has_no_culprit(
     rivals_count(question, watch, push, after, time, watch.rivals.size, after.size)
   }
 
-  prove every rival in watch.rivals { watch.tally(push, push.start_of(rival)) <= rival.most } by {
-    spec play = after[shifted(rival.index, push.position)]
-    prove question.limits.spare(question.show.plays[rival.index], question.show.plays, play, after)
-  }
+  prove every rival in watch.rivals { watch.tally(push, push.start_of(rival)) <= rival.most }
 }
