@@ -51,6 +51,8 @@ test "picking another version clears the choice, and then a yes drops nothing" {
   expect offer(tab)
     == ["Rent Day, 22:03:00, 5", "Last Orders, 22:03:00, 5", "Long Way Round, 22:36:26, 2"]
   choose(tab, 0)
+  expect tab.texts(css(".plan"))[0]
+    .starts_with("“Rent Day” goes, and the request follows the 22:00 news,")
   tab.click("Radio edit")
   expect answer(tab)[0] == "Play it now" and tab.count(css(".offer, .no-swap")) == 0
   tab.click("Play it next")

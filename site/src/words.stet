@@ -154,8 +154,13 @@ pub fn swap_plan(swap: Swap, now: Time) -> Text {
   goes = "{quoted(swap.dropped.track)} goes"
   start = to_the_second(swap.place.start)
   cue = advice.cue(swap.place, now)
-    else return "{goes}, and the request is the next thing on, at {start}."
-  after = if cue.after is :song(play) { quoted(play.track) } else { content_name(cue.after) }
+    else return "{goes}, and the request is next in the show, at {start}."
+  after = match cue.after {
+    :song(play) => quoted(play.track)
+    :announcement(fixed) if fixed.is_news => "the {to_the_minute(fixed.start)} news"
+    else => content_name(cue.after)
+  }
+
   wait = if cue.wait > 0 { " and {times.in_words(cue.wait)} of open time" } else { "" }
   "{goes}, and the request follows {after}{wait}, at {start}."
 }
