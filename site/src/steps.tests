@@ -24,6 +24,8 @@ pub fn order(tab: BrowserTab) -> List<Text> {
   List.filled_by(starts.size, i => "{starts[i]} {names[i]} {lengths[i]}")
 }
 
+pub fn music(tab: BrowserTab) -> Text { tab.texts(css(".sum dd"))[0] }
+
 // Starts a two-hour show at 09:00, which on a test's clock has just begun.
 pub fn open_live() -> BrowserTab {
   tab = open_tab("/")

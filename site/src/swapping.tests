@@ -1,11 +1,9 @@
 // Dropping a song to fit a request in. An offer is written as in "Pocket Money, 21:42:50, 3", which
 // is the dropped song, the request's start and the songs moved.
 import test_tabs { BrowserTab, css, open_tab, role, wait }
-import ./steps { answer, ask, choose, offer, open_with, order, protected }
+import ./steps { answer, ask, choose, music, offer, open_with, order, protected }
 
 with test_tabs
-
-fn music(tab: BrowserTab) -> Text { tab.texts(css(".sum dd"))[0] }
 
 test "a swap is previewed, made as it was shown, and taken back by one Undo" {
   tab = open_tab("/")
@@ -107,8 +105,8 @@ test "a full show has swaps for a request that's passed on, unless it's longer t
   expect order(tab)[1..5] == [
     "09:03:00 Cold Chips 2:44",
     "09:05:44 Song 01 3:00",
-    "09:08:44 Open time 0:16",
-    "09:09:00 Song 03 3:00",
+    "09:08:44 Song 03 3:00",
+    "09:11:44 Song 04 3:00",
   ]
   expect tab.is_visible("Bus Replacement Service · for Sam") and tab.count(css(".passed")) == 0
   ask(tab, "song 02")

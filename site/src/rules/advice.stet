@@ -127,7 +127,7 @@ pub fn shifts(question: Question, place: Place) -> List<Shift> {
   before = question.show.plays
   for i in question.show.position_at(place.start)..before.size {
     (from, play) = (before[i].start, place.show.plays[i + 1])
-    if play.start == from { continue }
+    if play.start <= from { continue }
     crosses_announcement = place.show.announcements.any(fixed => from < fixed.start < play.start)
     found.push(Shift { play, from, crosses_announcement })
   }

@@ -3,6 +3,7 @@
 // one second past it if that pushes a queued song over the news.
 import random
 import ./fixtures { at, show_of, track }
+import ./gaps
 import ./limits { CleanHours, Limit, Limits, usual_limits }
 import ./requests { Request }
 import ./tracks { Track }
@@ -298,23 +299,67 @@ test "the search agrees with that model while the last show has songs to air" (s
   for _ in 0..2 { expect_agreement(drawn_case(edit dice, 30)) }
 }
 
-// The best three swaps, each as the request's start, the songs moved and the dropped song's start.
-fn plain_offer(case: Case) -> List<(Int, Int, Int)> {
+// `tried` is the log of `rest`, which lacks the dropped song, with the request in it at `start`.
+fn plain_closed_up(rest: Case, dropped: Aired, start: Int, tried: [Aired]) -> List<Aired> {
+  if not rest.can_move_queue { return tried }
+  request = tried.count(it => it.start < start)
+  due = rest.log.find_where(it => it.start == dropped.end()) else return tried
+  first = if due < request { due } else { due + 1 }
+
+  // It goes back a second at a time, for as long as that second is open.
+  var sooner: Int = tried[first].start
+  while sooner > dropped.start
+      and not (news_start < sooner <= news_end)
+      and not tried.any(it => it.start < sooner <= it.end()) {
+    sooner -= 1
+  }
+
+  var closed: List<Aired> = tried
+  for i in first..tried.size {
+    if i == request or (i > first and tried[i].start != tried[i - 1].end()) { break }
+    closed[i].start -= tried[first].start - sooner
+  }
+
+  if is_no_worse(rest.log, closed, request, rest.limits) { closed } else { tried }
+}
+
+// `due` is the dropped song's start, and `sooner` has the amount for each song that starts sooner.
+data Offered { start: Int, pushed: Int, due: Int, sooner: List<Int>, starts: List<Int> }
+
+fn plain_offer(case: Case) -> List<Offered> {
   plain_start = plain_earliest(case).map(found => found.0) else show_end
   requested = counts_of(case.song).filter(count => count is :song(_, _))
-  var found = List<(Int, Int, Int)>()
+  var found = List<Offered>()
   for dropped in case.log {
     if dropped.start <= case.now or dropped.start < 0 or dropped.song.is_protected { continue }
     if counts_of(dropped.song).any(count => requested.has(count)) { continue }
-    rest = case.log.filter(it => it != dropped)
-    (start, log) = plain_earliest(Case { ..case, log: rest }) else continue
+    rest = Case { ..case, log: case.log.filter(it => it != dropped) }
+    (start, tried) = plain_earliest(rest) else continue
+    if start >= plain_start { continue }
+    log = plain_closed_up(rest, dropped, start, tried)
     after = log.filter(it => it.start != start)
-    moved = List.filled_by(rest.size, i => rest[i] != after[i]).count(has_moved => has_moved)
-    if start < plain_start { found.push((start, moved, dropped.start)) }
+    gains = List.filled_by(after.size, i => rest.log[i].start - after[i].start)
+    found.push(Offered {
+      start,
+      pushed: gains.count(gain => gain < 0),
+      due: dropped.start,
+      sooner: gains.filter(gain => gain > 0),
+      starts: log.map(it => it.start),
+    })
   }
 
-  found.sort_by(((start, moved, due)) => (start, moved, -due))
+  found.sort_by(it => (it.start, it.pushed, -it.due))
   found[..min(3, found.size)]
+}
+
+fn as_offered(swap: swaps.Swap) -> Offered {
+  Offered {
+    start: swap.place.start - at("21:00"),
+    pushed: swap.moved,
+    due: swap.dropped.start - at("21:00"),
+    sooner: if swap.gap is :closed(songs, seconds) { List.filled(songs, seconds) } else { [] },
+    starts: swap.place.show.plays.map(play => play.start - at("21:00")),
+  }
 }
 
 // A swap is wanted most when the show is full, so half of these are filled to the end.
@@ -332,6 +377,27 @@ test "the offer of swaps agrees with that model, tried without each song in turn
   for edit it in case.log { it.song.is_protected = dice.below(5) == 0 }
   question = question_of(case)
   offer = swaps.offer(question, question.earliest(question.now)?.start else question.show.end)
-  expect offer.map(it => (it.place.start - at("21:00"), it.moved, it.dropped.start - at("21:00")))
-    == plain_offer(case)
+  expect offer.map(swap => as_offered(swap)) == plain_offer(case)
+}
+
+// Few swaps on offer have a gap that can't be closed, so this drops any song from a tight queue.
+test "closing up agrees with that model, whether or not the swap would be offered" (seed: u64) {
+  set_time_limit(120s)
+
+  var dice = random.new(seed)
+  var case = Case { ..drawn_case(edit dice, 0), now: -60, can_move_queue: true }
+  songs = List.filled_by(25, _ => (Wait(Int(dice.below(8) == 0)), drawn_song(edit dice)))
+  case.log = log_of(songs, case.limits, is_overruled: dice.below(3) == 0)
+  question = question_of(case)
+  for i, dropped in question.show.plays {
+    if dice.below(4) > 0 { continue }
+    rest = swaps.without(question, dropped)
+    place = rest.earliest(at("21:00") + dice.below(90) * 60) else continue
+    start = place.start - at("21:00")
+    plain_rest = Case { ..case, log: case.log.filter(it => it != case.log[i]) }
+    var tried = appended(plain_rest.log.filter(it => it.start < start), case.song, start)
+    for it in plain_rest.log[tried.size - 1..] { tried = appended(tried, it.song, it.start) }
+    expect gaps.close(rest, dropped, place).0.plays.map(play => play.start - at("21:00"))
+      == plain_closed_up(plain_rest, case.log[i], start, tried).map(it => it.start)
+  }
 }

@@ -3,8 +3,9 @@
 import json { Json }
 import ./clocks { StudioClock }
 import ./edits { Edit }
+import ./gaps
 import ./planning { Format }
-import ./requests { Question, Request }
+import ./requests { Place, Question, Request }
 import ./shows { Show }
 import ./slots { Play }
 import ./swaps
@@ -148,7 +149,8 @@ pub fn Session.insert(edit self, asked: Question, start: Time, listener: Text?) 
   @forget_passed(question.request)
 }
 
-// Says yes to a request in place of a queued song. `start` is its place without that song.
+// Says yes to a request in place of a queued song, and closes up the gap. `start` is its place
+// without that song.
 pub fn Session.swap(edit self, asked: Question, dropped: Play, start: Time, listener: Text?)
     fails Stale {
   spec is_on_offer =
@@ -156,13 +158,13 @@ pub fn Session.swap(edit self, asked: Question, dropped: Play, start: Time, list
 
   // A good swap is made just as it was shown, and no other is ever made.
   claim every shown: List<Play> {
-    if is_on_offer and swaps.without(asked, dropped).allows(start, shown) {
+    if is_on_offer and swaps.allows(asked, dropped, start, shown) {
       succeeds and is_as_shown(@show.plays, shown, start, listener)
     }
   }
 
   claim if succeeds {
-    is_on_offer and swaps.without(asked, dropped).by(listener).allows(start, @show.plays)
+    is_on_offer and swaps.allows(asked.by(listener), dropped, start, @show.plays)
   }
 
   // The dropped song isn't passed on.
@@ -176,10 +178,11 @@ pub fn Session.swap(edit self, asked: Question, dropped: Play, start: Time, list
     fail Stale {}
   }
 
-  // Both halves are done on a copy, so that a refusal drops nothing.
+  // It's all done on a copy, so that a refusal drops nothing.
   rest = swaps.without(asked, dropped)
   var swapped = Session { ..copy self, show: rest.show }
   swapped.insert(rest, start, listener)
+  swapped.show = gaps.close(rest.by(listener), dropped, Place { start, show: swapped.show }).0
   self = swapped
 }
 

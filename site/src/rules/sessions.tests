@@ -79,7 +79,7 @@ fn before_a_swap() -> (Session, Question) {
   (session, asked)
 }
 
-test "a swap gives what removing the song and then saying yes would" {
+test "a swap that leaves no gap gives what removing the song and then saying yes would" {
   (before, asked) = before_a_swap()
   dropped = before.show.plays[each(0, 1)]
   var session = copy before, by_hand = copy before
@@ -87,6 +87,17 @@ test "a swap gives what removing the song and then saying yes would" {
   by_hand.apply(:remove(dropped.id), asked.now)
   by_hand.insert(Question { ..asked, show: by_hand.show }, tonight("21:10"), "Sam")
   expect session == by_hand and session.passed.is_empty()
+}
+
+test "a swap that leaves a gap gives what closing that up by hand then would" {
+  (before, asked) = before_a_swap()
+  [dropped, next] = before.show.plays else panic("two songs are queued")
+  var session = copy before, by_hand = copy before
+  session.swap(asked, dropped, tonight("21:09"), "Sam")
+  by_hand.apply(:remove(dropped.id), asked.now)
+  by_hand.insert(Question { ..asked, show: by_hand.show }, tonight("21:09"), "Sam")
+  by_hand.apply(:close_up(next.id), asked.now)
+  expect session == by_hand and session.show.plays[1].start == tonight("21:12:20")
 }
 
 test "a swap is taken back whole, until a song that it changed would have started" {

@@ -1,4 +1,5 @@
 // Which queued song to drop, so that a request goes on sooner.
+import ./gaps { Gap }
 import ./requests { Place, Question }
 import ./slots { Play }
 import ./times { Time }
@@ -6,8 +7,8 @@ import ./tracks { Subject }
 
 part proofs/swaps
 
-// `place` is the request's in the show without `dropped`, and `moved` counts the songs it pushes.
-pub data Swap { dropped: Play, place: Place, moved: Int }
+// `place` has the show as the swap would leave it, and `moved` counts the songs it pushes later.
+pub data Swap { dropped: Play, place: Place, moved: Int, gap: Gap = :nothing_to_close }
 
 const most_offered = 3
 
@@ -31,18 +32,30 @@ pub fn without(question: Question, dropped: Play) -> Question {
   Question { ..copy question, show: question.show.without(dropped.id) }
 }
 
-// Whether a swap drops a song that it may, and has the earliest second that works without it.
-pub spec fn Swap.is_right(self, question: Question) -> Bool {
+// Whether the request may start then without this song, and closing up then leaves `after`.
+pub spec fn allows(question: Question, dropped: Play, start: Time, after: [Play]) -> Bool {
+  rest = without(question, dropped)
+  any open: List<Play> {
+    rest.allows(start, open) and gaps.ends_with(rest, dropped, start, open, after)
+  }
+}
+
+// Whether a swap drops a song that it may, and no sooner second works without it.
+spec fn Swap.is_earliest(self, question: Question) -> Bool {
   rest = without(question, @dropped)
   question.show.plays.has(@dropped)
     and may_drop(question, @dropped)
-    and rest.allows(@place.start, @place.show.plays)
     and @place.show.has_frame_of(question.show)
     and every start: Time, after: List<Play> {
       if rest.allows(start, after) {
         @place.start < start or (@place.start == start and @moved == rest.moves(start, after))
       }
     }
+}
+
+// A swap as the search finds it, with its gap still open.
+spec fn Swap.is_found(self, question: Question) -> Bool {
+  @is_earliest(question) and without(question, @dropped).allows(@place.start, @place.show.plays)
 }
 
 // The earliest start comes first, then the fewest songs moved, then the song that was due latest.
@@ -77,7 +90,12 @@ spec fn is_considered(offered: [Swap], question: Question, until: Time, play: Pl
 // The best swaps that start the request before `until`, which is its place without one or else the
 // show's end.
 pub fn offer(question: Question, until: Time) -> List<Swap> {
-  claim every swap in result { swap.is_right(question) and swap.place.start < until }
+  claim every swap in result {
+    swap.is_earliest(question)
+      and swap.place.start < until
+      and allows(question, swap.dropped, swap.place.start, swap.place.show.plays)
+  }
+
   claim result.size <= 3 and are_best_first(result)
 
   // No swap that's left out is better than one that's shown.
@@ -88,7 +106,7 @@ pub fn offer(question: Question, until: Time) -> List<Swap> {
   var best = List<Swap>()
   suspects = question.suspects()
   for i, dropped in question.show.plays {
-    invariant every swap in best { swap.is_right(question) and swap.place.start < until }
+    invariant every swap in best { swap.is_found(question) and swap.place.start < until }
 
     invariant every swap in best {
       every k in i..question.show.plays.size { swap.dropped.start < question.show.plays[k].start }
@@ -111,6 +129,12 @@ pub fn offer(question: Question, until: Time) -> List<Swap> {
     best = ranked
   }
 
+  // Closing up has no bearing on the ranking, so it's only done for those that are offered.
+  for edit swap in best {
+    (swap.place.show, swap.gap) =
+      gaps.close(without(question, swap.dropped), swap.dropped, swap.place)
+  }
+
   best
 }
 
@@ -128,7 +152,7 @@ fn contender(
   }
 
   claim if result is some(swap) {
-    swap.dropped == dropped and swap.is_right(question) and swap.place.start < until
+    swap.dropped == dropped and swap.is_found(question) and swap.place.start < until
   } else {
     is_outdone(best, question, until, dropped)
   }

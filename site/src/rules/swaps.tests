@@ -19,7 +19,7 @@ fn told(question: Question) -> List<Text> {
     .map(it => "{it.dropped.track.title} {times.to_the_second(it.place.start)} {it.moved}")
 }
 
-test "a swap leaves the dropped song's time open, and can be for a song that's far from it" {
+test "a swap closes up the dropped song's time, and can be for a song that's far from it" {
   question = ask(track("R", "Ann"), "21:10", [
     ("21:10", track("A", "Al")),
     ("21:13", track("B", "Bo")),
@@ -28,7 +28,7 @@ test "a swap leaves the dropped song's time open, and can be for a song that's f
   ])
   expect told(question) == ["C 21:13:00 1"]
   expect listing(offer_for(question)[0].place.show)
-    == ["21:10:00 A", "21:13:00 R", "21:16:00 B", "21:43:00 D"]
+    == ["21:10:00 A", "21:13:00 R", "21:16:00 B", "21:40:00 D"]
 }
 
 test "a song can be dropped until the second that it starts" {

@@ -46,6 +46,8 @@ view SongRow(play: Play) {
       if @can_protect and play.is_protected() { <small class="protected">"Protected"</small> }
       if @was < play.start {
         <small class="shift">"+{length_text(play.start - @was)}"</small>
+      } else if play.start < @was {
+        <small class="shift">"−{length_text(@was - play.start)}"</small>
       }
     </span>
     <Song play={play}/>

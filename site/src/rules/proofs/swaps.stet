@@ -26,8 +26,8 @@ proof fn stays_considered(
   ranked: [Swap],
   play: Play,
 ) {
-  require is_ranked_in(ranked, best, swap), swap.is_right(question)
-  require every other in best { other.is_right(question) }
+  require is_ranked_in(ranked, best, swap), swap.is_found(question)
+  require every other in best { other.is_found(question) }
   require play == swap.dropped or is_considered(best, question, until, play)
   claim is_considered(ranked, question, until, play)
 }
