@@ -83,8 +83,11 @@ test "the swaps keep up with a running clock in a full show, whether or not ther
   tab.click("Run the clock")
   wait(10s)
   expect tab.texts(css(".clock")) == ["00:00:10"]
-  expect steps.offer(tab)
-    == ["Song 0400, 00:03:00, 0", "Song 0401, 00:03:00, 1", "Song 0402, 00:03:00, 2"]
+  expect steps.offer(tab) == [
+    "Song 0400, 00:03:00, 0, 18 by 0:16",
+    "Song 0401, 00:03:00, 1, 17 by 0:16",
+    "Song 0402, 00:03:00, 2, 16 by 0:16",
+  ]
 
   // This one is queued for 02:39, which rules out every place for three hours after.
   ask(tab, "song 0450")

@@ -1,6 +1,6 @@
 // Steps that the page's tests share. Their answers were worked out by hand from sample/sample.stet,
 // where it's 21:41:30 and “Window Seat” is on air until 21:42:50.
-import test_tabs { BrowserTab, css, open_tab }
+import test_tabs { BrowserTab, css, open_tab, role }
 
 pub fn ask(tab: BrowserTab, song: Str) {
   tab.type("Which song?", song)
@@ -45,13 +45,15 @@ pub fn protected(tab: BrowserTab) -> List<Text> {
   tab.texts(css(".to-come .line:has(small.protected) .what b"))
 }
 
-// The swaps on offer, each as the dropped song, the request's start and the songs moved.
+// The swaps on offer, each as the dropped song, the request's start and the songs pushed later, and
+// then any that start sooner, as in "Song 02, 09:03:00, 1, 17 by 0:16".
 pub fn offer(tab: BrowserTab) -> List<Text> {
   (songs, gains) = (tab.texts(css(".offer .swap b")), tab.texts(css(".offer .swap small")))
   List.filled_by(songs.size, i => {
     title = songs[i].cut_text("”").0.replace("Drop “", "")
     said = gains[i].words().list()
-    "{title}, {said[4]} {said[6].to_int() else 0}"
+    sooner = if said.size > 11 { ", {said[11]} by {said[14]}" } else { "" }
+    "{title}, {said[4]} {said[6].to_int() else 0}{sooner}"
   })
 }
 
@@ -64,4 +66,25 @@ pub fn queue_last(tab: BrowserTab, title: Str) {
   tab.type(css(".library input[type=search]"), title)
   test_tabs.wait(1s)
   tab.click("Queue {title} (Original)")
+}
+
+pub fn lock(tab: BrowserTab) { tab.click("No: Open time only") }
+
+pub fn start_hour(tab: BrowserTab, start: Str) {
+  tab.click(css(".tools button:last-child"))
+  tab.type("Starts at", start)
+  tab.type("Runs for", "1 h")
+  tab.click("Start")
+}
+
+// Starts a show for 09:00, imports songs of 3:00, and queues the first of them from the Library.
+pub fn open_planned(songs: [(Text, Text)], queued: Int) -> BrowserTab {
+  tab = open_tab("/")
+  start_hour(tab, "09:00")
+  tab.click(role(:tab, "Library"))
+  rows = songs.map(((title, artist)) => "{title},{artist},3:00,no")
+  import_file(tab, "title,artists,length,explicit\n{rows.join("\n")}")
+  for (title, _) in songs[..queued] { queue_last(tab, title) }
+  tab.click(role(:tab, "Requests"))
+  tab
 }

@@ -1,7 +1,10 @@
 // Dropping a song to fit a request in. An offer is written as in "Pocket Money, 21:42:50, 3", which
-// is the dropped song, the request's start and the songs moved.
+// is the dropped song, the request's start and the songs pushed later. If any start sooner, it goes
+// on as in "18 by 0:16".
 import test_tabs { BrowserTab, css, open_tab, role, wait }
-import ./steps { answer, ask, choose, music, offer, open_with, order, protected }
+import ./steps {
+  answer, ask, choose, lock, music, offer, open_planned, open_with, order, protected,
+}
 
 with test_tabs
 
@@ -13,7 +16,7 @@ test "a swap is previewed, made as it was shown, and taken back by one Undo" {
   expect tab.is_visible("Queue it for 22:09:28") and tab.is_checked("Drop nothing")
   expect offer(tab) == ["Pocket Money, 21:42:50, 3", "Last Orders, 22:07:27, 4"]
   expect tab.texts(css(".offer .swap"))[0]
-    == "Drop “Pocket Money”, due at 21:46:58 The request starts at 21:42:50, and 3 other songs move."
+    == "Drop “Pocket Money”, due at 21:46:58 The request starts at 21:42:50, and 3 songs are pushed later."
 
   choose(tab, 0)
   shown = order(tab)
@@ -57,34 +60,17 @@ test "picking another version clears the choice, and then a yes drops nothing" {
   expect music(tab) == "1:30:47"
 }
 
-fn lock(tab: BrowserTab) { tab.click("No: Open time only") }
-
-fn start_hour(tab: BrowserTab, start: Str) {
-  tab.click(css(".tools button:last-child"))
-  tab.type("Starts at", start)
-  tab.type("Runs for", "1 h")
-  tab.click("Start")
-}
-
-// Starts a show for 09:00, imports songs of 3:00, and queues the first of them from the Library.
-fn open_planned(songs: [(Text, Text)], queued: Int) -> BrowserTab {
-  tab = open_tab("/")
-  start_hour(tab, "09:00")
-  tab.click(role(:tab, "Library"))
-  rows = songs.map(((title, artist)) => "{title},{artist},3:00,no")
-  steps.import_file(tab, "title,artists,length,explicit\n{rows.join("\n")}")
-  for (title, _) in songs[..queued] { steps.queue_last(tab, title) }
-  tab.click(role(:tab, "Requests"))
-  tab
-}
-
 test "a full show has swaps for a request that's passed on, unless it's longer than every song" {
   set_time_limit(120s)
 
   tab = open_planned(List.filled_by(19, i => ("Song {(i + 1).zero_pad(2)}", "Artist {i}")), 19)
   ask(tab, "cold chips")
   expect answer(tab)[0] == "Pass it on" and not tab.is_visible("No swap would help.")
-  expect offer(tab) == ["Song 01, 09:03:00, 0", "Song 02, 09:03:00, 1", "Song 03, 09:03:00, 2"]
+  expect offer(tab) == [
+    "Song 01, 09:03:00, 0, 18 by 0:16",
+    "Song 02, 09:03:00, 1, 17 by 0:16",
+    "Song 03, 09:03:00, 2, 16 by 0:16",
+  ]
   lock(tab)
   expect offer(tab) == ["Song 01, 09:03:00, 0", "Song 02, 09:06:00, 0", "Song 03, 09:09:00, 0"]
   ask(tab, "heron")
@@ -176,7 +162,7 @@ test "a swap doesn't bring back a breach that dropping its song would clear" {
 
 test "a kept song is never dropped, and is said to be coming up" {
   tab = open_planned([("One", "Zed"), ("Two", "Zed"), ("Three", "Zed")], 2)
-  start_hour(tab, "09:10")
+  steps.start_hour(tab, "09:10")
   ask(tab, "three")
   expect tab.is_visible("Queue it for 10:03:00") and offer(tab).is_empty()
   ask(tab, "two")

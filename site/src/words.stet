@@ -138,15 +138,27 @@ pub fn effect(question: Question, place: Place) -> Text {
   text
 }
 
-// A swap's start, and how many other songs it moves.
+// A swap's start, and how many other songs it moves each way.
 pub fn swap_gain(swap: Swap) -> Text {
-  moved = if swap.moved == 0 {
-    "no other song moves"
-  } else {
-    swap.moved.with_noun("other song moves", "other songs move")
-  }
+  pushed = if swap.moved == 0 { "no song is" } else { swap.moved.with_noun("song is", "songs are") }
+  text = "The request starts at {to_the_second(swap.place.start)}, and {pushed} pushed later."
+  if swap.gap is :closed(songs, seconds) { "{text} {sooner(songs, seconds)}" } else { text }
+}
 
-  "The request starts at {to_the_second(swap.place.start)}, and {moved}."
+// What a swap does to the rest of the queue. `rest` is the question without the dropped song.
+pub fn swap_effect(rest: Question, swap: Swap) -> Text {
+  pushed = effect(rest, swap.place)
+  match swap.gap {
+    :nothing_to_close => pushed
+    :closed(songs, seconds) if swap.moved == 0 => "No song is pushed later. {sooner(songs, seconds)}"
+    :closed(songs, seconds) => "{pushed} {sooner(songs, seconds)}"
+    :left_open(play) =>
+      "{pushed} The gap stays open, since closing it would put {quoted(play.track)} in breach."
+  }
+}
+
+fn sooner(songs: Int, seconds: Int) -> Text {
+  "{songs.with_noun("song starts", "songs start")} {length_text(seconds)} sooner."
 }
 
 // Which song a swap drops, and what the request follows.

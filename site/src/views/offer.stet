@@ -27,7 +27,7 @@ pub view Offer(verdict: Verdict) {
       for swap in desk.offer key swap.dropped.id { <SwapChoice swap={swap}/> }
       if desk.swap is some(swap) and desk.swapped is some(question) {
         <p class="plan">
-          "{words.swap_plan(swap, question.now)} {words.effect(question, swap.place)}"
+          "{words.swap_plan(swap, question.now)} {words.swap_effect(question, swap)}"
         </p>
       }
     </fieldset>
