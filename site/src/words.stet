@@ -150,7 +150,8 @@ pub fn swap_effect(rest: Question, swap: Swap) -> Text {
   pushed = effect(rest, swap.place)
   match swap.gap {
     :nothing_to_close => pushed
-    :closed(songs, seconds) if swap.moved == 0 => "No song is pushed later. {sooner(songs, seconds)}"
+    :closed(songs, seconds) if swap.moved == 0 =>
+      "No song is pushed later. {sooner(songs, seconds)}"
     :closed(songs, seconds) => "{pushed} {sooner(songs, seconds)}"
     :left_open(play) =>
       "{pushed} The gap stays open, since closing it would put {quoted(play.track)} in breach."

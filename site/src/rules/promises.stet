@@ -1,6 +1,7 @@
 // What must never happen when a request goes in, in the words of those it would hurt. These follow
 // from `Question.allows`, which every place that the page offers is proved to meet.
 import ./edits
+import ./gaps
 import ./limits
 import ./requests { Question }
 import ./shows { Show }
@@ -24,15 +25,19 @@ pub proof fn no_song_is_put_in_breach(question: Question, start: Time, after: Li
 }
 
 // A swap loses the song that it named, and no other. What's left keeps its track, its listener and
-// its mark, and whatever had started or was kept stays at its own time.
+// its mark, and whatever had started or was kept stays at its own time. `open` has the songs before
+// the gap is closed up.
 pub proof fn a_swap_drops_just_its_song(
   question: Question,
   dropped: Play,
   start: Time,
+  open: List<Play>,
   after: List<Play>,
 ) {
+  spec rest = swaps.without(question, dropped)
+
   require question.show.plays.has(dropped), swaps.may_drop(question, dropped)
-  require swaps.without(question, dropped).allows(start, after)
+  require rest.allows(start, open), gaps.ends_with(rest, dropped, start, open, after)
 
   claim after.size == question.show.plays.size
   claim every was in question.show.plays {
@@ -49,23 +54,69 @@ pub proof fn a_swap_drops_just_its_song(
     if was.is_protected() { was != dropped }
   }
 
-  spec rest = swaps.without(question, dropped)
-  no_kept_song_moves(rest, start, after)
+  swaps.one_song_goes(question, dropped)
+  no_kept_song_moves(rest, start, open)
+  gaps.order_is_kept(rest, dropped, start, open, after)
+  prove every i, was in rest.show.plays {
+    play = after[if was.start < start { i } else { i + 1 }]
+    play == Play { ..was, start: play.start }
+  }
+
   prove every i, was in rest.show.plays {
     if was.start <= question.now or was.start < question.show.start { after[i] == was }
   }
 }
 
-// A song that kept every rule before a swap, with the dropped song counted, still does after it.
-pub proof fn no_swap_puts_a_song_in_breach(
+// Closing up adds and loses no song, keeps their order, and leaves the request where it was. It
+// puts no song in the past, and a locked queue stays still.
+pub proof fn closing_up_only_starts_songs_sooner(
   question: Question,
   dropped: Play,
   start: Time,
+  open: List<Play>,
   after: List<Play>,
 ) {
   spec rest = swaps.without(question, dropped)
 
-  require rest.allows(start, after)
+  require question.show.plays.has(dropped), swaps.may_drop(question, dropped)
+  require rest.allows(start, open), gaps.ends_with(rest, dropped, start, open, after)
+
+  claim after.size == open.size and slots.plays_are_in_order(after)
+  claim every i, was in open {
+    play = after[i]
+    play == was
+      or (play == Play { ..was, start: play.start }
+        and was.start != start
+        and question.now < play.start < was.start)
+  }
+
+  claim if not question.request.can_move_queue { after == open }
+
+  // The songs that are said to be pushed later still are.
+  claim every i, was in open {
+    if was != rest.wanted(start)[i] { after[i] == was }
+  }
+
+  gaps.order_is_kept(rest, dropped, start, open, after)
+  prove every i, was in open {
+    if after[i] != was { was == rest.wanted(start)[i] }
+  } by {
+    gaps.pulled_song_was_on_time(rest, dropped, start, open, i)
+  }
+}
+
+// A song that kept every rule before a swap, with the dropped song counted, still does once the gap
+// is closed up. So does the request, and no explicit song has one more second in the clean hours.
+pub proof fn no_swap_puts_a_song_in_breach(
+  question: Question,
+  dropped: Play,
+  start: Time,
+  open: List<Play>,
+  after: List<Play>,
+) {
+  spec rest = swaps.without(question, dropped)
+
+  require rest.allows(start, open), gaps.ends_with(rest, dropped, start, open, after)
 
   claim every i, was in rest.show.plays {
     play = after[if was.start < start { i } else { i + 1 }]
@@ -75,7 +126,59 @@ pub proof fn no_swap_puts_a_song_in_breach(
       }
   }
 
-  no_song_is_put_in_breach(rest, start, after)
+  claim question.limits.are_kept_by(after[rest.show.position_at(start)], after)
+  claim every i, was in rest.show.plays {
+    play = after[if was.start < start { i } else { i + 1 }]
+    if was.track.is_explicit and question.limits.clean_hours is some(hours) {
+      hours.count(play.start, play.track.seconds) <= hours.count(was.start, was.track.seconds)
+    }
+  }
+
+  gaps.order_is_kept(rest, dropped, start, open, after)
+  prove gaps.is_harmless(rest, start, after)
+  prove every i, was in rest.show.plays {
+    play = after[if was.start < start { i } else { i + 1 }]
+    play.track == was.track
+      and if question.limits.are_kept_by(was, rest.show.plays) {
+        question.limits.are_kept_by(play, after)
+      }
+  }
+}
+
+// An audit that would have found no window over a limit before a swap finds none after it.
+pub proof fn no_swap_puts_a_window_over(
+  question: Question,
+  dropped: Play,
+  start: Time,
+  open: List<Play>,
+  after: List<Play>,
+  subject: Subject,
+) {
+  spec rest = swaps.without(question, dropped)
+
+  require rest.allows(start, open), gaps.ends_with(rest, dropped, start, open, after)
+  require question.limits.hold_for(subject, question.show.plays)
+
+  claim question.limits.hold_for(subject, after)
+
+  spec position = rest.show.position_at(start)
+  spec before = rest.show.plays
+  spec most = question.limits.on(subject).plays
+  gaps.order_is_kept(rest, dropped, start, open, after)
+  prove gaps.is_harmless(rest, start, after)
+  prove question.limits.hold_for(subject, before)
+  prove every i, play in after {
+    if play.track.counts_toward(subject) {
+      question.limits.tally(after, subject, play.start) <= most
+    }
+  } by {
+    if i != position {
+      spec was = before[if i < position { i } else { i - 1 }]
+      prove question.limits.spare(was, before, play, after)
+    }
+  }
+
+  limits.starts_are_enough(question.limits, subject, after)
 }
 
 // A song that was kept from the last show stays at its own time.

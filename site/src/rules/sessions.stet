@@ -182,7 +182,18 @@ pub fn Session.swap(edit self, asked: Question, dropped: Play, start: Time, list
   rest = swaps.without(asked, dropped)
   var swapped = Session { ..copy self, show: rest.show }
   swapped.insert(rest, start, listener)
-  swapped.show = gaps.close(rest.by(listener), dropped, Place { start, show: swapped.show }).0
+  place = Place { start, show: swapped.show }
+  swapped.show = gaps.close(rest.by(listener), dropped, place).0
+  prove every open: List<Play>, shown: List<Play> {
+    if rest.allows(start, open) and gaps.ends_with(rest, dropped, start, open, shown) {
+      is_as_shown(swapped.show.plays, shown, start, listener)
+    }
+  } by {
+    requests.listener_has_no_bearing(rest, start, open, listener)
+    gaps.listener_has_no_bearing(rest, dropped, start, open, shown, swapped.show.plays, listener)
+  }
+
+  prove swaps.without(asked.by(listener), dropped) == rest.by(listener)
   self = swapped
 }
 

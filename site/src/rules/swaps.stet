@@ -58,6 +58,13 @@ spec fn Swap.is_found(self, question: Question) -> Bool {
   @is_earliest(question) and without(question, @dropped).allows(@place.start, @place.show.plays)
 }
 
+// A swap as it's offered.
+pub spec fn Swap.is_right(self, question: Question) -> Bool {
+  @is_earliest(question)
+    and allows(question, @dropped, @place.start, @place.show.plays)
+    and @gap.describes(without(question, @dropped), @place.start, @place.show.plays)
+}
+
 // The earliest start comes first, then the fewest songs moved, then the song that was due latest.
 spec fn Swap.beats(self, start: Int, moved: Int, due: Int) -> Bool {
   if @place.start != start { return @place.start < start }
@@ -90,12 +97,7 @@ spec fn is_considered(offered: [Swap], question: Question, until: Time, play: Pl
 // The best swaps that start the request before `until`, which is its place without one or else the
 // show's end.
 pub fn offer(question: Question, until: Time) -> List<Swap> {
-  claim every swap in result {
-    swap.is_earliest(question)
-      and swap.place.start < until
-      and allows(question, swap.dropped, swap.place.start, swap.place.show.plays)
-  }
-
+  claim every swap in result { swap.is_right(question) and swap.place.start < until }
   claim result.size <= 3 and are_best_first(result)
 
   // No swap that's left out is better than one that's shown.
@@ -130,12 +132,21 @@ pub fn offer(question: Question, until: Time) -> List<Swap> {
   }
 
   // Closing up has no bearing on the ranking, so it's only done for those that are offered.
-  for edit swap in best {
-    (swap.place.show, swap.gap) =
-      gaps.close(without(question, swap.dropped), swap.dropped, swap.place)
-  }
+  best.map(swap => closed_up(question, swap))
+}
 
-  best
+fn closed_up(question: Question, swap: Swap) -> Swap {
+  proved require swap.is_found(question)
+  claim result.dropped == swap.dropped
+    and result.place.start == swap.place.start
+    and result.moved == swap.moved
+  claim result.is_right(question)
+
+  rest = without(question, swap.dropped)
+  (show, gap) = gaps.close(rest, swap.dropped, swap.place)
+  prove rest.allows(swap.place.start, swap.place.show.plays)
+    and gaps.ends_with(rest, swap.dropped, swap.place.start, swap.place.show.plays, show.plays)
+  Swap { ..swap, place: Place { start: swap.place.start, show }, gap }
 }
 
 // The swap for this song, if it's good enough to join the best of those for earlier songs.

@@ -31,3 +31,16 @@ proof fn stays_considered(
   require play == swap.dropped or is_considered(best, question, until, play)
   claim is_considered(ranked, question, until, play)
 }
+
+pub proof fn one_song_goes(question: Question, dropped: Play) {
+  require question.show.plays.has(dropped)
+  claim without(question, dropped).show.plays.size == question.show.plays.size - 1
+
+  spec plays = question.show.plays
+  if plays.find(dropped) is some(at) {
+    prove plays == plays[..at] + [dropped] + plays[at + 1..]
+    prove plays[..at].filter(play => play.id != dropped.id) == plays[..at]
+    prove plays[at + 1..].filter(play => play.id != dropped.id) == plays[at + 1..]
+    prove plays.filter(play => play.id != dropped.id) == plays[..at] + plays[at + 1..]
+  }
+}
