@@ -110,6 +110,8 @@ pub fn close(rest: Question, dropped: Play, place: Place) -> (Show, Gap) {
   var last = first
   while open.get(last + 1) is some(next) and next.start == open[last].end() {
     invariant first <= last < open.size and goes_along(open, place.start, first, last)
+
+    // No announcement is in the time that these songs will move through.
     invariant every fixed in place.show.announcements {
       fixed.end() <= dropped.start or open[last].end() <= fixed.start
     }
@@ -124,7 +126,6 @@ pub fn close(rest: Question, dropped: Play, place: Place) -> (Show, Gap) {
 
   var plays = copy open
   for edit play in plays[first..=last] { play.start -= seconds }
-  prove is_pulled(open, plays, first, last, seconds)
   show = place.show.with_plays(plays) catch _ { panic("no song starts later, so none overruns") }
   proof pulled_songs_fit(place.show, plays, show.plays, first, last, seconds, dropped.start)
   prove is_closed_up(rest, dropped, place.start, open, show.plays)

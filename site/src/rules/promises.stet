@@ -165,7 +165,6 @@ pub proof fn no_swap_puts_a_window_over(
   spec before = rest.show.plays
   spec most = question.limits.on(subject).plays
   gaps.order_is_kept(rest, dropped, start, open, after)
-  prove gaps.is_harmless(rest, start, after)
   prove question.limits.hold_for(subject, before)
   prove every i, play in after {
     if play.track.counts_toward(subject) {

@@ -43,8 +43,6 @@ proof fn closing_is_unique(
 ) {
   require is_closed_up(rest, dropped, start, open, a), is_closed_up(rest, dropped, start, open, b)
   claim a == b
-
-  prove every i in 0..a.size { a[i] == b[i] }
 }
 
 proof fn harm_leaves_it_open(
@@ -71,8 +69,6 @@ proof fn harm_leaves_it_open(
   prove not is_harmless(rest, start, after)
   prove every closed: List<Play> {
     if is_closed_up(rest, dropped, start, open, closed) { closed == after }
-  } by {
-    closing_is_unique(rest, dropped, start, open, closed, after)
   }
 }
 
@@ -91,14 +87,6 @@ proof fn windows_only_lose(
   require i < open.size, not (first <= i <= last)
   claim every subject: tracks.Subject {
     rules.tally(after, subject, open[i].start) <= rules.tally(open, subject, open[i].start)
-  }
-
-  prove every subject: tracks.Subject {
-    every k in 0..open.size {
-      if rules.counts(after[k], subject, open[i].start) {
-        rules.counts(open[k], subject, open[i].start)
-      }
-    }
   }
 }
 
@@ -183,10 +171,6 @@ proof fn harm_ignores_names(rest: Question, start: Time, after: List<Play>, list
   require after.size == rest.show.plays.size + 1
 
   claim is_harmless(rest.by(listener), start, named) == is_harmless(rest, start, after)
-
-  prove every subject: tracks.Subject, time: Int {
-    rest.limits.tally(named, subject, time) == rest.limits.tally(after, subject, time)
-  }
 }
 
 // The songs stay in order, and none starts before the dropped one was due unless it did already.
@@ -250,7 +234,6 @@ proof fn pulled_songs_are_described(
     pulled_song_was_on_time(rest, dropped, start, open, i)
   }
 
-  prove last < position or position < first
   spec from = if first < position { first } else { first - 1 }
   prove 0 <= from <= rest.show.plays.size - (last + 1 - first) and every i, was in rest.show.plays {
     play = after[if was.start < start { i } else { i + 1 }]

@@ -38,9 +38,7 @@ pub proof fn one_song_goes(question: Question, dropped: Play) {
 
   spec plays = question.show.plays
   if plays.find(dropped) is some(at) {
-    prove plays == plays[..at] + [dropped] + plays[at + 1..]
     prove plays[..at].filter(play => play.id != dropped.id) == plays[..at]
     prove plays[at + 1..].filter(play => play.id != dropped.id) == plays[at + 1..]
-    prove plays.filter(play => play.id != dropped.id) == plays[..at] + plays[at + 1..]
   }
 }
