@@ -1,7 +1,7 @@
 // The tracks that the station has.
 import json { Json }
 import ./tracks { Song, Subject, Track }
-import ./names
+import ./names { Name }
 
 pub type Library { pub readonly tracks: List<Track> = [], pub readonly next_id: Int = 1 }
   // A correction finds its track by the id. Ids rise, so no two tracks share one.
@@ -140,7 +140,7 @@ pub fn Library.versions(self, song: Song) -> List<Track> {
 // Up to `most` songs with every typed word in their title, artists or album. Each song is given
 // once, by its first version that matches, and those whose title starts with the text come first.
 pub fn Library.search(self, typed: Str, most: Size) -> List<Track> {
-  wanted = names.Name.of(typed)?.key else ""
+  wanted = Name.of(typed)?.key else ""
   var found = List<Track>(), songs = Set<Song>()
   for track in @tracks {
     if has_words(track, wanted) and songs.add(track.song()) { found.push(track) }
@@ -153,13 +153,20 @@ pub fn Library.search(self, typed: Str, most: Size) -> List<Track> {
 
 // Up to `most` of the artists whose names have this text in them, so that one can be spelled as
 // before.
-pub fn Library.artists(self, typed: Str, most: Size) -> List<Text> {
-  wanted = names.Name.of(typed)?.key else return []
-  var found = Map<Text, Text>()
+pub fn Library.artists(self, typed: Str, most: Size) -> List<Name> {
+  // An artist whose whole name is typed is always there.
+  claim every track in @tracks {
+    every artist in track.artists {
+      if Name.of(typed)?.key == artist.key { any name in result { name.key == artist.key } }
+    }
+  }
+
+  wanted = Name.of(typed)?.key else return []
+  var found = Map<Text, Name>()
   for track in @tracks {
     for artist in track.artists {
       if artist.key.contains(wanted) and found.size < most {
-        found[artist.key] = copy artist.written
+        found[artist.key] = copy artist
       }
     }
   }

@@ -1,5 +1,8 @@
 // Who the track form credits, as names are typed and picked in Artists.
-import test_tabs { BrowserTab, css, open_tab, role, wait }
+import json
+import test_tabs { BrowserTab, css, open_blank_tab, open_tab, role, wait }
+import ../rules/fixtures { track }
+import ../rules/libraries { Library }
 import ../steps { import_file, open_live, order, queue_last }
 
 with test_tabs
@@ -56,4 +59,57 @@ test "an artist whose whole name is typed is offered, however many others have i
   begin_song(tab, "Third", "Ann")
   expect suggestions(tab).has("Ann")
   expect enter_and_save(tab) == ["3:00 · Ann"]
+}
+
+// Each of these is in an earlier one, so the first match is always someone else.
+const shelved: List<Text> = ["Joanna Lee", "The Annas", "Joanna", "Anna", "Ann"]
+
+const spellings: List<Text> = ["Ann", "ANNA", " joanna ", "Annas", "Lee", "an", "Ánn", "Zed"]
+type Spelling = Int where 0 <= it < spellings.size
+
+// What the DJ does once a name is typed. Just the last two pick from the list.
+type Ending = enter | comma | leave | point_and_enter | arrow_and_retype | arrow_and_enter | click
+
+// Returns the name that the DJ meant.
+fn end_name(tab: BrowserTab, typed: Str, ending: Ending) -> Text {
+  last = css("dialog [role=option]:last-child")
+  var meant: Text = typed
+  match if suggestions(tab).is_empty() { Ending.enter } else { ending } {
+    :enter => tab.press("enter")
+    :comma => tab.press(",")
+    :leave => tab.press("tab")
+    :point_and_enter => {
+      for x in [10.0, 30.0] { tab.point_at(last, x, 8.0) }
+      tab.press("enter")
+    }
+    :arrow_and_retype => for key in ["down", "x", "backspace", "enter"] { tab.press(key) }
+    :arrow_and_enter => {
+      tab.press("down")
+      meant = tab.texts(css("dialog [role=option][aria-selected=true]"))[0]
+      tab.press("enter")
+    }
+    :click => {
+      meant = tab.texts(last)[0]
+      tab.click(last)
+    }
+  }
+
+  meant.trim()
+}
+
+test "the form credits just the names that were typed or picked" (steps: [(Spelling, Ending)]) {
+  set_time_limit(120s)
+
+  var library = Library(), meant = Set<Text>()
+  _ = library.add_new(shelved.map(artist => track("Tide", artist)))
+  tab = open_blank_tab()
+  tab.store(:local, "library", json.encode(library))
+  tab.visit("/")
+  tab.click("Add a new song")
+  for (spelling, ending) in steps {
+    tab.type("Artists", spellings[spelling])
+    _ = meant.add(end_name(tab, spellings[spelling], ending).lower_ascii())
+    expect tab.texts(css("dialog .chip")).map(chip => chip.replace(" ×", "").lower_ascii())
+      == meant.keys()
+  }
 }

@@ -74,7 +74,7 @@ pub view TrackDialog(initial: Entry, original: Track?, on.save: Track, on.close)
 view Artists(edit names: List<Text>, title: Str, version: Str) {
   var typed = ""
 
-  live known = shelf.library.artists(@typed, 6).map(name => option(name))
+  live known = shelf.library.artists(@typed, 6).map(name => option(name.written))
 
   // What's still being typed is saved too, so it can't wait for its comma to be warned of.
   live doubtful = credits.doubtful(Credits.of(title, version, @names + [@typed]).artists)
