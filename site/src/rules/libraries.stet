@@ -152,20 +152,26 @@ pub fn Library.search(self, typed: Str, most: Size) -> List<Track> {
 }
 
 // Up to `most` of the artists whose names have this text in them, so that one can be spelled as
-// before.
+// before. The one whose whole name it is may come on top of those.
 pub fn Library.artists(self, typed: Str, most: Size) -> List<Name> {
   // An artist whose whole name is typed is always there.
   claim every track in @tracks {
     every artist in track.artists {
-      if Name.of(typed)?.key == artist.key { any name in result { name.key == artist.key } }
+      if Name.of(typed)?.key == artist.key {
+        any name in result { name.key == artist.key }
+      }
     }
   }
 
   wanted = Name.of(typed)?.key else return []
   var found = Map<Text, Name>()
-  for track in @tracks {
+  for i, track in @tracks {
+    invariant every done in @tracks[..i] {
+      every artist in done.artists { artist.key != wanted or found.get(wanted)?.key == wanted }
+    }
+
     for artist in track.artists {
-      if artist.key.contains(wanted) and found.size < most {
+      if artist.key == wanted or (artist.key.contains(wanted) and found.size < most) {
         found[artist.key] = copy artist
       }
     }

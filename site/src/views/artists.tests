@@ -61,11 +61,20 @@ test "an artist whose whole name is typed is offered, however many others have i
   expect enter_and_save(tab) == ["3:00 · Ann"]
 }
 
+test "Enter keeps a name that's entered twice, or that's put back in the field" {
+  tab = open_tab("/")
+  begin_song(tab, "First", "Yes,Mara,")
+  tab.type("Artists", "Yes")
+  expect suggestions(tab) == ["Yes (as typed)", "Tomo Reyes"]
+  for key in ["enter", "backspace"] { tab.press(key) }
+  expect tab.value("Artists") == "Mara"
+  expect enter_and_save(tab) == ["3:00 · Yes & Mara"]
+}
+
 // Each of these is in an earlier one, so the first match is always someone else.
 const shelved: List<Text> = ["Joanna Lee", "The Annas", "Joanna", "Anna", "Ann"]
 
 const spellings: List<Text> = ["Ann", "ANNA", " joanna ", "Annas", "Lee", "an", "Ánn", "Zed"]
-type Spelling = Int where 0 <= it < spellings.size
 
 // What the DJ does once a name is typed. Just the last two pick from the list.
 type Ending = enter | comma | leave | point_and_enter | arrow_and_retype | arrow_and_enter | click
@@ -94,21 +103,24 @@ fn end_name(tab: BrowserTab, typed: Str, ending: Ending) -> Text {
     }
   }
 
-  meant.trim()
+  meant.replace("(as typed)", "").trim()
 }
 
-test "the form credits just the names that were typed or picked" (steps: [(Spelling, Ending)]) {
+test "the form credits just the names that were typed or picked" {
   set_time_limit(120s)
 
+  ending = Ending.all[each(0..Ending.all.size)]
   var library = Library(), meant = Set<Text>()
   _ = library.add_new(shelved.map(artist => track("Tide", artist)))
   tab = open_blank_tab()
   tab.store(:local, "library", json.encode(library))
   tab.visit("/")
   tab.click("Add a new song")
-  for (spelling, ending) in steps {
-    tab.type("Artists", spellings[spelling])
-    _ = meant.add(end_name(tab, spellings[spelling], ending).lower_ascii())
+
+  // The second time round, a name may be credited already.
+  for typed in spellings + spellings {
+    tab.type("Artists", typed)
+    _ = meant.add(end_name(tab, typed, ending).lower_ascii())
     expect tab.texts(css("dialog .chip")).map(chip => chip.replace(" ×", "").lower_ascii())
       == meant.keys()
   }

@@ -1,4 +1,5 @@
 // The form for adding a track to the library, or correcting one.
+import text_search
 import widgets/combobox { Option }
 import widgets/dialog
 import ../rules/credits { Credits }
@@ -74,7 +75,7 @@ pub view TrackDialog(initial: Entry, original: Track?, on.save: Track, on.close)
 view Artists(edit names: List<Text>, title: Str, version: Str) {
   var typed = ""
 
-  live known = shelf.library.artists(@typed, 6).map(name => option(name.written))
+  live known = shelf.library.artists(@typed, 6).map(name => copy name.written)
 
   // What's still being typed is saved too, so it can't wait for its comma to be warned of.
   live doubtful = credits.doubtful(Credits.of(title, version, @names + [@typed]).artists)
@@ -86,10 +87,16 @@ view Artists(edit names: List<Text>, title: Str, version: Str) {
       allows_custom={true}
       no_options=""
       chosen={@names.map(name => option(name))}
-      options={@known}
+      options={suggestions(@typed.trim(), @known)}
       on.search={@typed = value}
-      on.change={@names = value.map(it => copy it.label)}
-    />
+      on.change={@names = Set.of(value.map(it => copy it.label)).keys()}
+    >
+      view row(offered) {
+        <span>
+          {offered.label} if not @known.has(offered.label) { <small>" (as typed)"</small> }
+        </span>
+      }
+    </combobox.MultiSelect>
     for name in @doubtful key name.key {
       <small class="warning">
         "{words.counts_as_one(name)} If it's several, enter them one at a time."
@@ -99,6 +106,14 @@ view Artists(edit names: List<Text>, title: Str, version: Str) {
       <small>"Put a comma after each. The song counts toward all of them."</small>
     }
   </div>
+}
+
+// Enter takes a MultiSelect's first option, so that has to be what was typed. As after a comma, it
+// has the library's capitals. Its value is no name's, since the list leaves out a chosen value.
+fn suggestions(typed: Str, known: [Text]) -> List<Option> {
+  if known.is_empty() { return [] }
+  own = known.first_where(name => text_search.equals_no_case(name, typed)) else typed
+  [Option { value: "", label: own }] + known.filter(name => name != own).map(name => option(name))
 }
 
 fn option(name: Str) -> Option { Option { value: name, label: name } }
