@@ -20,6 +20,24 @@ test "a search gives each song once, and the closest title first" {
   expect shelf().search("", 1).size == 1
 }
 
+test "punctuation may stand for a space, but then only whole words count" {
+  expect found(each("tide,ann", "Ann—Low Tide", "tide/shore", "Tide(feat.Ann)")) == [1]
+  expect found("T.I.E.") == []
+}
+
+test "songs that differ in punctuation come after the rest, the closest title first" {
+  var library = Library()
+  titles = ["A Don't Stop", "Don't Stop", "Please Dont Stop", "Stop", "Little Feat"]
+  _ = library.add_new(titles.map(title => track(title, "Ann")))
+  expect library.search("dont stop", 8).map(it => it.id) == [3, 2, 1]
+  expect library.search("dont stop", 2).map(it => it.id) == [3, 2]
+  expect library.search("feat", 8).map(it => it.id) == [5]
+}
+
+test "a search doesn't mend spelling, or look in a version's name" {
+  expect found(each("tied", "lowtide", "tide (live)")) == []
+}
+
 test "a song's versions are found together" {
   expect shelf().versions(track("Tide", "Bo").song()).map(it => it.id) == [2, 3]
 }
