@@ -62,3 +62,47 @@ test "a sheet with an album column may have that word in another heading too" {
   ask(tab, "plain cut")
   expect order(tab).has("22:52:10 Plain Cut 3:00")
 }
+
+// Each column's cell is its own, so the exported library shows which were read.
+table Extra | heading: Str   | cell: Str {
+  album     | " ALBUM "      | "Shore"
+  version   | "Version"      | "Dub"
+  name      | "Album Name"   | "Estuary"
+  plural    | "albums"       | "Towpath 2"
+  joined    | "myALBUMtitle" | "Crumbs 2"
+  year      | "year"         | "2020"
+  mix       | "version name" | "Remix"
+  guest     | "Artist 2"     | "Zed"
+  foreign   | "曲名"         | "Quay"
+  empty     | ""             | "Unheaded"
+  spaces    | " \u{a0}"      | "Spaced"
+}
+
+test "each headed column is read or named, and albums are never left behind" (
+  before: [Extra],
+  after: [Extra],
+) {
+  set_time_limit(120s)
+
+  first = Set.of(before).keys()
+  last = Set.of(after).keys().filter(it => not first.has(it))
+  headings = first.map(it => "{it.heading},")
+    + ["title,artists,length,explicit"]
+    + last.map(it => ",{it.heading}")
+  cells = first.map(it => "{it.cell},") + ["Plain Cut,Cy,3:00,no"] + last.map(it => ",{it.cell}")
+  tab = open_and_import("{headings.join("")}\n{cells.join("")}")
+  row = exported(tab).lines().first_where(line => line.starts_with("Plain Cut"))
+  extras = first + last
+  albums = extras.filter(it => it is :name | :plural | :joined)
+  expect (row is none) == (not albums.is_empty() and not extras.has(:album))
+
+  unread = if row is some(added) {
+    extras.filter(it => it is not :empty | :spaces and not added.contains(it.cell))
+  } else {
+    albums
+  }
+
+  told = said(tab, if row is none { "error" } else { "warning" }).join(" ")
+  expect told.is_empty() == unread.is_empty()
+  expect extras.filter(it => told.contains("“{it.heading}”")) == unread
+}
