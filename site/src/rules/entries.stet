@@ -77,7 +77,8 @@ const columns: List<Text> = ["title", "version", "artists", "album", "length", "
 pub data BadSheet { message: Text }
 
 // `unmarked` has the positions of the tracks that are taken as clean for want of a yes or a no.
-pub data Sheet { tracks: List<Track> = [], unmarked: Set<Int> = Set() }
+// `ignored` has the headings of the columns that weren't read, as they're written.
+pub data Sheet { tracks: List<Track> = [], unmarked: Set<Int> = Set(), ignored: List<Text> = [] }
 
 // Reads every row of a CSV file, or none of them. The tracks' ids are left for the library to give.
 pub fn read_sheet(text: Str) -> Sheet fails BadSheet {
@@ -85,14 +86,13 @@ pub fn read_sheet(text: Str) -> Sheet fails BadSheet {
   {
     // A named reader would refuse an empty row for having too few cells, or take it for the header.
     var sheet = csv.reader(text, separator_of(text))
-    header = if next_filled(edit sheet) {
-      sheet.row.map(name => name.trim().lower_ascii())
-    } else {
-      []
-    }
-
+    headings = if next_filled(edit sheet) { sheet.row.map(name => "{name.trim()}") } else { [] }
+    header = headings.map(name => name.lower_ascii())
     named = header.filter(name => not name.is_empty())
     if Set.of(named).size < named.size { fail unreadable(sheet.line) }
+    found.ignored =
+      headings.filter(name => Name.of(name) is not none and not columns.has(name.lower_ascii()))
+    if not header.has("album") { refuse_stray_albums(found.ignored) }
     for needed in ["title", "artists", "length", "explicit"] {
       if not header.has(needed) { fail BadSheet { message: "It has no “{needed}” column." } }
     }
@@ -111,6 +111,17 @@ pub fn read_sheet(text: Str) -> Sheet fails BadSheet {
 
   found
 }
+
+// Tracks that were added without their albums would get past the album limit, and importing them
+// again wouldn't mend that.
+fn refuse_stray_albums(ignored: [Text]) fails BadSheet {
+  strays = ignored.filter(name => name.lower_ascii().contains("album"))
+  if strays.is_empty() { return }
+  which = if strays.size == 1 { "that one" } else { "one of those" }
+  fail BadSheet { message: "It has {listed(strays)}, but no “album” column. Call {which} “album”." }
+}
+
+pub fn listed(headings: [Text]) -> Text { headings.map(name => "“{name}”").join(", ") }
 
 // The guess goes by the first lines, so it isn't shown those that could be empty rows.
 fn separator_of(text: Str) -> csv.Separator {

@@ -49,6 +49,7 @@ action import_sheet(file: File) {
   if skipped > 0 { news.add(" Skipped {skipped} that the library already had.") }
   toasts.show(news, kind: :success)
   warn_of_guesses(positions.count(position => sheet.unmarked.has(position)))
+  if not added.is_empty() { warn_of_ignored(sheet.ignored) }
 
   @left_out = differing
   if not differing.is_empty() {
@@ -78,6 +79,12 @@ fn warn_of_guesses(count: Int) {
     kind: :warning,
     duration: 0s,
   )
+}
+
+fn warn_of_ignored(headings: [Text]) {
+  if headings.is_empty() { return }
+  columns = headings.size.with_noun("column", "columns")
+  toasts.show("Ignored {columns}: {entries.listed(headings)}.", kind: :warning, duration: 0s)
 }
 
 fn doubtful_in(tracks: [Track]) -> List<Name> {
