@@ -83,3 +83,15 @@ test "a logged song is refused if it would push a kept one into the news" {
   expect order(tab)[..3]
     == ["09:50:00 Marigold 3:35", "09:53:35 Middle 3:00", "09:56:35 Closer 3:00"]
 }
+
+// As the page wrote it before kept songs had announcements: a show for 11:00, and a song at 09:56.
+const old_session = `{"show":{"name":"My show","start":1803898800,"end":1803902400,"announcements":[{"name":"News","start":1803898800,"seconds":180,"is_news":true}],"plays":[{"id":1,"track":{"id":1,"title":"Marigold","version":"Original","artists":["Inés Okafor"],"seconds":215,"is_explicit":false},"start":1803894960,"protection":false}],"next_id":2},"clock":{"live":0},"passed":[]}`
+
+test "an old save opens, and its kept songs can be pushed as they could before" {
+  tab = test_tabs.open_blank_tab()
+  tab.store(:local, "session", old_session)
+  tab.visit("/")
+  expect order(tab)[0] == "09:56:00 Marigold 3:35"
+  correct(tab, "Marigold", "4:01")
+  expect order(tab)[0] == "09:56:00 Marigold 4:01"
+}

@@ -2,7 +2,7 @@
 // stop them. A song that one leaves in breach is marked in the running order.
 import text_search
 import ./shows { Show }
-import ./slots { Play }
+import ./slots { Announcement, Play }
 import ./times { Time }
 import ./tracks { Track }
 import ./running_order
@@ -22,12 +22,27 @@ pub type Edit =
   | correct(Correction)
   | log(Track, start: Time)  // Records a song that has aired.
 
-pub table Refusal | reason: Str {
-  not_queued      | "That song is no longer in the queue."
-  overruns        | "The last song wouldn't end before the show does."
-  kept_overruns   | "A song from the last show wouldn't end before this one starts."
-  not_yet         | "That time hasn't come yet."
-  overlaps        | "Something else was on air for part of that time."
+pub type Refusal =
+  | not_queued
+  | overruns
+  | kept_overruns
+  | kept_runs_into(Announcement)
+  | not_yet
+  | overlaps
+
+pub fn Refusal.reason(self) -> Text {
+  match self {
+    :not_queued => "That song is no longer in the queue."
+    :overruns => "The last song wouldn't end before the show does."
+    :kept_overruns => "A song from the last show wouldn't end before this one starts."
+    :kept_runs_into(fixed) => {
+      time = times.to_the_minute(fixed.start)
+      name = if fixed.is_news { "the {time} news" } else { "{fixed.name} at {time}" }
+      "A song from the last show would run into {name}."
+    }
+    :not_yet => "That time hasn't come yet."
+    :overlaps => "Something else was on air for part of that time."
+  }
 }
 
 // Whether a play is the one that `was`. If that had started it hasn't moved, and otherwise it
@@ -79,6 +94,19 @@ spec fn is_logged(show: Show, after: [Play], now: Time, track: Track, start: Tim
     }
 }
 
+// Whether each kept song that was clear of its own show's announcements still is.
+spec fn spares_own_announcements(show: Show, after: [Play]) -> Bool {
+  every was in show.plays {
+    every play in after {
+      if play.id == was.id
+          and was.end() <= show.start
+          and slots.is_clear(was.own_announcements, was.start, was.track.seconds) {
+        slots.is_clear(was.own_announcements, play.start, play.track.seconds)
+      }
+    }
+  }
+}
+
 // All that each kind of edit may do to the songs.
 pub spec fn Edit.may_give(self, show: Show, now: Time, after: [Play]) -> Bool {
   match self {
@@ -108,6 +136,9 @@ pub fn edited(show: Show, now: Time, change: Edit) -> Show fails Refusal {
     }
   }
 
+  // Nor is it ever put over an announcement of the show that it was queued in.
+  claim if succeeds { spares_own_announcements(show, result.plays) }
+
   settled = show.settled_until(now)
   match change {
     :remove(id) => show.without(id)
@@ -125,6 +156,29 @@ fn laid_out(show: Show, wanted: [Play]) -> Show fails Refusal {
   proved require slots.ids_differ(wanted)
 
   show.with_plays(wanted) catch _ { fail Refusal.overruns }
+}
+
+// Refuses to move or lengthen a kept song over its own show's announcements, or into this show.
+fn check_kept_songs(show: Show, now: Time, after: Show) fails Refusal {
+  claim succeeds
+    == (not lets_in_kept_song(show, now, after) and every play in after.plays {
+      slots.is_clear(play.own_announcements, play.start, play.track.seconds)
+        or is_in_place(play, show)
+    })
+
+  for play in after.plays {
+    fixed = play.own_announcements.first_where(
+      it => times.overlap(play.start, play.end(), it.start, it.end())
+    ) else continue
+    if not is_in_place(play, show) { fail Refusal.kept_runs_into(fixed) }
+  }
+
+  if lets_in_kept_song(show, now, after) { fail Refusal.kept_overruns }
+}
+
+// Whether a song has been neither moved nor lengthened from how the show has it.
+fn is_in_place(play: Play, show: Show) -> Bool {
+  show.plays.any(was => was.id == play.id and was.start == play.start and was.end() >= play.end())
 }
 
 // Whether a song that was kept from the last show would no longer end before this one starts.
@@ -236,6 +290,8 @@ fn corrected(show: Show, now: Time, correction: Correction) -> Show fails Refusa
     result.has_frame_of(show) and is_corrected(show.plays, result.plays, now, correction)
   }
 
+  claim if succeeds { spares_own_announcements(show, result.plays) }
+
   // Only a new length can be refused, so a missing artist can always be put right.
   claim if fails {
     any play in show.plays {
@@ -246,7 +302,7 @@ fn corrected(show: Show, now: Time, correction: Correction) -> Show fails Refusa
   }
 
   after = laid_out(show, show.plays.map(play => up_to_date(play, now, correction)))
-  if lets_in_kept_song(show, now, after) { fail Refusal.kept_overruns }
+  check_kept_songs(show, now, after)
   after
 }
 
@@ -267,6 +323,8 @@ fn logged(show: Show, now: Time, track: Track, start: Time) -> Show fails Refusa
     result.has_frame_of(show) and is_logged(show, result.plays, now, track, start)
   }
 
+  claim if succeeds { spares_own_announcements(show, result.plays) }
+
   if start > now { fail Refusal.not_yet }
   if was_in_use(show, now, start, track.seconds) { fail Refusal.overlaps }
 
@@ -279,7 +337,7 @@ fn logged(show: Show, now: Time, track: Track, start: Time) -> Show fails Refusa
     show.announcements,
     show.position_at(now + 1) + 1,
   )
-  if lets_in_kept_song(show, now, after) { fail Refusal.kept_overruns }
+  check_kept_songs(show, now, after)
   after
 }
 

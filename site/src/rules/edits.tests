@@ -227,6 +227,14 @@ fn plainly_edited(show: Show, now: Time, change: Edit) -> List<Play> fails Refus
   }
 
   if free > at("23:00") { fail Refusal.overruns }
+  for play in plays {
+    for fixed in play.own_announcements {
+      if play.start < fixed.start + fixed.seconds and fixed.start < ending(play) {
+        fail Refusal.kept_runs_into(fixed)
+      }
+    }
+  }
+
   kept = show.plays.filter(play => now < play.start < at("21:00")).map(play => play.id)
   if plays.any(play => kept.has(play.id) and ending(play) > at("21:00")) {
     fail Refusal.kept_overruns
@@ -282,4 +290,13 @@ test "every kind of edit agrees with a plain model, as the clock runs on" (seed:
 
 test "every kind of edit agrees with a plain model, in a show that has kept songs" (seed: u64) {
   expect_agreement(set_up_early(), "20:25", seed)
+}
+
+test "every kind of edit agrees with a plain model, if the kept songs' show had weather" (
+  seed: u64,
+) {
+  weather = Announcement { name: "Weather", start: at("20:53"), seconds: 60 }
+  var plays = copy set_up_early().plays
+  for edit play in plays[..3] { play.own_announcements = [weather] }
+  expect_agreement(set_up_early().with_plays(plays), "20:25", seed)
 }

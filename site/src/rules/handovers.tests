@@ -76,12 +76,13 @@ fn Studio.expect_edit(edit self, change: Edit) {
     return
   }
 
-  if @talked_over(pushed.plays).is_empty() {
+  if @talked_over(pushed.plays).first() is some(fixed) {
+    refusal = edits.Refusal.kept_runs_into(fixed)
+    expect @session.apply(change, now) fails refusal
+    expect @session == before
+  } else {
     @session.apply(change, now)
     expect listing(@session.show) == listing(pushed)
-  } else {
-    expect @session.apply(change, now) fails _
-    expect @session == before
   }
 }
 

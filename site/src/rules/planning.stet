@@ -162,7 +162,32 @@ pub fn carried_over(show: Show, now: Time, shift: Int, start: Time) -> List<Play
     )
   }
 
+  // A song that's still to air has the announcements of the show that it was queued in, which for
+  // one that was kept before isn't this one.
+  claim every play in show.plays {
+    every kept in result {
+      if kept.id == play.id and play.start > now {
+        own = if play.start >= show.start { show.announcements } else { play.own_announcements }
+        kept.own_announcements.size == own.size and every i, fixed in own {
+          kept.own_announcements[i].start == fixed.start + shift
+            and kept.own_announcements[i].seconds == fixed.seconds
+        }
+      }
+    }
+  }
+
   show.plays
     .filter(play => now - day < play.start and (play.start <= now or play.end() + shift <= start))
-    .map(play => Play { ..copy play, start: play.start + shift })
+    .map(play => Play {
+      ..copy play,
+      start: play.start + shift,
+      own_announcements: announcements_for(play, show, now)
+        .map(fixed => Announcement { ..copy fixed, start: fixed.start + shift }),
+    })
+}
+
+// A song that has started can't be pushed, and so it needs none.
+fn announcements_for(play: Play, show: Show, now: Time) -> [Announcement] {
+  if play.start <= now { return [] }
+  if play.start < show.start { play.own_announcements } else { show.announcements }
 }

@@ -84,7 +84,8 @@ test "what has aired is carried over and never moved, and what the new show repl
 
 test "a queued song is kept if it ends on the new show's first second, and not one later" {
   old_show = show_of([("22:50", track("B", "Bo"))])
-  expect carried_over(old_show, at("22:30"), 0, at("22:53")) == old_show.plays
+  expect carried_over(old_show, at("22:30"), 0, at("22:53"))
+    == [Play { ..old_show.plays[0], own_announcements: old_show.announcements }]
   expect carried_over(old_show, at("22:30"), 0, at("22:52:59")).is_empty()
 }
 

@@ -96,7 +96,7 @@ pub fn Show.position_at(self, time: Int) -> Size {
 pub fn Show.queue(self, now: Time) -> [Play] { @plays[@position_at(now + 1)..] }
 
 // A song that starts by this time can't be dragged, held or closed up. Either it has started, or it
-// was kept from the last show, whose announcements are no longer known.
+// was kept from the last show.
 pub fn Show.settled_until(self, now: Time) -> Time { max(now, @start - 1) }
 
 // The songs that start after one time, and no later than another.

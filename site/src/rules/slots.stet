@@ -5,13 +5,15 @@ import ./tracks { Track }
 
 part proofs/slots
 
-// A song at its place in the show. It keeps its id when it moves.
+// A song at its place in the show. It keeps its id when it moves. If it's kept for a later show,
+// `own_announcements` has those of the show that it was queued in, and otherwise it's empty.
 pub data Play {
   key id: Int,
   track: Track,
   start: Time,
   requested_by: Text? = none,
   protection: Bool? = none,
+  own_announcements: List<Announcement> = [],
 }
 
 pub Play is Json
