@@ -19,7 +19,10 @@ pub view PassedOn() {
       </button>
     </header>
     <ul tabindex="-1">
-      for i, request in studio.passed key i { <PassedRow request={request}/> }
+      // A row goes with its request, so that the page drops the rest of a double-click.
+      for request in studio.passed key (request.track.song(), request.listener) {
+        <PassedRow request={request}/>
+      }
     </ul>
   </section>
 }

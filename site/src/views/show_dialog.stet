@@ -8,8 +8,14 @@ import ../rules/times { hour, length_text, minute, read_length }
 import ../state/station
 import ../state/studio
 
-// An hourly announcement as it's typed.
-data SpotEntry { name: Text = "", minutes_past: MinutesPast = 30, length: Text = "0:30" }
+// An hourly announcement as it's typed. By its id, its row goes when it does, so that the page
+// drops the rest of a double-click on Remove.
+data SpotEntry {
+  key id: Int,
+  name: Text = "",
+  minutes_past: MinutesPast = 30,
+  length: Text = "0:30",
+}
 
 data Mistake { advice: Text }
 
@@ -21,10 +27,14 @@ pub view ShowDialog(on.close) {
   var start: TimeOfDay? = TimeOfDay.from_ms_since_midnight(suggested_start() * 1000)
   var seconds: Int = station.format.seconds
   var news_length = length_text(station.format.news_seconds)
-  var spots = station.format.spots.map(spot => SpotEntry {
-    name: copy spot.name,
-    minutes_past: spot.minutes_past,
-    length: length_text(spot.seconds),
+  var spots = List.filled_by(station.format.spots.size, id => {
+    spot = station.format.spots[id]
+    SpotEntry {
+      id,
+      name: spot.name,
+      minutes_past: spot.minutes_past,
+      length: length_text(spot.seconds),
+    }
   })
 
   var problem = ""
@@ -99,7 +109,7 @@ view Announcements(edit news_length: Text, edit spots: List<SpotEntry>) {
       <span>"On the hour"</span>
       <input aria-label="Length of the news" value={edit @news_length}/>
     </div>
-    for i, _ in @spots key i {
+    for i, spot in @spots key spot.id {
       <div class="spot">
         <input
           aria-label="Announcement {i + 1}: name"
@@ -122,7 +132,11 @@ view Announcements(edit news_length: Text, edit spots: List<SpotEntry>) {
         </button>
       </div>
     }
-    <button type="button" class="link add" on.click={@spots.push(SpotEntry {})}>
+    <button
+      type="button"
+      class="link add"
+      on.click={@spots.push(SpotEntry { id: (@spots.last()?.id else 0) + 1 })}
+    >
       "Add an announcement"
     </button>
   </div>
