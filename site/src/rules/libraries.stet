@@ -169,7 +169,7 @@ pub fn Library.search(self, typed: Str, most: Size) -> List<Track> {
 }
 
 // Up to `most` of the artists whose names have this text in them, so that one can be spelled as
-// before. The one whose whole name it is may come on top of those.
+// before. The one whose whole name it is may make one more.
 pub fn Library.artists(self, typed: Str, most: Size) -> List<Name> {
   // An artist whose whole name is typed is always there.
   claim every track in @tracks {
