@@ -26,14 +26,6 @@ pub fn order(tab: BrowserTab) -> List<Text> {
 
 pub fn music(tab: BrowserTab) -> Text { tab.texts(css(".sum dd"))[0] }
 
-// Starts a two-hour show at 09:00, which on a test's clock has just begun.
-pub fn open_live() -> BrowserTab {
-  tab = open_tab("/")
-  tab.click("Start your show")
-  tab.click("Start")
-  tab
-}
-
 // The Library screen has to be open.
 pub fn import_file(tab: BrowserTab, text: Str) {
   tab.add_file("tracks.csv", "text/csv", text.bytes)
@@ -70,17 +62,36 @@ pub fn queue_last(tab: BrowserTab, title: Str) {
 
 pub fn lock(tab: BrowserTab) { tab.click("No: Open time only") }
 
-pub fn start_hour(tab: BrowserTab, start: Str) {
+// Opens the form for a show. What isn't given stays as the form has it, which at first is two hours
+// from 09:00.
+pub fn fill_in_show(tab: BrowserTab, start: Str? = none, length: Str? = none) {
   tab.click(css(".tools button:last-child"))
-  tab.type("Starts at", start)
-  tab.type("Runs for", "1 h")
+  if start is some(time) { tab.type("Starts at", time) }
+  if length is some(choice) { tab.type("Runs for", choice) }
+}
+
+pub fn start_show(tab: BrowserTab, start: Str? = none, length: Str? = none) {
+  fill_in_show(tab, start: start, length: length)
   tab.click("Start")
+}
+
+// Starts a show at 09:00, which on a test's clock has just begun. Its weather, if it has any, is
+// for 0:30 at half past each hour.
+pub fn open_live(length: Str? = none, has_weather: Bool = false) -> BrowserTab {
+  tab = open_tab("/")
+  fill_in_show(tab, length: length)
+  if has_weather {
+    tab.click("Add an announcement")
+    tab.type("Announcement 1: name", "Weather")
+  }
+
+  tab.click("Start")
+  tab
 }
 
 // Starts a show for 09:00, imports songs of 3:00, and queues the first of them from the Library.
 pub fn open_planned(songs: [(Text, Text)], queued: Int) -> BrowserTab {
-  tab = open_tab("/")
-  start_hour(tab, "09:00")
+  tab = open_live(length: "1 h")
   tab.click(role(:tab, "Library"))
   rows = songs.map(((title, artist)) => "{title},{artist},3:00,no")
   import_file(tab, "title,artists,length,explicit\n{rows.join("\n")}")

@@ -2,7 +2,7 @@
 import clock { FakeClock }
 import test_tabs { BrowserTab, css, open_blank_tab, role, wait }
 import time
-import ./steps { answer, ask }
+import ./steps { answer, ask, start_show }
 
 // The usual clock starts a little past the second, and this one starts on it.
 with test_tabs, Clock = FakeClock {}
@@ -18,15 +18,9 @@ fn open_at(moment: Str, zone: Str, early: Duration = 0s) -> BrowserTab {
   tab
 }
 
-fn start_show(tab: BrowserTab, start: Str) {
-  tab.click(css(".tools button:last-child"))
-  tab.type("Starts at", start)
-  tab.click("Start")
-}
-
 test "a show whose clock is an hour out says so, until a new one is started" {
   evening = open_at("2027-03-13T20:00:00-05:00", "America/New_York")
-  start_show(evening, "05:00")
+  start_show(evening, start: "05:00")
   expect evening.texts(css(".clock")) == ["20:00:00"] and warnings(evening).is_empty()
   evening.close()
 
@@ -39,7 +33,7 @@ test "a show whose clock is an hour out says so, until a new one is started" {
     ]
   }
 
-  start_show(tab, "06:00")
+  start_show(tab, start: "06:00")
   expect tab.texts(css(".clock")) == ["06:10:00"] and warnings(tab).is_empty()
   ask(tab, "deadline extension")
   expect answer(tab)[0] == "Pass it on"
@@ -58,7 +52,7 @@ table Change | zone: Str             | moment: Str            | steady: Str | de
 test "an open page warns from the second that the clocks differ, and its own never jumps" {
   change = each(Change.forward, Change.back, Change.half_hour, Change.midnight, Change.unchanged)
   tab = open_at(change.moment, change.zone, early: 3s)
-  start_show(tab, change.steady)
+  start_show(tab, start: change.steady)
   wait(2s)
   expect tab.texts(css(".clock"))[0].ends_with(":59") and warnings(tab).is_empty()
   wait(1s)

@@ -162,7 +162,7 @@ test "a swap doesn't bring back a breach that dropping its song would clear" {
 
 test "a kept song is never dropped, and is said to be coming up" {
   tab = open_planned([("One", "Zed"), ("Two", "Zed"), ("Three", "Zed")], 2)
-  steps.start_hour(tab, "09:10")
+  steps.start_show(tab, start: "09:10", length: "1 h")
   ask(tab, "three")
   expect tab.is_visible("Queue it for 10:03:00") and offer(tab).is_empty()
   ask(tab, "two")

@@ -7,7 +7,7 @@ import ./rules/limits { CleanHours, Limit, Limits, usual_limits }
 import ./rules/planning { Format }
 import ./rules/requests { Question, Request }
 import ./rules/sessions { Session }
-import ./steps { answer, ask, open_with, order }
+import ./steps { answer, ask, open_with, order, start_show }
 
 with test_tabs
 
@@ -130,11 +130,7 @@ test "a song is logged with the artist that another tab added after it was picke
 
 test "the sample asks before it replaces a show that another tab has just started" {
   tab = open_tab("/")
-  theirs = change_unheard(tab, other => {
-    other.click("Start your show")
-    other.click("Start")
-  })
-
+  theirs = change_unheard(tab, other => start_show(other))
   tab.click("Reset the sample show")
   expect order(open_tab("/")) == theirs
   expect tab.is_visible("Replace your show with the sample?")
@@ -188,10 +184,7 @@ fn carry_out(tab: BrowserTab, act: Act) {
       ask(tab, "marigold")
       tab.click("Pass to the next DJ")
     }
-    :new_show => {
-      tab.click(css(".tools button:last-child"))
-      tab.click("Start")
-    }
+    :new_show => start_show(tab)
     :sample => tab.click(css(".colophon button"))
     :set_limit(name) => {
       tab.type("{name}: plays", "7")
