@@ -4,7 +4,7 @@ import json
 import test_tabs { BrowserTab, css, open_tab, role }
 import ./rules/fixtures
 import ./rules/tracks { Track }
-import ./steps { answer, ask, import_file }
+import ./steps { answer, ask, edit_track, import_songs }
 
 with test_tabs
 
@@ -19,12 +19,6 @@ fn open_form(title: Str, artist: Str) -> BrowserTab {
   tab
 }
 
-fn import_tracks(tab: BrowserTab, tracks: [(Text, Text)]) {
-  rows = tracks.map(((title, artist)) => "\"{title}\",\"{artist}\",3:00,no\n")
-  tab.click(role(:tab, "Library"))
-  import_file(tab, "title,artists,length,explicit\n{rows.join("")}")
-}
-
 // Adds a track, and leaves a request for it on the desk.
 fn request_new(route: Route, title: Str, artist: Str) -> BrowserTab {
   if route == :typed {
@@ -34,8 +28,7 @@ fn request_new(route: Route, title: Str, artist: Str) -> BrowserTab {
   }
 
   tab = open_tab("/")
-  import_tracks(tab, [(title, artist)])
-  tab.click(role(:tab, "Requests"))
+  import_songs(tab, [(title, artist)])
   ask(tab, title.first_chars(8))
   tab
 }
@@ -126,14 +119,14 @@ fn warned_of(tab: BrowserTab, place: Str) -> List<Text> {
 
 test "an import lists each name that may be several, and so does the answer until it's parted" {
   tab = open_tab("/")
-  import_tracks(tab, [
+  import_songs(tab, [
     ("One", "Salt & Vinegar"),
     ("Two", "Ann Lake & Mara Voss"),
     ("Three", "Ann Lake,Mara Voss"),
     ("Four", "Ann Lake/Mara Voss"),
     ("Five", "Salt & Vinegar"),
   ])
-  expect tab.is_visible("Added 5 tracks.")
+  tab.click(role(:tab, "Library"))
   expect tab.has_text(css(".toasts"), "Added 4 names that may be several artists.")
   expect tab.texts(css(".doubtful li"))
     == ["Salt & Vinegar", "Ann Lake & Mara Voss", "Ann Lake,Mara Voss", "Ann Lake/Mara Voss"]
@@ -143,10 +136,7 @@ test "an import lists each name that may be several, and so does the answer unti
   expect answer(tab)[0] == "Play it now"
   expect warned_of(tab, ".answer") == ["“Ann Lake & Mara Voss”"]
 
-  tab.click(role(:tab, "Library"))
-  tab.type(css(".library input[type=search]"), "two")
-  test_tabs.wait(1s)
-  tab.click("Edit Two (Original)")
+  edit_track(tab, "Two")
   tab.click(css(".chip-remove"))
   tab.type("Artists", "Ann Lake,Mara Voss,")
   tab.click("Save")
@@ -211,7 +201,8 @@ test "the DJ is told of just the names that may be several, wherever they're cre
     expect warned_of(tab, "dialog").sorted() == quoted
     tab.press_in("Length", "enter")
   } else {
-    import_tracks(tab, [(title, artists)])
+    import_songs(tab, [(title, artists)])
+    tab.click(role(:tab, "Library"))
     expect tab.texts(css(".doubtful li")).sorted() == doubtful.sorted()
     tab.click(role(:tab, "Requests"))
     ask(tab, "tideline")

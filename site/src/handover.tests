@@ -1,7 +1,9 @@
 // The next DJ sets up while the last show still has songs to air: which of those are kept, and what
 // can be done to them then. A test begins at 09:00:00.
 import test_tabs { BrowserTab, css, open_tab, role, wait }
-import ./steps { answer, ask, fill_in_show, import_file, open_live, order, queue_last, start_show }
+import ./steps {
+  answer, ask, edit_track, fill_in_show, import_rows, open_live, order, queue_last, start_show,
+}
 
 with test_tabs
 
@@ -114,9 +116,8 @@ test "a request and a hold move the new show's songs, and leave a kept one" {
 // at 09:30. A show for 11:00 has been set up since, with no weather.
 fn open_handed_over(has_weather: Bool = false) -> BrowserTab {
   tab = open_live(has_weather: has_weather)
-  tab.click(role(:tab, "Library"))
   opener = "Opener,Ann,{if has_weather { 20 } else { 50 }}:00,no"
-  import_file(tab, "title,artists,length,explicit\n{opener}\nMiddle,Bo,3:00,no\nCloser,Cy,3:00,no")
+  import_rows(tab, [opener, "Middle,Bo,3:00,no", "Closer,Cy,3:00,no"])
   for title in ["Opener", "Middle", "Closer"] { queue_last(tab, title) }
   fill_in_show(tab, start: "11:00", length: "1 h")
   if has_weather { tab.click("Remove announcement 1") }
@@ -125,11 +126,8 @@ fn open_handed_over(has_weather: Bool = false) -> BrowserTab {
   tab
 }
 
-fn correct(tab: BrowserTab, title: Str, length: Str) {
-  tab.click(role(:tab, "Library"))
-  tab.type(css(".library input[type=search]"), title)
-  wait(1s)
-  tab.click("Edit {title} (Original)")
+fn correct_length(tab: BrowserTab, title: Str, length: Str) {
+  edit_track(tab, title)
   tab.type("Length", length)
   tab.click("Save")
 }
@@ -142,7 +140,7 @@ test "a correction is refused if a kept song would run into an announcement of i
   tab = open_handed_over(has_weather: has_weather)
   if each(false, true) { start_show(tab, start: "12:00", length: "1 h") }
   for title in ["Middle", "Closer"] {
-    correct(tab, title, "4:01")
+    correct_length(tab, title, "4:01")
     expect tab.texts(css("dialog .alert")) == [
       "It's in the queue, and can't be that long. A song from the last show would run into {fixed}.",
     ]
@@ -151,7 +149,7 @@ test "a correction is refused if a kept song would run into an announcement of i
     expect tab.has_text(css(".library tbody"), "3:00")
   }
 
-  correct(tab, "Middle", "4:00")
+  correct_length(tab, "Middle", "4:00")
   expect order(tab)[1..3] == ["{tens}3:00 Middle 4:00", "{tens}7:00 Closer 3:00"]
 }
 
@@ -188,6 +186,6 @@ test "an old save opens, and its kept songs can be pushed as they could before" 
   tab.store(:local, "session", old_session)
   tab.visit("/")
   expect order(tab)[0] == "09:56:00 Marigold 3:35"
-  correct(tab, "Marigold", "4:01")
+  correct_length(tab, "Marigold", "4:01")
   expect order(tab)[0] == "09:56:00 Marigold 4:01"
 }

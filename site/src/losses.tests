@@ -33,10 +33,7 @@ table Part | key: Str  | notice: Str {
 fn change(tab: BrowserTab, part: Part) {
   match part {
     :show => tab.click("Hold 15 s")
-    :library => {
-      tab.click(role(:tab, "Library"))
-      steps.import_file(tab, "title,artists,length,explicit\nTide,Ann,3:00,no")
-    }
+    :library => steps.import_rows(tab, ["Tide,Ann,3:00,no"])
     :limits => {
       tab.click(role(:tab, "Limits"))
       tab.click("Clean hours")

@@ -1,6 +1,6 @@
 // The mark that stops a swap from dropping a song.
 import test_tabs { css, open_blank_tab, open_tab, role }
-import ./steps { ask, open_with, order, protected }
+import ./steps { ask, edit_track, open_with, order, protected }
 
 with test_tabs
 
@@ -37,10 +37,7 @@ test "a protected song can be pushed, moved, corrected and removed, and keeps it
   tab.press_in("Move Sodium Light", "space")
   tab.press("down")
   tab.press("space")
-  tab.click(role(:tab, "Library"))
-  tab.type(css(".library input[type=search]"), "sodium")
-  test_tabs.wait(1s)
-  tab.click("Edit Sodium Light (Original)")
+  edit_track(tab, "Sodium Light")
   tab.type("Title", "Neon Light")
   tab.click("Save")
   expect order(tab)[4] == "21:49:01 Neon Light 4:08"

@@ -1,24 +1,14 @@
 // One song under other titles and credits, in the sample show. Tomo Reyes's “Window Seat” is on
 // air, and Inés Okafor's “Marigold” aired at 21:26:12.
-import test_tabs { BrowserTab, css, open_tab, role }
-import ./steps { answer, ask, import_file }
+import test_tabs { css, open_tab, role }
+import ./steps { answer, ask, edit_track, import_songs }
 
 with test_tabs
 
-// Each row has a title and its artists.
-fn open_with_rows(rows: [Text]) -> BrowserTab {
-  tab = open_tab("/")
-  tab.click(role(:tab, "Library"))
-  lines = rows.map(row => "{row},3:00,no\n")
-  import_file(tab, "title,artists,length,explicit\n{lines.join("")}")
-  expect tab.is_visible("Added {rows.size.with_noun("track", "tracks")}.")
-  tab.click(role(:tab, "Requests"))
-  tab
-}
-
 test "a note after a title doesn't make it another song" {
   titles: List<Text> = ["Window Seat (Live)", "Window Seat - 2011 Remaster"]
-  tab = open_with_rows(titles.map(title => "{title},Tomo Reyes"))
+  tab = open_tab("/")
+  import_songs(tab, titles.map(title => (copy title, "Tomo Reyes")))
   for title in titles {
     ask(tab, title)
     expect tab.value("Which song?") == title and tab.count(css(".version")) == 1
@@ -30,7 +20,10 @@ test "a note after a title doesn't make it another song" {
 }
 
 test "a song counts for each artist who's credited on it, and for no other" {
-  tab = open_with_rows(["Marigold,Zed; Inés Okafor", "Marigold,Yan", "Marigold Days,Inés Okafor"])
+  tab = open_tab("/")
+  import_songs(tab, [
+    ("Marigold", "Zed; Inés Okafor"), ("Marigold", "Yan"), ("Marigold Days", "Inés Okafor"),
+  ])
   ask(tab, "marigold zed")
   expect answer(tab)[0] == "Pass it on"
   expect tab.texts(css(".reasons b"))[0] == "Too soon for this song by Inés Okafor"
@@ -42,7 +35,12 @@ test "a song counts for each artist who's credited on it, and for no other" {
 }
 
 test "a bracket at the start of a title is part of it" {
-  tab = open_with_rows(["(I Can't) Stop,Zed", "(I Can't) Go,Zed", "(I Can't) Stop [Live],Zed"])
+  tab = open_tab("/")
+  import_songs(tab, [
+    ("(I Can't) Stop", "Zed"),
+    ("(I Can't) Go", "Zed"),
+    ("(I Can't) Stop [Live]", "Zed"),
+  ])
   ask(tab, "(I Can't) Stop")
   tab.click("Play it next")
   expect steps.order(tab)[1] == "21:42:50 (I Can't) Stop 3:00"
@@ -53,7 +51,8 @@ test "a bracket at the start of a title is part of it" {
 }
 
 test "a request can't put a queued song in breach under another title" {
-  tab = open_with_rows(["Satsuma (Dub),Zed; Juno Park"])
+  tab = open_tab("/")
+  import_songs(tab, [("Satsuma (Dub)", "Zed; Juno Park")])
   ask(tab, "satsuma dub")
   expect answer(tab)[0] == "Pass it on"
   expect tab.texts(css(".reasons p"))[0]
@@ -61,16 +60,14 @@ test "a request can't put a queued song in breach under another title" {
 }
 
 test "two titles of one song are still two tracks, to correct, to pass on and to export" {
-  tab = open_with_rows(["Window Seat (Live),Tomo Reyes"])
+  tab = open_tab("/")
+  import_songs(tab, [("Window Seat (Live)", "Tomo Reyes")])
   for title in ["window seat departures", "window seat live"] {
     ask(tab, title)
     tab.click("Pass to the next DJ")
   }
 
-  tab.click(role(:tab, "Library"))
-  tab.type(css(".library input[type=search]"), "window")
-  test_tabs.wait(1s)
-  tab.click("Edit Window Seat (Live) (Original)")
+  edit_track(tab, "Window Seat (Live)")
   tab.type("Artists", "Zed,")
   tab.click("Save")
   expect tab.texts(css(".to-come .credit"))[0] == "Tomo Reyes"

@@ -1,6 +1,6 @@
 // The searches for a request and for logging.
 import test_tabs { css, open_tab, role }
-import ./steps { import_file }
+import ./steps { import_rows }
 
 with test_tabs
 
@@ -31,8 +31,7 @@ test "both searches find a song, however it's punctuated" {
 
   field = each("Which song?", "Track")
   tab = open_tab("/")
-  tab.click(role(:tab, "Library"))
-  import_file(tab, "title,artists,length,explicit\n{rows.join("\n")}")
+  import_rows(tab, rows)
   tab.click(role(:tab, "Requests"))
   if field == "Track" {
     tab.click("11 songs have aired")

@@ -1,6 +1,6 @@
 // Steps that the page's tests share. Their answers were worked out by hand from sample/sample.stet,
 // where it's 21:41:30 and “Window Seat” is on air until 21:42:50.
-import test_tabs { BrowserTab, css, open_tab, role }
+import test_tabs { BrowserTab, css, open_tab, role, wait }
 
 pub fn ask(tab: BrowserTab, song: Str) {
   tab.type("Which song?", song)
@@ -26,10 +26,9 @@ pub fn order(tab: BrowserTab) -> List<Text> {
 
 pub fn music(tab: BrowserTab) -> Text { tab.texts(css(".sum dd"))[0] }
 
-// The Library screen has to be open.
-pub fn import_file(tab: BrowserTab, text: Str) {
-  tab.add_file("tracks.csv", "text/csv", text.bytes)
-  tab.type(css("input[type=file]"), "tracks.csv")
+// What each toast of a kind says, without its button.
+pub fn said(tab: BrowserTab, kind: Str) -> List<Text> {
+  tab.texts(css(".toast[data-kind={kind}]")).map(text => text.replace(" ×", ""))
 }
 
 // The titles of the songs that are marked as protected.
@@ -51,13 +50,6 @@ pub fn offer(tab: BrowserTab) -> List<Text> {
 
 pub fn choose(tab: BrowserTab, position: Int) {
   tab.click(css(".offer .swap:nth-of-type({position + 2}) input"))
-}
-
-// The Library screen has to be open.
-pub fn queue_last(tab: BrowserTab, title: Str) {
-  tab.type(css(".library input[type=search]"), title)
-  test_tabs.wait(1s)
-  tab.click("Queue {title} (Original)")
 }
 
 pub fn lock(tab: BrowserTab) { tab.click("No: Open time only") }
@@ -89,12 +81,50 @@ pub fn open_live(length: Str? = none, has_weather: Bool = false) -> BrowserTab {
   tab
 }
 
-// Starts a show for 09:00, imports songs of 3:00, and queues the first of them from the Library.
+// The Library's steps go to its screen first, and stay there unless they say otherwise.
+fn go_to_library(tab: BrowserTab) {
+  if tab.count(css(".library")) == 0 { tab.click(role(:tab, "Library")) }
+}
+
+pub fn import_sheet(tab: BrowserTab, text: Str) {
+  go_to_library(tab)
+  tab.add_file("tracks.csv", "text/csv", text.bytes)
+  tab.type(css("input[type=file]"), "tracks.csv")
+}
+
+// Each row is written as in "Tide,Ann,3:00,no".
+pub fn import_rows(tab: BrowserTab, rows: [Text]) {
+  import_sheet(tab, "title,artists,length,explicit\n{rows.join("\n")}")
+}
+
+// Adds a clean song of 3:00 for each title and credit, and goes back to Requests.
+pub fn import_songs(tab: BrowserTab, songs: [(Text, Text)]) {
+  import_rows(tab, songs.map(((title, credit)) => "\"{title}\",\"{credit}\",3:00,no"))
+  expect tab.is_visible("Added {songs.size.with_noun("track", "tracks")}.")
+  tab.click(role(:tab, "Requests"))
+}
+
+pub fn search_library(tab: BrowserTab, text: Str) {
+  go_to_library(tab)
+  tab.type(css(".library input[type=search]"), text)
+  wait(1s)  // The table waits for a pause in the typing.
+}
+
+pub fn queue_last(tab: BrowserTab, title: Str) {
+  search_library(tab, title)
+  tab.click("Queue {title} (Original)")
+}
+
+// Opens the form for a track.
+pub fn edit_track(tab: BrowserTab, title: Str) {
+  search_library(tab, title)
+  tab.click("Edit {title} (Original)")
+}
+
+// A one-hour show from 09:00 that has the first of these songs queued, back to back from 09:03.
 pub fn open_planned(songs: [(Text, Text)], queued: Int) -> BrowserTab {
   tab = open_live(length: "1 h")
-  tab.click(role(:tab, "Library"))
-  rows = songs.map(((title, artist)) => "{title},{artist},3:00,no")
-  import_file(tab, "title,artists,length,explicit\n{rows.join("\n")}")
+  import_songs(tab, songs)
   for (title, _) in songs[..queued] { queue_last(tab, title) }
   tab.click(role(:tab, "Requests"))
   tab

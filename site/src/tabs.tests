@@ -7,7 +7,7 @@ import ./rules/limits { CleanHours, Limit, Limits, usual_limits }
 import ./rules/planning { Format }
 import ./rules/requests { Question, Request }
 import ./rules/sessions { Session }
-import ./steps { answer, ask, open_with, order, start_show }
+import ./steps { answer, ask, edit_track, open_with, order, start_show }
 
 with test_tabs
 
@@ -50,7 +50,6 @@ test "a choice doesn't pass to a song that another tab has queued under the same
   tab = open_tab("/")
   tab.store(:local, "session", json.encode(live_session(format: Format { seconds: 600 })))
   tab.click("Remove Tide")
-  tab.click(role(:tab, "Library"))
   steps.queue_last(tab, "Heron")
   tab.click(role(:tab, "Requests"))
   ask(tab, "northbound")
@@ -58,7 +57,6 @@ test "a choice doesn't pass to a song that another tab has queued under the same
   expect tab.is_visible("Drop “Heron” and queue it for 09:03:00")
   _ = change_unheard(tab, other => {
     other.click("Remove Heron")
-    other.click(role(:tab, "Library"))
     steps.queue_last(other, "Satsuma")
   })
 
@@ -83,16 +81,9 @@ test "undoing a change leaves what another tab did just before it" {
   expect order(open_tab("/")) == theirs
 }
 
-fn edit_sodium_light(tab: BrowserTab) {
-  tab.click(role(:tab, "Library"))
-  tab.type(css(".library input[type=search]"), "sodium")
-  test_tabs.wait(1s)
-  tab.click("Edit Sodium Light (Original)")
-}
-
 fn add_guest_in_another_tab() {
   other = open_tab("/")
-  edit_sodium_light(other)
+  edit_track(other, "Sodium Light")
   other.type("Artists", "Tomo Reyes,")
   other.click("Save")
 }
@@ -107,7 +98,7 @@ test "Undo can't bring back a song without the artist that another tab has since
 
 test "a form that was left open can't take away the artist that another tab has since added" {
   tab = open_tab("/")
-  edit_sodium_light(tab)
+  edit_track(tab, "Sodium Light")
   add_guest_in_another_tab()
   tab.type("Length", "4:18")
   tab.click("Save")

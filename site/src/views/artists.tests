@@ -3,7 +3,7 @@ import json
 import test_tabs { BrowserTab, css, open_blank_tab, open_tab, role, wait }
 import ../rules/fixtures { track }
 import ../rules/libraries { Library }
-import ../steps { import_file, open_live, order, queue_last }
+import ../steps { import_songs, open_live, order, queue_last }
 
 with test_tabs
 
@@ -28,9 +28,7 @@ test "Enter credits Queen, and not a band whose name has that in it" {
   set_time_limit(120s)
 
   tab = open_live()
-  tab.click(role(:tab, "Library"))
-  rows = ["Go,Queens of the Stone Age,3:00,no", "One,Queen,3:00,no", "Two,Queen,3:00,no"]
-  import_file(tab, "title,artists,length,explicit\n{rows.join("\n")}")
+  import_songs(tab, [("Go", "Queens of the Stone Age"), ("One", "Queen"), ("Two", "Queen")])
   for title in ["One", "Two"] { queue_last(tab, title) }
   tab.click(role(:tab, "Requests"))
   wait(7m - 2s)
@@ -51,11 +49,8 @@ test "Enter credits a new artist as typed, and the arrows pick one from the libr
 
 test "an artist whose whole name is typed is offered, however many others have it in theirs" {
   tab = open_tab("/")
-  tab.click(role(:tab, "Library"))
   artists = ["Hannah", "Joanna", "Annie", "Danny", "Suzanne", "Manny", "Ann"]
-  rows = artists.map(artist => "Tide,{artist},3:00,no")
-  import_file(tab, "title,artists,length,explicit\n{rows.join("\n")}")
-  tab.click(role(:tab, "Requests"))
+  import_songs(tab, artists.map(artist => ("Tide", "{artist}")))
   begin_song(tab, "Third", "Ann")
   expect suggestions(tab).has("Ann")
   expect enter_and_save(tab) == ["3:00 · Ann"]
