@@ -37,15 +37,30 @@ pub fn protected(tab: BrowserTab) -> List<Text> {
 }
 
 // The swaps on offer, each as the dropped song, the request's start and the songs pushed later, and
-// then any that start sooner, as in "Song 02, 09:03:00, 1, 17 by 0:16".
+// then any that start sooner. This one is given as "Song 02, 09:03:00, 1, 17 by 0:16":
+//
+//   Drop “Song 02”, due at 09:06:00
+//   The request starts at 09:03:00, and 1 song is pushed later. 17 songs start 0:16 sooner.
 pub fn offer(tab: BrowserTab) -> List<Text> {
   (songs, gains) = (tab.texts(css(".offer .swap b")), tab.texts(css(".offer .swap small")))
   List.filled_by(songs.size, i => {
-    title = songs[i].cut_text("”").0.replace("Drop “", "")
-    said = gains[i].words().list()
-    sooner = if said.size > 11 { ", {said[11]} by {said[14]}" } else { "" }
-    "{title}, {said[4]} {said[6].to_int() else 0}{sooner}"
+    title = between(songs[i], "Drop “", "”")
+    start = between(gains[i], "The request starts at ", ", and ")
+    pushed = between(gains[i], ", and ", " song").replace("no", "0")
+    sooner = match gains[i].cut_text(" pushed later. ").1?.words().list() {
+      none => ""
+      some([count, "song" | "songs", "starts" | "start", amount, "sooner."]) =>
+        ", {count} by {amount}"
+      else => panic("the offer ends in a way that this can't read")
+    }
+
+    "{title}, {start}, {pushed}{sooner}"
   })
+}
+
+fn between(text: Str, before: Str, after: Str) -> Text {
+  rest = text.cut_text(before).1 else panic("the page doesn't say that")
+  rest.cut_text(after).0
 }
 
 pub fn choose(tab: BrowserTab, position: Int) {

@@ -1,6 +1,4 @@
-// Dropping a song to fit a request in. An offer is written as in "Pocket Money, 21:42:50, 3", which
-// is the dropped song, the request's start and the songs pushed later. If any start sooner, it goes
-// on as in "18 by 0:16".
+// Dropping a song to fit a request in. An offer is written as `steps.offer` gives it.
 import test_tabs { BrowserTab, css, open_tab, role, wait }
 import ./steps {
   answer, ask, choose, lock, music, offer, open_planned, open_with, order, protected,

@@ -1,5 +1,7 @@
 // Short ways to write the values that the rules' tests need.
+import ./limits { Limit, Limits, usual_limits }
 import ./names { Name }
+import ./requests { Question, Request }
 import ./shows { Show }
 import ./slots { Announcement, Play }
 import ./times { Length, Time }
@@ -38,6 +40,15 @@ pub fn show_of(songs: [(Str, Track)]) -> Show {
   var plays = List<Play>()
   for id, (start, song) in songs { plays.push(Play { id, track: song, start: at(start) }) }
   show.with_plays(plays) catch _ { panic("the songs overrun") }
+}
+
+// The example limits, but with one play of an artist in an hour.
+pub const one_an_hour = Limits { ..usual_limits, artist: Limit { plays: 1, minutes: 60 } }
+
+// A request in that show, under those limits.
+pub fn ask(song: Track, now: Str, songs: [(Str, Track)], can_move_queue: Bool = true) -> Question {
+  request = Request { track: song, can_move_queue }
+  Question { request, show: show_of(songs), limits: one_an_hour, now: at(now) }
 }
 
 // Each song with its start, as in "21:07:45 Tide".

@@ -1,12 +1,5 @@
-import ./fixtures { at, listing, show_of, track }
-import ./limits { CleanHours, Limit, usual_limits }
-
-const one_an_hour = Limits { ..usual_limits, artist: Limit { plays: 1, minutes: 60 } }
-
-fn ask(song: Track, now: Str, songs: [(Str, Track)], can_move_queue: Bool = true) -> Question {
-  request = Request { track: song, can_move_queue }
-  Question { request, show: show_of(songs), limits: one_an_hour, now: at(now) }
-}
+import ./fixtures { ask, at, listing, one_an_hour, track }
+import ./limits { CleanHours }
 
 fn start_for(question: Question) -> Text {
   times.to_the_second((question.earliest(question.now) else return "nowhere").start)

@@ -1,14 +1,4 @@
-import ./fixtures { at, listing, show_of, track }
-import ./limits { Limit, Limits, usual_limits }
-import ./requests { Request }
-import ./tracks { Track }
-
-const one_an_hour = Limits { ..usual_limits, artist: Limit { plays: 1, minutes: 60 } }
-
-fn ask(song: Track, now: Str, songs: [(Str, Track)]) -> Question {
-  request = Request { track: song }
-  Question { request, show: show_of(songs), limits: one_an_hour, now: at(now) }
-}
+import ./fixtures { ask, listing, track }
 
 fn offer_for(question: Question) -> List<Swap> {
   offer(question, question.earliest(question.now)?.start else question.show.end)
