@@ -64,6 +64,24 @@ test "a kept song goes on air and then into the log, and outlasts a second new s
   expect order(tab)[0] == "10:00:00 News 3:00" and tab.is_visible("1 song has aired")
 }
 
+test "a song on air that runs into the new show is from the last, and its part in this one counts" {
+  set_time_limit(120s)
+
+  tab = open_live()
+  import_rows(tab, ["Opener,Ann,40:00,no"])
+  queue_last(tab, "Opener")
+  tab.click(role(:tab, "Requests"))
+  wait(4m)
+  fill_in_show(tab, start: "09:30", length: "1 h")
+  expect told(tab) == ["Nothing is queued, so no song is kept or dropped."]
+  tab.click("Start")
+  expect order(tab)[0] == "09:03:00 Opener 40:00"
+  expect tab.texts(css(".to-come .when small")) == ["On air", "Last show"]
+  ask(tab, "marigold")
+  expect answer(tab)[0] == "Play it after “Opener”" and tab.is_visible("Queue it for 09:43:00")
+  expect tab.texts(css(".sum dd")) == ["16:35", "3:00", "40:25", "1:00:00"]
+}
+
 test "the sample's queue is never kept" {
   tab = open_tab("/")
   fill_in_show(tab, start: "23:00", length: "1 h")
@@ -130,6 +148,25 @@ fn correct_length(tab: BrowserTab, title: Str, length: Str) {
   edit_track(tab, title)
   tab.type("Length", length)
   tab.click("Save")
+}
+
+test "a kept song may end on the new show's first second, and can't be pushed past it" {
+  set_time_limit(120s)
+
+  tab = open_live()
+  import_rows(tab, ["Opener,Ann,24:00,no", "Closer,Cy,3:00,no"])
+  for title in ["Opener", "Closer"] { queue_last(tab, title) }
+  start_show(tab, start: "09:30", length: "1 h")
+  expect order(tab)[..2] == ["09:03:00 Opener 24:00", "09:27:00 Closer 3:00"]
+  expect tab.texts(css(".to-come .when small")) == ["Last show", "Last show"]
+  expect tab.count(css(".protect")) == 0 and tab.is_disabled("Hold 15 s")
+  correct_length(tab, "Opener", "24:01")
+  expect tab.texts(css("dialog .alert")) == [
+    "It's in the queue, and can't be that long. A song from the last show wouldn't end before this one starts.",
+  ]
+  tab.click("Cancel")
+  correct_length(tab, "Opener", "23:00")
+  expect order(tab)[..2] == ["09:03:00 Opener 23:00", "09:27:00 Closer 3:00"]
 }
 
 test "a correction is refused if a kept song would run into an announcement of its own show" {

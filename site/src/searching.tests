@@ -1,6 +1,6 @@
 // The searches for a request and for logging.
 import test_tabs { css, open_tab, role }
-import ./steps { import_rows }
+import ./steps { import_rows, import_songs }
 
 with test_tabs
 
@@ -44,4 +44,18 @@ test "both searches find a song, however it's punctuated" {
     tab.type(field, typed)
     expect Set.of(tab.texts(listed).map(row => "{row.cut_text(" (").0}")).keys() == titles
   }
+}
+
+test "the songs that match as typed come first, and in each lot a title that begins so" {
+  tab = open_tab("/")
+  import_songs(tab, [
+    ("Don't Stop", "Ann"), ("Dont Stop Me", "Bo"), ("Please Don't Stop", "Cy"),
+    ("Ah Dont Stop", "Di"),
+  ])
+  tab.type("Which song?", "dont stop")
+  expect tab.texts(css("[role=option] small")) == ["Bo", "Di", "Ann", "Cy"]
+  tab.type("Which song?", "don't stop")
+  expect tab.texts(css("[role=option] small")) == ["Ann", "Cy", "Bo", "Di"]
+  tab.type("Which song?", "feat")
+  expect tab.is_visible("That isn't in the library.")
 }

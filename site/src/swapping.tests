@@ -1,7 +1,8 @@
 // Dropping a song to fit a request in. An offer is written as `steps.offer` gives it.
 import test_tabs { BrowserTab, css, open_tab, role, wait }
 import ./steps {
-  answer, ask, choose, lock, music, offer, open_planned, open_with, order, protected,
+  answer, ask, choose, import_rows, lock, music, offer, open_live, open_planned, open_with, order,
+  protected, queue_last,
 }
 
 with test_tabs
@@ -223,4 +224,21 @@ test "a swap can be made by the keys alone, on a small phone" {
   expect not tab.overflows_horizontally(css("html"))
   for key in ["tab", "tab", "enter"] { tab.press(key) }
   expect order(tab).has("22:07:27 Afterglow Avenue 3:37") and tab.is_focused("Which song?")
+}
+
+test "the headline and a swap's plan call an announcement by its name, and the news by its hour" {
+  set_time_limit(120s)
+
+  tab = open_live(has_weather: true)
+  import_rows(tab, ["Opener,Ann,25:00,no", "Later,Bo,28:00,no", "Tide,Cy,3:00,no"])
+  for title in ["Opener", "Later"] { queue_last(tab, title) }
+  tab.click(role(:tab, "Requests"))
+  wait(4m)
+  ask(tab, "tide cy")
+  expect answer(tab)[0] == "Play it after Weather" and tab.is_visible("Queue it for 09:30:30")
+  lock(tab)
+  expect answer(tab)[0] == "Play it after the 10:00 news" and offer(tab) == ["Later, 09:30:30, 0"]
+  choose(tab, 0)
+  expect tab.texts(css(".plan"))
+    == ["“Later” goes, and the request follows Weather, at 09:30:30. Nothing else moves."]
 }

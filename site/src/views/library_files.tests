@@ -124,6 +124,42 @@ test "an empty row is skipped, and still counts as a line" {
   expect said(tab, "warning") == ["1 added track had a blank explicit cell, and is taken as clean."]
 }
 
+test "an import's notices come in order, and all but the first stay" {
+  set_time_limit(120s)
+
+  tab = open_tab("/")
+  rows = ["One,Ann & Bo,3:00,", "Heron,Wren Adeyemi,3:30,no", "Window Seat,Tomo Reyes,3:54,no"]
+  import_sheet(tab, "title,artists,length,explicit,year\n{rows.join(",2020\n")},2020")
+  notices: List<Text> = [
+    "Added 1 track. Skipped 1 that the library already had.",
+    "1 added track had a blank explicit cell, and is taken as clean.",
+    "Ignored 1 column: “year”.",
+    "Left out 1 row that differs from the library's version.",
+    "Added 1 name that may be several artists. “Ann & Bo” counts as one artist. If it's several, edit the track in the Library to part them.",
+  ]
+
+  // The page lists the newest first.
+  expect tab.texts(css(".toast")).reversed() == notices.map(notice => "{notice} ×")
+  wait(2m)
+  expect said(tab, "success").is_empty() and said(tab, "warning").reversed() == notices[1..]
+  expect tab.texts(css(".differing li")) == ["“Heron” by Wren Adeyemi (Original), 3:30"]
+  expect tab.texts(css(".doubtful li")) == ["Ann & Bo"]
+}
+
+test "a repeated heading is refused first, then stray albums, and then a missing column" {
+  (header, reason) = each(
+    ("title,Title,Album Name", "Line 1 can't be read as CSV."),
+    (
+      "title,Album Artist,ALBUM_TITLE,length,explicit",
+      "It has “Album Artist”, “ALBUM_TITLE”, but no “album” column. Call one of those “album”.",
+    ),
+    ("title,album,length,explicit", "It has no “artists” column."),
+  )
+  tab = open_tab("/")
+  import_sheet(tab, header)
+  expect said(tab, "error") == ["Nothing was imported. {reason}"]
+}
+
 const plain_cut = "Plain Cut,Cy,Estuary,3:00,no"
 
 test "a sheet whose albums are under another heading imports nothing, and says which" {

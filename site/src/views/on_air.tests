@@ -1,5 +1,5 @@
 import test_tabs { BrowserTab, css, open_tab, wait }
-import ../steps { answer, open_with }
+import ../steps { answer, ask, open_with, start_show }
 
 with test_tabs
 
@@ -42,6 +42,14 @@ test "winding back goes to the start of what's on air, and then to what came bef
   expect strip(tab)[0] == "21:38:56"
   tab.click("Wind back")
   expect strip(tab)[0] == "21:33:54"
+}
+
+test "before a show starts, the strip counts down to it and the answer gives a time" {
+  tab = open_tab("/")
+  start_show(tab, start: "09:30", length: "1 h")
+  expect tab.texts(css(".sign")) == ["Off air"] and strip(tab) == ["09:00:00", "Starts in 30 min"]
+  ask(tab, "marigold")
+  expect answer(tab)[..2] == ["Play it at 09:30:00", "That's 30 min from now."]
 }
 
 test "once the show is over, every request is passed on" {

@@ -44,6 +44,21 @@ test "a show that can't work is refused, and the sample is left as it was" {
   expect order(tab)[0] == "21:38:56 Window Seat 3:54"
 }
 
+test "a length that can't be read is refused, by the name of its announcement" {
+  tab = open_tab("/")
+  tab.click("Start your show")
+  tab.type("Length of the news", "3")
+  tab.click("Start")
+  expect tab.texts(css(".alert")) == ["Give the length of News in minutes and seconds, as in 3:00."]
+  tab.type("Length of the news", "3:00")
+  tab.click("Add an announcement")
+  tab.type("Announcement 1: name", "Weather")
+  tab.type("Announcement 1: length", "30")
+  tab.click("Start")
+  expect tab.texts(css(".alert"))
+    == ["Give the length of Weather in minutes and seconds, as in 3:00."]
+}
+
 test "the news is on the device's hour, in a zone that's half an hour out" {
   tab = open_blank_tab()
   tab.set_time_zone("Asia/Kolkata")
