@@ -45,17 +45,21 @@ pub fn Refusal.reason(self) -> Text {
   }
 }
 
-// Whether a play is the one that `was`. If that had started it hasn't moved, and otherwise it
-// hasn't been put in the past.
-spec fn is_kept(was: Play, play: Play, now: Time) -> Bool {
+// Whether a play is the one that `was`, at a start that it may have. If that started by `settled`
+// it hasn't moved, and otherwise it hasn't been put before then.
+spec fn is_same_play(was: Play, play: Play, settled: Time) -> Bool {
   play == Play { ..was, start: play.start }
-    and if was.start <= now { play.start == was.start } else { play.start >= now }
+    and if was.start <= settled { play.start == was.start } else { play.start >= settled }
 }
 
-// Since ids differ, this leaves no room for a song to be added or repeated.
-spec fn is_rearranged(before: [Play], after: [Play], now: Time) -> Bool {
-  after.size == before.size and every was in before {
-    any play in after { is_kept(was, play, now) }
+// A song that starts by this time has either started, or is from the last show.
+spec fn settled_until(show: Show, now: Time) -> Time { max(now, show.start - 1) }
+
+// Only the show's own queue has moved. Since ids differ, this leaves no room for a song to be added
+// or repeated.
+spec fn is_rearranged(show: Show, after: [Play], now: Time) -> Bool {
+  after.size == show.plays.size and every was in show.plays {
+    any play in after { is_same_play(was, play, settled_until(show, now)) }
   }
 }
 
@@ -79,7 +83,7 @@ spec fn is_corrected(before: [Play], after: [Play], now: Time, correction: Corre
   after.size == before.size and every i, was in before {
     seconds = if was.start <= now { was.track.seconds } else { track.seconds }
     wanted = if correction.applies_to(was) { Track { ..track, seconds } } else { was.track }
-    is_kept(Play { ..was, track: wanted }, after[i], now)
+    is_same_play(Play { ..was, track: wanted }, after[i], now)
   }
 }
 
@@ -90,7 +94,7 @@ spec fn is_logged(show: Show, after: [Play], now: Time, track: Track, start: Tim
     and start <= now
     and after[position] == Play { id: show.next_id, track, start }
     and every i, was in show.plays {
-      is_kept(was, after[if i < position { i } else { i + 1 }], now)
+      is_same_play(was, after[if i < position { i } else { i + 1 }], now)
     }
 }
 
@@ -111,8 +115,7 @@ spec fn spares_own_announcements(show: Show, after: [Play]) -> Bool {
 pub spec fn Edit.may_give(self, show: Show, now: Time, after: [Play]) -> Bool {
   match self {
     :remove(id) => after == show.plays.filter(play => play.id != id)
-    :close_up(_) | :hold(_) | :move(_, _) =>
-      is_rearranged(show.plays, after, show.settled_until(now))
+    :close_up(_) | :hold(_) | :move(_, _) => is_rearranged(show, after, now)
     :protect(id, is_protected) => is_marked(show.plays, after, id, is_protected)
     :correct(correction) => is_corrected(show.plays, after, now, correction)
     :log(track, start) => is_logged(show, after, now, track, start)
@@ -139,13 +142,12 @@ pub fn edited(show: Show, now: Time, change: Edit) -> Show fails Refusal {
   // Nor is it ever put over an announcement of the show that it was queued in.
   claim if succeeds { spares_own_announcements(show, result.plays) }
 
-  settled = show.settled_until(now)
   match change {
     :remove(id) => show.without(id)
-    :close_up(id) => closed_up(show, settled, id)
-    :hold(seconds) => held(show, settled, seconds)
-    :move(id, to) => moved(show, settled, id, to)
-    :protect(id, is_protected) => marked(show, settled, id, is_protected)
+    :close_up(id) => closed_up(show, now, id)
+    :hold(seconds) => held(show, now, seconds)
+    :move(id, to) => moved(show, now, id, to)
+    :protect(id, is_protected) => marked(show, now, id, is_protected)
     :correct(correction) => corrected(show, now, correction)
     :log(track, start) => logged(show, now, track, start)
   }
@@ -192,39 +194,41 @@ fn lets_in_kept_song(show: Show, now: Time, after: Show) -> Bool {
 
 fn closed_up(show: Show, now: Time, id: Int) -> Show fails Refusal {
   claim if succeeds {
-    result.has_frame_of(show) and is_rearranged(show.plays, result.plays, now)
+    result.has_frame_of(show) and is_rearranged(show, result.plays, now)
   }
 
   var plays = copy show.plays
-  position = queued_position(plays, now, id)
+  position = queued_position(show, plays, now, id)
   pull_forward(edit plays, position, open_since(show, now, plays[position].start))
   after = laid_out(show, plays)
   proof slots.layout_leaves_what_fits(after.plays, plays, show.announcements, position)
-  prove every i, was in show.plays { is_kept(was, after.plays[i], now) }
+  prove every i, was in show.plays { is_same_play(was, after.plays[i], settled_until(show, now)) }
   after
 }
 
 fn held(show: Show, now: Time, seconds: times.Length) -> Show fails Refusal {
   claim if succeeds {
-    result.has_frame_of(show) and is_rearranged(show.plays, result.plays, now)
+    result.has_frame_of(show) and is_rearranged(show, result.plays, now)
   }
 
   // The next song starts at least that much later, and no song starts sooner.
+  spec first = show.position_at(settled_until(show, now) + 1)
   claim if succeeds {
     every i, was in show.plays {
-      result.plays[i].start >= was.start + if i == show.position_at(now + 1) { seconds } else { 0 }
+      result.plays[i].start >= was.start + if i == first { seconds } else { 0 }
     }
   }
 
   var plays = copy show.plays
-  edit next = plays.first_where(play => play.start > now) else fail Refusal.not_queued
+  edit next =
+    plays.first_where(play => show.is_in_own_queue(play, now)) else fail Refusal.not_queued
   next.start += seconds
   laid_out(show, plays)
 }
 
 fn moved(show: Show, now: Time, id: Int, to: Beside) -> Show fails Refusal {
   claim if succeeds {
-    result.has_frame_of(show) and is_rearranged(show.plays, result.plays, now)
+    result.has_frame_of(show) and is_rearranged(show, result.plays, now)
   }
 
   // The song ends up on the side of the other that it was dropped on.
@@ -239,12 +243,12 @@ fn moved(show: Show, now: Time, id: Int, to: Beside) -> Show fails Refusal {
   }
 
   var plays = copy show.plays
-  from = queued_position(plays, now, id)
+  from = queued_position(show, plays, now, id)
   play = plays.remove(from)
   if plays.get(from)?.start == play.end() { pull_forward(edit plays, from, play.start) }
 
   :before(other) | :after(other) = to
-  beside = queued_position(plays, now, other)
+  beside = queued_position(show, plays, now, other)
   (position, start) = if to is :before(_) {
     (beside, plays[beside].start)
   } else {
@@ -257,16 +261,16 @@ fn moved(show: Show, now: Time, id: Int, to: Beside) -> Show fails Refusal {
     after.plays,
     plays,
     show.announcements,
-    show.position_at(now + 1),
+    show.position_at(settled_until(show, now) + 1),
   )
   prove every i, was in show.plays {
     closed = if i < from { i } else { i - 1 }
-    is_kept(
+    is_same_play(
       was,
       after.plays[
         if i == from { position } else if closed < position { closed } else { closed + 1 }
       ],
-      now,
+      settled_until(show, now),
     )
   }
 
@@ -274,13 +278,14 @@ fn moved(show: Show, now: Time, id: Int, to: Beside) -> Show fails Refusal {
 }
 
 fn marked(show: Show, now: Time, id: Int, is_protected: Bool) -> Show fails Refusal {
-  claim succeeds == any play in show.plays { play.id == id and play.start > now }
+  claim succeeds
+    == any play in show.plays { play.id == id and play.start > settled_until(show, now) }
   claim if succeeds {
     result.has_frame_of(show) and is_marked(show.plays, result.plays, id, is_protected)
   }
 
   var plays = copy show.plays
-  position = queued_position(plays, now, id)
+  position = queued_position(show, plays, now, id)
   plays[position].protection = is_protected
   laid_out(show, plays)
 }
@@ -349,8 +354,10 @@ fn was_in_use(show: Show, now: Time, start: Time, seconds: times.Length) -> Bool
     )
 }
 
-fn queued_position(plays: [Play], now: Time, id: Int) -> Size fails Refusal {
-  plays.find_where(play => play.id == id and play.start > now) else fail Refusal.not_queued
+// Where a song of the show's own queue is among `plays`, which an edit may have begun to change.
+fn queued_position(show: Show, plays: [Play], now: Time, id: Int) -> Size fails Refusal {
+  plays.find_where(play => play.id == id and show.is_in_own_queue(play, now))
+    else fail Refusal.not_queued
 }
 
 // When the open time that lasts until `time` began, or now if it has begun already.

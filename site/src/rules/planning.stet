@@ -189,5 +189,5 @@ pub fn carried_over(show: Show, now: Time, shift: Int, start: Time) -> List<Play
 // A song that has started can't be pushed, and so it needs none.
 fn announcements_for(play: Play, show: Show, now: Time) -> [Announcement] {
   if play.start <= now { return [] }
-  if play.start < show.start { play.own_announcements } else { show.announcements }
+  if show.is_from_last_show(play) { play.own_announcements } else { show.announcements }
 }

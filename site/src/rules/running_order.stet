@@ -89,10 +89,11 @@ pub fn to_come(show: Show, now: Time) -> List<Line> {
     if line.content is :song(play) { show.plays.has(play) }
   }
 
-  kept = show.plays
-    .filter(play => now < play.end() <= show.start)
+  // One that runs into this show has its line among the show's own.
+  earlier = show.plays
+    .filter(play => play.end() > now and show.has_none_of(play))
     .map(play => Line { start: play.start, end: play.end(), content: :song(copy play) })
-  kept + lines(show).filter(line => line.end > now)
+  earlier + lines(show).filter(line => line.end > now)
 }
 
 // Whether nothing in the show is halfway through at this time.

@@ -4,8 +4,7 @@ import ./slots { Announcement, Play, announcements_are_in_order, is_clear, plays
 import ./times { Time }
 
 // The plays are all that has aired and all that's queued, and the clock decides which is which.
-// Some may be from before the show, since a limit looks back past its start. If it was set up
-// early, those include the last show's songs that are still to air, which are said to be kept.
+// Some may be from the last show, since a limit looks back past this one's start.
 pub type Show {
   pub readonly name: Text,
   pub readonly start: Time,
@@ -95,9 +94,20 @@ pub fn Show.position_at(self, time: Int) -> Size {
 // A song that starts this very second is on air, and no longer in the queue.
 pub fn Show.queue(self, now: Time) -> [Play] { @plays[@position_at(now + 1)..] }
 
-// A song that starts by this time can't be dragged, held or closed up. Either it has started, or it
-// was kept from the last show.
-pub fn Show.settled_until(self, now: Time) -> Time { max(now, @start - 1) }
+// A song is from the last show if it starts before this one does. It may still run into this one,
+// if it was on air when this was set up, or was logged since.
+pub fn Show.is_from_last_show(self, play: Play) -> Bool { play.start < @start }
+
+// Whether a song is from the last show and doesn't run into this one, so it takes none of its time.
+pub fn Show.has_none_of(self, play: Play) -> Bool { play.end() <= @start }
+
+// A show that's set up early keeps the last one's queued songs, but none that would run into it.
+pub fn Show.is_kept(self, play: Play, now: Time) -> Bool { play.start > now and @has_none_of(play) }
+
+// Only a song in this show's own queue can be dragged, held, closed up, protected or swapped out.
+pub fn Show.is_in_own_queue(self, play: Play, now: Time) -> Bool {
+  play.start > now and not @is_from_last_show(play)
+}
 
 // The songs that start after one time, and no later than another.
 pub fn Show.started_between(self, after: Int, until: Time) -> List<Play> {

@@ -22,7 +22,7 @@ pub fn may_drop(question: Question, play: Play) -> Bool {
       and not play.is_protected()
       and not is_the_request)
 
-  play.start > question.show.settled_until(question.now)
+  question.show.is_in_own_queue(play, question.now)
     and not play.is_protected()
     and not play.track.counts_as(question.request.track)
 }

@@ -12,7 +12,7 @@ import ./queue { Queue }
 
 pub view RunningOrder() {
   live has_queue = not studio.show.queue(studio.now).is_empty()
-  live can_hold = not studio.show.queue(studio.show.settled_until(studio.now)).is_empty()
+  live can_hold = studio.show.plays.any(play => studio.show.is_in_own_queue(play, studio.now))
 
   // A swap may drop a song that's in breach, or clear another's.
   live breaches = if desk.swap is none {

@@ -36,13 +36,13 @@ view Refusals(line: Line) {
 
 view SongRow(play: Play) {
   live was = studio.show.plays.first_where(other => other.id == play.id)?.start else play.start
-  live can_protect = play.start > studio.show.settled_until(studio.now)
+  live can_protect = studio.show.is_in_own_queue(play, studio.now)
 
   <div class="line song" class.on-air={play.start <= studio.now}>
     <span class="when">
       <span class="start">{to_the_second(play.start)}</span>
       if play.start <= studio.now { <small class="lamp">"On air"</small> }
-      if play.start < studio.show.start { <small class="kept">"Last show"</small> }
+      if studio.show.is_from_last_show(play) { <small class="kept">"Last show"</small> }
       if @can_protect and play.is_protected() { <small class="protected">"Protected"</small> }
       if @was < play.start {
         <small class="shift">"+{length_text(play.start - @was)}"</small>

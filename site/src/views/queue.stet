@@ -13,7 +13,7 @@ data Layout { parts: List<Part> = [], runs: List<List<Play>> = [] }
 
 fn queued_song(line: Line) -> Play? {
   :song(play) = line.content else return none
-  if play.start > studio.show.settled_until(studio.now) and not desk.is_request(play) {
+  if studio.show.is_in_own_queue(play, studio.now) and not desk.is_request(play) {
     play
   } else {
     none
