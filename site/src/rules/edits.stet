@@ -7,6 +7,8 @@ import ./times { Time }
 import ./tracks { Track }
 import ./running_order
 
+part kept_songs
+
 // A place beside the queued song with this id.
 pub type Beside = before(Int) | after(Int)
 
@@ -98,19 +100,6 @@ spec fn is_logged(show: Show, after: [Play], now: Time, track: Track, start: Tim
     }
 }
 
-// Whether each kept song that was clear of its own show's announcements still is.
-spec fn spares_own_announcements(show: Show, after: [Play]) -> Bool {
-  every was in show.plays {
-    every play in after {
-      if play.id == was.id
-          and was.end() <= show.start
-          and slots.is_clear(was.own_announcements, was.start, was.track.seconds) {
-        slots.is_clear(was.own_announcements, play.start, play.track.seconds)
-      }
-    }
-  }
-}
-
 // All that each kind of edit may do to the songs.
 pub spec fn Edit.may_give(self, show: Show, now: Time, after: [Play]) -> Bool {
   match self {
@@ -158,38 +147,6 @@ fn laid_out(show: Show, wanted: [Play]) -> Show fails Refusal {
   proved require slots.ids_differ(wanted)
 
   show.with_plays(wanted) catch _ { fail Refusal.overruns }
-}
-
-// Refuses to move or lengthen a kept song over its own show's announcements, or into this show.
-fn check_kept_songs(show: Show, now: Time, after: Show) fails Refusal {
-  claim succeeds
-    == (not lets_in_kept_song(show, now, after) and every play in after.plays {
-      slots.is_clear(play.own_announcements, play.start, play.track.seconds)
-        or is_in_place(play, show)
-    })
-
-  for play in after.plays {
-    fixed = play.own_announcements.first_where(
-      it => times.overlap(play.start, play.end(), it.start, it.end())
-    ) else continue
-    if not is_in_place(play, show) { fail Refusal.kept_runs_into(fixed) }
-  }
-
-  if lets_in_kept_song(show, now, after) { fail Refusal.kept_overruns }
-}
-
-// Whether a song has been neither moved nor lengthened from how the show has it.
-fn is_in_place(play: Play, show: Show) -> Bool {
-  show.plays.any(was => was.id == play.id and was.start == play.start and was.end() >= play.end())
-}
-
-// Whether a song that was kept from the last show would no longer end before this one starts.
-fn lets_in_kept_song(show: Show, now: Time, after: Show) -> Bool {
-  show.plays.any(
-    was => was.start > now
-      and was.end() <= show.start
-      and after.plays.any(play => play.id == was.id and play.end() > show.start)
-  )
 }
 
 fn closed_up(show: Show, now: Time, id: Int) -> Show fails Refusal {

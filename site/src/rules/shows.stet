@@ -114,6 +114,8 @@ pub fn Show.started_between(self, after: Int, until: Time) -> List<Play> {
   @plays.filter(play => after < play.start <= until)
 }
 
+pub fn Show.play(self, id: Int) -> read Play? { @plays.first_where(play => play.id == id) }
+
 pub fn Show.play_at(self, time: Int) -> read Play? {
   @plays.first_where(play => play.start <= time < play.end())
 }

@@ -35,7 +35,7 @@ view Refusals(line: Line) {
 }
 
 view SongRow(play: Play) {
-  live was = studio.show.plays.first_where(other => other.id == play.id)?.start else play.start
+  live was = studio.show.play(play.id)?.start else play.start
   live can_protect = studio.show.is_in_own_queue(play, studio.now)
 
   <div class="line song" class.on-air={play.start <= studio.now}>
