@@ -1,4 +1,5 @@
 // Short ways to write the values that the rules' tests need.
+import ./libraries { Library }
 import ./limits { Limit, Limits, usual_limits }
 import ./names { Name }
 import ./requests { Question, Request }
@@ -26,6 +27,17 @@ pub fn track(
     seconds,
     is_explicit,
   }
+}
+
+// A library of two songs, one of which has two versions. Their ids are 1, 2 and 3.
+pub fn shelf() -> Library {
+  var library = Library()
+  _ = library.add_new([
+    track("Low Tide", "Ann", album: "Shore"),
+    track("Tide", "Bo+Inés"),
+    Track { ..track("Tide", "Bo"), version: "Live" },
+  ])
+  library
 }
 
 // A time on the first day, written as "21:07:45" or "21:07".

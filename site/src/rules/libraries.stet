@@ -1,8 +1,6 @@
 // The tracks that the station has.
 import json { Json }
-import unicode
 import ./tracks { Song, Subject, Track }
-import ./names { Name }
 
 pub type Library { pub readonly tracks: List<Track> = [], pub readonly next_id: Int = 1 }
   // A correction finds its track by the id. Ids rise, so no two tracks share one.
@@ -136,120 +134,4 @@ fn differs(track: Track, twin: Track) -> Bool {
 
 pub fn Library.versions(self, song: Song) -> List<Track> {
   @tracks.filter(track => track.song() == song)
-}
-
-// Up to `most` songs with every typed word in their title, artists or album. Each song is given
-// once, by its first version that matches. Those that have the words just as they're typed come
-// before those that differ in punctuation, and in each lot a title that starts with the text leads.
-pub fn Library.search(self, typed: Str, most: Size) -> List<Track> {
-  wanted = Name.of(typed)?.key else ""
-  var found = List<Track>(), songs = Set<Song>()
-  for track in @tracks {
-    if has_words(track, wanted) and songs.add(track.song()) { found.push(track) }
-  }
-
-  found.sort_by(track => (not track.title.key.starts_with(wanted), track.title.key[..]))
-
-  terms = Term.all_in(wanted)
-  if found.size < most and not terms.is_empty() {
-    beginning = unpunctuated(wanted).words().list().join(" ")
-    var more = List<(Bool, Track)>()
-    for track in @tracks {
-      if has_terms(track, terms) and songs.add(track.song()) {
-        more.push((not unpunctuated(track.title.key).starts_with(beginning), track))
-      }
-    }
-
-    more.sort_by(it => (it.0, it.1.title.key[..]))
-    for (_, track) in take more { found.push(track) }
-  }
-
-  found.truncate(min(most, found.size))
-  found
-}
-
-// Up to `most` of the artists whose names have this text in them, so that one can be spelled as
-// before. The one whose whole name it is may make one more.
-pub fn Library.artists(self, typed: Str, most: Size) -> List<Name> {
-  // An artist whose whole name is typed is always there.
-  claim every track in @tracks {
-    every artist in track.artists {
-      if Name.of(typed)?.key == artist.key {
-        any name in result { name.key == artist.key }
-      }
-    }
-  }
-
-  wanted = Name.of(typed)?.key else return []
-  var found = Map<Text, Name>()
-  for i, track in @tracks {
-    invariant every done in @tracks[..i] {
-      every artist in done.artists { artist.key != wanted or found.get(wanted)?.key == wanted }
-    }
-
-    for artist in track.artists {
-      if artist.key == wanted or (artist.key.contains(wanted) and found.size < most) {
-        found[artist.key] = copy artist
-      }
-    }
-  }
-
-  found.values()
-}
-
-fn searched_text(track: Track) -> Text {
-  artists = track.artists.map(artist => copy artist.key).join(" ")
-  "{track.title.key} {artists} {track.album?.key else ""}"
-}
-
-// A listener says "Tide by Ann and the Waves", and those joining words aren't in any key.
-fn is_joining(word: Str) -> Bool { word is "by" | "and" | "the" }
-
-fn has_words(track: Track, wanted: Str) -> Bool {
-  text = searched_text(track)
-  wanted.words().all(word => is_joining(word) or text.contains(word))
-}
-
-// A typed word without its punctuation, which may be inside one word, as in "don't", or between
-// two, as in "Heron,Wren". So it's kept both ways.
-data Term { whole: Text, parts: List<Text> }
-
-// Leaves out a word that has nothing to look for.
-fn Term.all_in(wanted: Str) -> List<Term> {
-  wanted.words()
-    .list()
-    .map(word => Term {
-      whole: unpunctuated(word),
-      parts: parts_of(word)
-        .filter(part => not is_joining(part) and part is not "feat" | "ft" | "featuring")
-        .map(part => "{part}"),
-    })
-    .filter(term => not term.parts.is_empty())
-}
-
-fn has_terms(track: Track, terms: [Term]) -> Bool {
-  text = searched_text(track)
-
-  // Taking punctuation out is slow, and most tracks lack one of the letters anyway.
-  if terms.any(term => term.parts.any(part => part.bytes.any(byte => not text.bytes.has(byte)))) {
-    return false
-  }
-
-  plain = unpunctuated(text)
-
-  // A part has to be a whole word, or "R.E.M." would find nearly every song.
-  terms.all(
-    term => plain.contains(term.whole)
-      or term.parts.all(part => plain.contains(part) and parts_of("{text} {plain}").has(part))
-  )
-}
-
-fn unpunctuated(text: Str) -> Text {
-  unicode.split_where(text, unicode.is_punctuation_or_symbol).join("")
-}
-
-fn parts_of(text: Str) -> List<Str> {
-  unicode
-    .split_where(text, c => c == ' ' or unicode.is_punctuation_or_symbol(c))
-    .filter(part => not part.is_empty())
 }

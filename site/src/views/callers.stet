@@ -1,5 +1,6 @@
 // The sample show's listeners, who give a visitor something to try.
 import icons { Icon }
+import ../rules/searches
 import ../sample/sample { Call }
 import ../state/desk
 import ../state/shelf
@@ -11,7 +12,7 @@ pub view Callers() {
 }
 
 view Caller(call: Call) {
-  live wanted = shelf.library.search(call.title, 1).first()?.id
+  live wanted = searches.songs(shelf.library, call.title, 1).first()?.id
 
   track = shelf.library.track(@wanted else return) else return
 

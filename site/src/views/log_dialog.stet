@@ -2,6 +2,7 @@
 import time { TimeOfDay }
 import widgets/combobox
 import widgets/dialog
+import ../rules/searches
 import ../rules/times { length_text }
 import ../rules/tracks { Track }
 import ../state/editing
@@ -15,7 +16,7 @@ pub view LogDialog(on.close) {
   var problem = ""
 
   live matches =
-    shelf.library.search(@typed, 6).flat_map(track => shelf.library.versions(track.song()))
+    searches.songs(shelf.library, @typed, 6).flat_map(track => shelf.library.versions(track.song()))
 
   fn save() {
     chosen = if @chosen_id is some(id) { shelf.library.track(id) } else { none }

@@ -2,6 +2,7 @@
 import widgets/combobox
 import ../rules/advice
 import ../rules/entries { Entry }
+import ../rules/searches
 import ../rules/times { length_text }
 import ../rules/tracks { Track }
 import ../state/desk
@@ -15,7 +16,7 @@ const most_suggestions = 8
 pub view RequestForm() {
   var adding: Entry? = none
 
-  live matches = shelf.library.search(desk.typed, most_suggestions)
+  live matches = searches.songs(shelf.library, desk.typed, most_suggestions)
 
   <section class="panel request" aria-labelledby="request-heading">
     <h2 id="request-heading">"The request"</h2>

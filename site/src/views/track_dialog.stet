@@ -4,6 +4,7 @@ import widgets/combobox { Option }
 import widgets/dialog
 import ../rules/credits { Credits }
 import ../rules/entries { Entry }
+import ../rules/searches
 import ../rules/tracks { Track }
 import ../state/editing
 import ../state/shelf
@@ -75,7 +76,7 @@ pub view TrackDialog(initial: Entry, original: Track?, on.save: Track, on.close)
 view Artists(edit names: List<Text>, title: Str, version: Str) {
   var typed = ""
 
-  live known = shelf.library.artists(@typed, 6).map(name => copy name.written)
+  live known = searches.artists(shelf.library, @typed, 6).map(name => copy name.written)
 
   // What's still being typed is saved too, so it can't wait for its comma to be warned of.
   live doubtful = credits.doubtful(Credits.of(title, version, @names + [@typed]).artists)
