@@ -1,6 +1,6 @@
 // The made-up show that a first visit opens on. Every artist and song in it is invented.
-import ../rules/entries
 import ../rules/libraries { Library }
+import ../rules/sheets
 import ../rules/shows { Show }
 import ../rules/slots { Announcement, Play }
 import ../rules/times { Time, day }
@@ -14,7 +14,7 @@ fn at(time: Str) -> Time { day + (times.read_length(time) else panic("that's no 
 pub fn now() -> Time { at("21:41:30") }
 
 pub fn tracks() -> List<Track> {
-  sheet = entries.read_sheet(records.utf8_lossy()) catch _ {
+  sheet = sheets.read_sheet(records.utf8_lossy()) catch _ {
     panic("the sample's records can't be read")
   }
 

@@ -5,9 +5,9 @@ import uploads
 import widgets/dialog
 import widgets/toasts
 import ../rules/credits
-import ../rules/entries
 import ../rules/libraries { Import }
 import ../rules/names { Name }
+import ../rules/sheets
 import ../rules/times { length_text }
 import ../rules/tracks { Track }
 import ../state/shelf
@@ -41,7 +41,7 @@ action import_sheet(file: File) {
   queue if running
 
   text = await Files.read_text(file) else return refuse("Save it as CSV in UTF-8.")
-  sheet = entries.read_sheet(text) catch bad { return refuse(bad.message) }
+  sheet = sheets.read_sheet(text) catch bad { return refuse(bad.message) }
   Import { added, positions, differing } = shelf.add_new(sheet.tracks)
 
   var news = "Added {added.size.with_noun("track", "tracks")}."
@@ -84,7 +84,11 @@ fn warn_of_guesses(count: Int) {
 fn warn_of_ignored(headings: [Text]) {
   if headings.is_empty() { return }
   columns = headings.size.with_noun("column", "columns")
-  toasts.show("Ignored {columns}: {entries.listed(headings)}.", kind: :warning, duration: 0s)
+  toasts.show(
+    "Ignored {columns}: {sheets.quoted_headings(headings)}.",
+    kind: :warning,
+    duration: 0s,
+  )
 }
 
 fn doubtful_in(tracks: [Track]) -> List<Name> {
@@ -145,7 +149,7 @@ fn refuse(reason: Str) {
 
 // Excel needs the mark at the start to read the file as UTF-8.
 fn export_sheet() {
-  Files.download(File(["\u{feff}{entries.write_sheet(shelf.library.tracks)}"], "library.csv"))
+  Files.download(File(["\u{feff}{sheets.write_sheet(shelf.library.tracks)}"], "library.csv"))
 }
 
 action delete_all() {
