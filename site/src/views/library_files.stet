@@ -7,14 +7,15 @@ import widgets/toasts
 import ../rules/credits
 import ../rules/libraries { Import }
 import ../rules/names { Name }
-import ../rules/sheets
+import ../rules/sheets { Sheet }
 import ../rules/times { length_text }
 import ../rules/tracks { Track }
 import ../state/shelf
 import ../words
 
-// The ids of the imported tracks whose names are listed, until the DJ hides the list.
-var unchecked = Set<Int>()
+// The ids of the tracks from each import that had a name which may be several artists. Such names
+// are listed from these tracks, until the DJ hides the list.
+var imported_with_doubts = Set<Int>()
 
 // The rows that the last import left out, though they differ from the library's versions.
 var left_out = List<Track>()
@@ -42,53 +43,59 @@ action import_sheet(file: File) {
 
   text = await Files.read_text(file) else return refuse("Save it as CSV in UTF-8.")
   sheet = sheets.read_sheet(text) catch bad { return refuse(bad.message) }
-  Import { added, positions, differing } = shelf.add_new(sheet.tracks)
-
-  var news = "Added {added.size.with_noun("track", "tracks")}."
-  skipped = sheet.tracks.size - added.size - differing.size
-  if skipped > 0 { news.add(" Skipped {skipped} that the library already had.") }
-  toasts.show(news, kind: :success)
-  warn_of_guesses(positions.count(position => sheet.unmarked.has(position)))
-  if not added.is_empty() { warn_of_ignored(sheet.ignored) }
-
-  @left_out = differing
-  if not differing.is_empty() {
-    toasts.show("{left_out_heading()}.", kind: :warning, duration: 0s)
+  done = shelf.add_new(sheet.tracks)
+  doubtful = doubtful_in(done.added)
+  @left_out = copy done.differing
+  if not doubtful.is_empty() {
+    for track in done.added { _ = @imported_with_doubts.add(track.id) }
   }
 
-  names = doubtful_in(added)
-  if names.is_empty() { return }
-  for track in added { _ = @unchecked.add(track.id) }
+  toasts.show(summary(sheet, done), kind: :success)
+  warn(guesses_warning(sheet, done))
+  warn(ignored_warning(sheet, done))
+  warn(left_out_warning(done.differing))
+  warn(doubts_warning(doubtful))
+}
 
-  count = names.size.with_noun("name", "names")
+// A warning stays until it's dismissed.
+fn warn(warning: Text?) {
+  if warning is some(text) { toasts.show(text, kind: :warning, duration: 0s) }
+}
+
+fn summary(sheet: Sheet, done: Import) -> Text {
+  added = "Added {done.added.size.with_noun("track", "tracks")}."
+  skipped = sheet.tracks.size - done.added.size - done.differing.size
+  if skipped == 0 { added } else { "{added} Skipped {skipped} that the library already had." }
+}
+
+fn guesses_warning(sheet: Sheet, done: Import) -> Text? {
+  count = done.positions.count(position => sheet.unmarked.has(position))
+  if count == 0 { return none }
+  added = count.with_noun("added track", "added tracks")
+  are = if count == 1 { "is" } else { "are" }
+  "{added} had a blank explicit cell, and {are} taken as clean."
+}
+
+fn ignored_warning(sheet: Sheet, done: Import) -> Text? {
+  if sheet.ignored.is_empty() or done.added.is_empty() { return none }
+  columns = sheet.ignored.size.with_noun("column", "columns")
+  "Ignored {columns}: {sheets.quoted_headings(sheet.ignored)}."
+}
+
+fn left_out_warning(tracks: [Track]) -> Text? {
+  if tracks.is_empty() { return none }
+  "{left_out_heading(tracks)}."
+}
+
+fn doubts_warning(names: [Name]) -> Text? {
+  if names.is_empty() { return none }
   detail = if names.size == 1 {
     words.doubt(names[0])
   } else {
     "Each counts as one. They're listed at the top of the Library."
   }
 
-  toasts.show("Added {count} that may be several artists. {detail}", kind: :warning, duration: 0s)
-}
-
-fn warn_of_guesses(count: Int) {
-  if count == 0 { return }
-  added = count.with_noun("added track", "added tracks")
-  are = if count == 1 { "is" } else { "are" }
-  toasts.show(
-    "{added} had a blank explicit cell, and {are} taken as clean.",
-    kind: :warning,
-    duration: 0s,
-  )
-}
-
-fn warn_of_ignored(headings: [Text]) {
-  if headings.is_empty() { return }
-  columns = headings.size.with_noun("column", "columns")
-  toasts.show(
-    "Ignored {columns}: {sheets.quoted_headings(headings)}.",
-    kind: :warning,
-    duration: 0s,
-  )
+  "Added {names.size.with_noun("name", "names")} that may be several artists. {detail}"
 }
 
 fn doubtful_in(tracks: [Track]) -> List<Name> {
@@ -97,7 +104,8 @@ fn doubtful_in(tracks: [Track]) -> List<Name> {
 
 // The imported names that may be several. One leaves the list when its tracks have been corrected.
 pub view DoubtfulNames() {
-  live names = doubtful_in(shelf.library.tracks.filter(track => @unchecked.has(track.id)))
+  live names =
+    doubtful_in(shelf.library.tracks.filter(track => @imported_with_doubts.has(track.id)))
 
   if @names.is_empty() { return }
   <section class="doubtful alert warning" aria-labelledby="doubtful-heading">
@@ -105,7 +113,7 @@ pub view DoubtfulNames() {
       <b id="doubtful-heading">
         "{@names.size.with_noun("imported name", "imported names")} may be several artists"
       </b>
-      <button class="ghost small" on.click={@unchecked.clear()}>"Hide the list"</button>
+      <button class="ghost small" on.click={@imported_with_doubts.clear()}>"Hide the list"</button>
     </header>
     <p>"Each counts as one artist. Wherever a name is several, edit the track to part them."</p>
     <ul tabindex="0" aria-labelledby="doubtful-heading">
@@ -114,8 +122,8 @@ pub view DoubtfulNames() {
   </section>
 }
 
-fn left_out_heading() -> Text {
-  rows = @left_out.size.with_noun("row that differs", "rows that differ")
+fn left_out_heading(tracks: [Track]) -> Text {
+  rows = tracks.size.with_noun("row that differs", "rows that differ")
   "Left out {rows} from the library's version"
 }
 
@@ -123,7 +131,7 @@ pub view DifferingRows() {
   if @left_out.is_empty() { return }
   <section class="differing alert warning" aria-labelledby="differing-heading">
     <header>
-      <b id="differing-heading">{left_out_heading()}</b>
+      <b id="differing-heading">{left_out_heading(@left_out)}</b>
       <button class="ghost small" on.click={@left_out.clear()}>"Hide the rows"</button>
     </header>
     <p>
