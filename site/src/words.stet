@@ -1,16 +1,25 @@
 // The sentences that the page says about a request.
 import ./rules/advice { Reason, Verdict }
+import ./rules/edits { Refusal }
 import ./rules/entries
 import ./rules/limits { Limit, Limits, Rule }
 import ./rules/names { Name }
 import ./rules/requests { Place, Question }
 import ./rules/running_order { Content }
-import ./rules/slots { Play }
+import ./rules/slots { Announcement, Play }
 import ./rules/swaps { Swap }
 import ./rules/times { Time, length_text, to_the_minute, to_the_second }
 import ./rules/tracks { Subject, Track }
 
 pub fn quoted(track: Track) -> Text { "“{track.title}”" }
+
+// As in "“Heron” by Wren Adeyemi (Original)".
+pub fn full_name(track: Track) -> Text { "{quoted(track)} by {track.credit()} ({track.version})" }
+
+// What an announcement is called within a sentence.
+fn announcement_name(fixed: Announcement) -> Text {
+  if fixed.is_news { "the {to_the_minute(fixed.start)} news" } else { fixed.name }
+}
 
 pub fn counts_as_one(artist: Name) -> Text { "“{artist}” counts as one artist." }
 
@@ -83,9 +92,7 @@ pub fn headline(verdict: Verdict, now: Time) -> Text {
     :play_now(_) => "Play it now"
     :play_later(place) => match advice.cue(place, now)?.after {
       some(:song(play)) => "Play it after {quoted(play.track)}"
-      some(:announcement(fixed)) if fixed.is_news =>
-        "Play it after the {to_the_minute(fixed.start)} news"
-      some(:announcement(fixed)) => "Play it after {fixed.name}"
+      some(:announcement(fixed)) => "Play it after {announcement_name(fixed)}"
       else => "Play it at {to_the_second(place.start)}"
     }
     :pass_on => "Pass it on"
@@ -93,7 +100,8 @@ pub fn headline(verdict: Verdict, now: Time) -> Text {
 }
 
 pub fn already_coming(play: Play) -> Text {
-  "It's already coming up: {quoted(play.track)} ({play.track.version}) at {to_the_second(play.start)}."
+  song = "{quoted(play.track)} ({play.track.version})"
+  "It's already coming up: {song} at {to_the_second(play.start)}."
 }
 
 // The line under the headline, which says exactly when.
@@ -170,8 +178,8 @@ pub fn swap_plan(swap: Swap, now: Time) -> Text {
     else return "{goes}, and the request is next in the show, at {start}."
   after = match cue.after {
     :song(play) => quoted(play.track)
-    :announcement(fixed) if fixed.is_news => "the {to_the_minute(fixed.start)} news"
-    else => content_name(cue.after)
+    :announcement(fixed) => announcement_name(fixed)
+    :open => content_name(cue.after)
   }
 
   wait = if cue.wait > 0 { " and {times.in_words(cue.wait)} of open time" } else { "" }
@@ -184,9 +192,8 @@ pub fn checks(question: Question, place: Place) -> List<Text> {
   var lines = List<Text>()
   for subject in track.subjects() {
     tally = limits.tally(place.show.plays, subject, place.start)
-    lines.push(
-      "Play {tally} for {subject_name(track, subject)} (the limit is {limit_text(limits.on(subject))})."
-    )
+    limit = limit_text(limits.on(subject))
+    lines.push("Play {tally} for {subject_name(track, subject)} (the limit is {limit}).")
   }
 
   lines + ["It puts no queued song in breach, and touches no announcement."]
@@ -212,15 +219,26 @@ pub fn explanation(reason: Reason, question: Question) -> Text {
   end = start + track.seconds
   match reason.obstacle {
     :occupied => "Something else is on air."
-    :runs_into(fixed) => "It would run {length_text(end - fixed.start)} past {to_the_second(fixed.start)}, and an announcement never moves."
+    :runs_into(fixed) => {
+      (over, due) = (length_text(end - fixed.start), to_the_second(fixed.start))
+      "It would run {over} past {due}, and an announcement never moves."
+    }
     :overruns => "It would run {length_text(end - question.show.end)} past the end of the show."
     :breaks(:limit(subject)) => too_soon(question, subject, start)
     :breaks(:clean_hours) => clean_hours(question.limits)
     :queue_is_locked => "The next song would have to start later."
     :pushes_off(play) => "{quoted(play.track)} would no longer end before the show does."
-    :endangers(play, :clean_hours) if question.limits.is_indecent(play) => "{quoted(play.track)}, queued for {to_the_minute(play.start)}, would then run further into the clean hours."
-    :endangers(play, rule) => "{quoted(play.track)}, queued for {to_the_minute(play.start)}, would then be {breach(play.track, rule, question.limits)}."
+    :endangers(play, rule) => harm_to(play, rule, question.limits)
   }
+}
+
+fn harm_to(play: Play, rule: Rule, limits: Limits) -> Text {
+  song = "{quoted(play.track)}, queued for {to_the_minute(play.start)},"
+  if rule is :clean_hours and limits.is_indecent(play) {
+    return "{song} would then run further into the clean hours."
+  }
+
+  "{song} would then be {breach(play.track, rule, limits)}."
 }
 
 fn too_soon(question: Question, subject: Subject, start: Time) -> Text {
@@ -229,10 +247,10 @@ fn too_soon(question: Question, subject: Subject, start: Time) -> Text {
     play => play.start < start and question.limits.counts(play, subject, start)
   )
   if counted.is_empty() { return limit }
-  "{limit} It would come after {listed(counted)}."
+  "{limit} It would come after {plays_with_times(counted)}."
 }
 
-fn listed(plays: [Play]) -> Text {
+fn plays_with_times(plays: [Play]) -> Text {
   parts = plays.map(play => "{quoted(play.track)} at {to_the_minute(play.start)}")
   if parts.size == 1 { return parts[0] }
   "{parts[..parts.size - 1].join(", ")} and {parts[parts.size - 1]}"
@@ -244,7 +262,8 @@ fn clean_hours(limits: Limits) -> Text {
     return "This version is explicit, and the station is clean all day."
   }
 
-  "This version is explicit, and the station is clean from {to_the_minute(hours.from)} to {to_the_minute(hours.until)}."
+  (from, until) = (to_the_minute(hours.from), to_the_minute(hours.until))
+  "This version is explicit, and the station is clean from {from} to {until}."
 }
 
 // The places that a reason rules out.
@@ -281,7 +300,22 @@ pub fn content_name(content: Content) -> Text {
 
 // A request as a line of a note to the next DJ.
 pub fn note(request: requests.Request) -> Text {
-  track = request.track
   who = if request.listener is some(name) { ", for {name}" } else { "" }
-  "{quoted(track)} by {track.credit()} ({track.version}){who}"
+  "{full_name(request.track)}{who}"
+}
+
+// Why an edit by hand wasn't made.
+pub fn why_refused(refusal: Refusal) -> Text {
+  match refusal {
+    :not_queued => "That song is no longer in the queue."
+    :overruns => "The last song wouldn't end before the show does."
+    :kept_overruns => "A song from the last show wouldn't end before this one starts."
+    :kept_runs_into(fixed) => {
+      // The running order doesn't list it, so it needs its time. The news has that in its name.
+      time = if fixed.is_news { "" } else { " at {to_the_minute(fixed.start)}" }
+      "A song from the last show would run into {announcement_name(fixed)}{time}."
+    }
+    :not_yet => "That time hasn't come yet."
+    :overlaps => "Something else was on air for part of that time."
+  }
 }

@@ -32,21 +32,6 @@ pub type Refusal =
   | not_yet
   | overlaps
 
-pub fn Refusal.reason(self) -> Text {
-  match self {
-    :not_queued => "That song is no longer in the queue."
-    :overruns => "The last song wouldn't end before the show does."
-    :kept_overruns => "A song from the last show wouldn't end before this one starts."
-    :kept_runs_into(fixed) => {
-      time = times.to_the_minute(fixed.start)
-      name = if fixed.is_news { "the {time} news" } else { "{fixed.name} at {time}" }
-      "A song from the last show would run into {name}."
-    }
-    :not_yet => "That time hasn't come yet."
-    :overlaps => "Something else was on air for part of that time."
-  }
-}
-
 // Whether a play is the one that `was`, at a start that it may have. If that started by `settled`
 // it hasn't moved, and otherwise it hasn't been put before then.
 spec fn is_same_play(was: Play, play: Play, settled: Time) -> Bool {

@@ -19,7 +19,7 @@ pub fn breaches(show: Show) -> List<Play> {
 }
 
 pub fn apply(change: Edit) {
-  try_to_apply(change) catch refusal { toasts.show(refusal.reason(), kind: :error) }
+  try_to_apply(change) catch refusal { toasts.show(words.why_refused(refusal), kind: :error) }
 }
 
 pub fn try_to_apply(change: Edit) fails edits.Refusal {

@@ -144,7 +144,7 @@ pub view DifferingRows() {
 }
 
 fn row_text(track: Track) -> Text {
-  var text = "{words.quoted(track)} by {track.credit()} ({track.version})"
+  var text = words.full_name(track)
   if track.album is some(album) { text.add(" on {album}") }
   text.add(", {length_text(track.seconds)}")
   if track.is_explicit { text.add(", explicit") }

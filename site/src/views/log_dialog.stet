@@ -8,6 +8,7 @@ import ../rules/tracks { Track }
 import ../state/editing
 import ../state/shelf
 import ../state/studio
+import ../words
 
 pub view LogDialog(on.close) {
   var typed = ""
@@ -28,7 +29,7 @@ pub view LogDialog(on.close) {
     editing.try_to_apply(
       :log(track, times.latest(of_day.ms_since_midnight() / 1000, studio.now))
     ) catch refusal {
-      @problem = refusal.reason()
+      @problem = words.why_refused(refusal)
       return
     }
 

@@ -33,7 +33,7 @@ pub view TrackDialog(initial: Entry, original: Track?, on.save: Track, on.close)
     }
 
     editing.correct(was, track) catch refusal {
-      @problem = "It's in the queue, and can't be that long. {refusal.reason()}"
+      @problem = "It's in the queue, and can't be that long. {words.why_refused(refusal)}"
       return
     }
 
