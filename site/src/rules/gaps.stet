@@ -1,7 +1,7 @@
 // Closing up the gap that a swap leaves. Throughout, `rest` is the question without the dropped
 // song, and `open` has the songs as saying yes to that would leave them, with the request at
 // `start`.
-import ./requests { Place, Question }
+import ./requests { Place, Question, new_position }
 import ./shows { Show }
 import ./slots { Play, end_before }
 import ./times { Time }
@@ -12,6 +12,11 @@ pub type Gap =
   | nothing_to_close
   | closed(songs: Int, seconds: Int)  // This many songs start this much sooner.
   | left_open(Play)                   // Starting sooner would put this song in breach.
+
+// Where a song that's at position `i` among `open` was, before the request went in at `start`.
+fn old_position(play: Play, i: Size, start: Time) -> Int {
+  if play.start < start { i } else { i - 1 }
+}
 
 // Closing up begins with a song that still starts as the dropped one ended. One that has been
 // pushed has no open time straight before it.
@@ -56,7 +61,7 @@ spec fn is_closed_up(
 pub spec fn is_harmless(rest: Question, start: Time, after: [Play]) -> Bool {
   before = rest.show.plays
   rest.limits.are_kept_by(after[rest.show.position_at(start)], after) and every i, was in before {
-    rest.limits.spare(was, before, after[if was.start < start { i } else { i + 1 }], after)
+    rest.limits.spare(was, before, after[new_position(was, i, start)], after)
   }
 }
 
@@ -77,13 +82,12 @@ pub spec fn ends_with(
 // Whether this is just what starts sooner in `after` than it's due to now.
 pub spec fn Gap.describes(self, rest: Question, start: Time, after: [Play]) -> Bool {
   before = rest.show.plays
-  :closed(songs, seconds) = self else return every i, was in before {
-    after[if was.start < start { i } else { i + 1 }].start >= was.start
-  }
+  :closed(songs, seconds) = self
+    else return every i, was in before { after[new_position(was, i, start)].start >= was.start }
 
   songs > 0 and seconds > 0 and any first in 0..=before.size - songs {
     every i, was in before {
-      play = after[if was.start < start { i } else { i + 1 }]
+      play = after[new_position(was, i, start)]
       if first <= i < first + songs {
         play.start == was.start - seconds
       } else {
@@ -135,14 +139,14 @@ pub fn close(rest: Question, dropped: Play, place: Place) -> (Show, Gap) {
   for i in first..=last {
     invariant every k in first..i {
       rest.limits.spare(
-        before[if open[k].start < place.start { k } else { k - 1 }],
+        before[old_position(open[k], k, place.start)],
         before,
         show.plays[k],
         show.plays,
       )
     }
 
-    was = before[if open[i].start < place.start { i } else { i - 1 }]
+    was = before[old_position(open[i], i, place.start)]
     if rest.limits.worsened(was, before, show.plays[i], show.plays) is not none {
       proof harm_leaves_it_open(rest, dropped, place.start, open, show.plays, i)
       return (place.show, :left_open(was))

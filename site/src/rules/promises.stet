@@ -3,7 +3,7 @@
 import ./edits
 import ./gaps
 import ./limits
-import ./requests { Question }
+import ./requests { Question, new_position }
 import ./shows { Show }
 import ./slots { Play }
 import ./swaps
@@ -16,7 +16,7 @@ pub proof fn no_song_is_put_in_breach(question: Question, start: Time, after: Li
 
   spec before = question.show.plays
   claim every i, was in before {
-    play = after[if was.start < start { i } else { i + 1 }]
+    play = after[new_position(was, i, start)]
     play.id == was.id
       and play.track == was.track
       and play.start >= was.start
@@ -58,7 +58,7 @@ pub proof fn a_swap_drops_just_its_song(
   no_kept_song_moves(rest, start, open)
   gaps.order_is_kept(rest, dropped, start, open, after)
   prove every i, was in rest.show.plays {
-    play = after[if was.start < start { i } else { i + 1 }]
+    play = after[new_position(was, i, start)]
     play == Play { ..was, start: play.start }
   }
 
@@ -119,7 +119,7 @@ pub proof fn no_swap_puts_a_song_in_breach(
   require rest.allows(start, open), gaps.ends_with(rest, dropped, start, open, after)
 
   claim every i, was in rest.show.plays {
-    play = after[if was.start < start { i } else { i + 1 }]
+    play = after[new_position(was, i, start)]
     play.id == was.id
       and if question.limits.are_kept_by(was, question.show.plays) {
         question.limits.are_kept_by(play, after)
@@ -128,7 +128,7 @@ pub proof fn no_swap_puts_a_song_in_breach(
 
   claim question.limits.are_kept_by(after[rest.show.position_at(start)], after)
   claim every i, was in rest.show.plays {
-    play = after[if was.start < start { i } else { i + 1 }]
+    play = after[new_position(was, i, start)]
     if was.track.is_explicit and question.limits.clean_hours is some(hours) {
       hours.count(play.start, play.track.seconds) <= hours.count(was.start, was.track.seconds)
     }
@@ -137,7 +137,7 @@ pub proof fn no_swap_puts_a_song_in_breach(
   gaps.order_is_kept(rest, dropped, start, open, after)
   prove gaps.is_harmless(rest, start, after)
   prove every i, was in rest.show.plays {
-    play = after[if was.start < start { i } else { i + 1 }]
+    play = after[new_position(was, i, start)]
     play.track == was.track
       and if question.limits.are_kept_by(was, rest.show.plays) {
         question.limits.are_kept_by(play, after)
@@ -192,7 +192,7 @@ pub proof fn no_kept_song_moves(question: Question, start: Time, after: List<Pla
 pub proof fn no_more_explicit_seconds(question: Question, start: Time, after: List<Play>) {
   require question.allows(start, after)
   claim every i, was in question.show.plays {
-    play = after[if was.start < start { i } else { i + 1 }]
+    play = after[new_position(was, i, start)]
     if was.track.is_explicit and question.limits.clean_hours is some(hours) {
       hours.count(play.start, play.track.seconds) <= hours.count(was.start, was.track.seconds)
     }

@@ -61,6 +61,12 @@ spec fn shifted(i: Int, position: Int) -> Int {
   if i < position { i } else { i + 1 }
 }
 
+// Where the song `was`, which is at position `i`, is once a request has gone in at `start`. This is
+// `shifted` as a DJ would see it, by the times alone.
+pub spec fn new_position(was: Play, i: Int, start: Time) -> Int {
+  if was.start < start { i } else { i + 1 }
+}
+
 // The songs with the request among them, before any has been pushed out of its way.
 pub spec fn Question.wanted(self, start: Time) -> [Play] {
   position = @show.position_at(start)

@@ -57,12 +57,7 @@ proof fn harm_leaves_it_open(
 
   require rest.allows(start, open), slots.plays_are_in_order(open)
   require is_closed_up(rest, dropped, start, open, after), i < open.size, open[i].start != start
-  require not rest.limits.spare(
-    before[if open[i].start < start { i } else { i - 1 }],
-    before,
-    after[i],
-    after,
-  )
+  require not rest.limits.spare(before[old_position(open[i], i, start)], before, after[i], after)
 
   claim ends_with(rest, dropped, start, open, open)
 
@@ -105,21 +100,16 @@ proof fn only_pulled_songs_can_suffer(
   require slots.plays_are_in_order(open), slots.plays_are_in_order(after)
   require every k in first..=last {
     open[k].start != start
-      and rest.limits.spare(
-        before[if open[k].start < start { k } else { k - 1 }],
-        before,
-        after[k],
-        after,
-      )
+      and rest.limits.spare(before[old_position(open[k], k, start)], before, after[k], after)
   }
 
   claim is_harmless(rest, start, after)
 
   windows_only_lose(rest.limits, open, after, first, last, seconds, rest.show.position_at(start))
   prove every i, was in before {
-    rest.limits.spare(was, before, after[if was.start < start { i } else { i + 1 }], after)
+    rest.limits.spare(was, before, after[new_position(was, i, start)], after)
   } by {
-    spec k = if was.start < start { i } else { i + 1 }
+    spec k = new_position(was, i, start)
     if not (first <= k <= last) {
       windows_only_lose(rest.limits, open, after, first, last, seconds, k)
     }
@@ -236,7 +226,7 @@ proof fn pulled_songs_are_described(
 
   spec from = if first < position { first } else { first - 1 }
   prove 0 <= from <= rest.show.plays.size - (last + 1 - first) and every i, was in rest.show.plays {
-    play = after[if was.start < start { i } else { i + 1 }]
+    play = after[new_position(was, i, start)]
     if from <= i < from + (last + 1 - first) {
       play.start == was.start - seconds
     } else {
