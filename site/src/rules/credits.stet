@@ -48,7 +48,6 @@ spec fn are_different(artists: [Name]) -> Bool {
 
 pub fn Credits.of(title: Str, version: Str, typed: [Text]) -> Credits {
   spec named = typed + guests_in(title) + guests_in(as_sequel(version))
-  claim every credit in typed { is_credited(credit, result.artists) }
   claim every credit in named { is_credited(credit, result.artists) }
 
   // Nobody that's read from a name, the title or the version is lost, and nobody is there twice.

@@ -59,6 +59,7 @@ pub fn Limits.counts(self, play: Play, subject: Subject, time: Int) -> Bool {
 pub fn Limits.tally(self, plays: [Play], subject: Subject, time: Int) -> Int {
   claim result == plays.count(play => @counts(play, subject, time))
 
+  // This is the search's innermost loop, and `counts` would look the window up for every play.
   window = @on(subject).window()
   plays.count(
     play => play.start <= time < play.start + window and play.track.counts_toward(subject)
@@ -102,6 +103,8 @@ pub fn Limits.indecent_seconds(self, play: Play) -> Int {
   @indecent_seconds_at(play.track, play.start)
 }
 
+// The same, for a start that's only being tried. The screen tries thousands, and making a Play for
+// each would copy its track.
 pub fn Limits.indecent_seconds_at(self, track: Track, start: Time) -> Int {
   claim if track.is_explicit and @clean_hours is some(hours) {
     result == hours.count(start, track.seconds)

@@ -1,4 +1,5 @@
 // Times and lengths are whole seconds, so nothing is ever rounded.
+import time { TimeOfDay }
 
 pub const minute = 60
 pub const hour = 3600
@@ -61,6 +62,10 @@ fn under_sixty(digits: Str) -> Int? {
   number = try leading(digits)
   if digits.size == 2 and number < 60 { number } else { none }
 }
+
+// A form's field holds a TimeOfDay, and the rules count seconds from midnight.
+pub fn from_field(field: TimeOfDay) -> Int { field.ms_since_midnight() / 1000 }
+pub fn to_field(of_day: Int) -> TimeOfDay { TimeOfDay.from_ms_since_midnight(of_day * 1000) }
 
 // The last time that the clock showed `of_day`, up to and including now.
 pub fn latest(of_day: Int, now: Time) -> Time { now - (now - of_day).floor_mod(day) }

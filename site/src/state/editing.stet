@@ -2,12 +2,13 @@
 import widgets/toasts
 import ../rules/credits
 import ../rules/edits { Correction, Edit }
-import ../rules/requests { Question, Request }
+import ../rules/requests { Question }
 import ../rules/shows { Show }
 import ../rules/slots { Play }
 import ../rules/times { Time, hour, to_the_second }
 import ../rules/tracks { Track }
 import ../words
+import ./desk
 import ./shelf
 import ./station
 import ./studio
@@ -48,15 +49,7 @@ pub fn correct(was: Track, track: Track) fails edits.Refusal {
 
 // The DJ's own choice is checked just as a listener's is, but goes after all that's queued.
 pub fn queue_last(track: Track) {
-  request = Request { track }
-  question = Question {
-    request,
-    show: studio.show,
-    limits: station.limits,
-    now: studio.now,
-    is_protected: false,
-  }
-
+  question = Question { ..desk.question_about(track, true), is_protected: false }
   from = studio.show.plays.last().map(play => play.end()) else studio.now
   place = question.earliest(from) else {
     toasts.show(

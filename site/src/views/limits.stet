@@ -1,7 +1,7 @@
 // The station's limits. A change applies at once, so its effect shows in the running order.
-import time { TimeOfDay }
 import widgets/dialog
 import ../rules/limits { Allowance, CleanHours, Limit, Minutes, usual_limits }
+import ../rules/times
 import ../state/station
 
 pub view LimitsPanel() {
@@ -127,7 +127,7 @@ view TimeField(label: Str, second: Int, on.change: Int) {
   <input
     type="time"
     aria-label={label}
-    value={TimeOfDay.from_ms_since_midnight(second * 1000)}
-    on.change={on.change(value.ms_since_midnight() / 1000)}
+    value={times.to_field(second)}
+    on.change={on.change(times.from_field(value))}
   />
 }

@@ -27,7 +27,7 @@ pub view LogDialog(on.close) {
     }
 
     editing.try_to_apply(
-      :log(track, times.latest(of_day.ms_since_midnight() / 1000, studio.now))
+      :log(track, times.latest(times.from_field(of_day), studio.now))
     ) catch refusal {
       @problem = words.why_refused(refusal)
       return

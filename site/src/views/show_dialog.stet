@@ -24,7 +24,7 @@ const most_half_hours = 12
 
 pub view ShowDialog(on.close) {
   var name = copy station.format.name
-  var start: TimeOfDay? = TimeOfDay.from_ms_since_midnight(suggested_start() * 1000)
+  var start: TimeOfDay? = times.to_field(suggested_start())
   var seconds: Int = station.format.seconds
   var news_length = length_text(station.format.news_seconds)
   var spots = List.filled_by(station.format.spots.size, id => {
@@ -40,7 +40,7 @@ pub view ShowDialog(on.close) {
   var problem = ""
 
   live handover = if @start is some(of_day) {
-    studio.handover(@seconds, of_day.ms_since_midnight() / 1000)
+    studio.handover(@seconds, times.from_field(of_day))
   } else {
     none
   }
@@ -54,7 +54,7 @@ pub view ShowDialog(on.close) {
       spots: @spots.map(entry => spot_from(entry)),
     }
 
-    studio.go_live(format, of_day.ms_since_midnight() / 1000) catch refusal {
+    studio.go_live(format, times.from_field(of_day)) catch refusal {
       fail Mistake { advice: refusal.advice }
     }
 
