@@ -3,6 +3,26 @@ import ./steps { answer, ask, open_with }
 
 with test_tabs
 
+test "the example in README.md runs as it's shown there" {
+  tab = test_tabs.open_tab("/")
+  expect tab.texts(css(".clock")) == ["21:41:30"]
+  tab.click("Take Priya's call")
+  expect answer(tab) == [
+    "Play it after “Last Orders”",
+    "It starts at 22:09:28, which is 27 min 58 s from now.",
+    "4 queued songs start later, by up to 3:37.",
+  ]
+  expect tab.texts(css(".reasons h3")) == ["Why not sooner?"]
+  expect tab.texts(css(".reasons p"))[0]
+    == "“Pocket Money”, queued for 21:46, would then be over the limit for The Lido Kids (2 in 60 minutes)."
+  tab.click("Radio edit")
+  expect answer(tab)[..2]
+    == ["Play it now", "It's next. Start it as “Window Seat” ends, at 21:42:50."]
+  tab.click("Play it next")
+  expect steps.said(tab, "success") == ["“Afterglow Avenue” goes on at 21:42:50."]
+  expect steps.order(tab)[1] == "21:42:50 Afterglow Avenue 2:58"
+}
+
 test "a song that breaks nothing plays now" {
   tab = open_with("borrowed bicycle")
   expect answer(tab) == [
