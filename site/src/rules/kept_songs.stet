@@ -58,6 +58,6 @@ fn is_pushed_in(show: Show, now: Time, after: Show) -> Bool {
   show.plays.any(
     was => show.is_kept(was, now)
       and after.play(was.id) is some(play)
-      and not show.has_none_of(play)
+      and not show.starts_after(play)
   )
 }

@@ -91,7 +91,7 @@ pub fn to_come(show: Show, now: Time) -> List<Line> {
 
   // One that runs into this show has its line among the show's own.
   earlier = show.plays
-    .filter(play => play.end() > now and show.has_none_of(play))
+    .filter(play => play.end() > now and show.starts_after(play))
     .map(play => Line { start: play.start, end: play.end(), content: :song(copy play) })
   earlier + lines(show).filter(line => line.end > now)
 }

@@ -99,10 +99,10 @@ pub fn Show.queue(self, now: Time) -> [Play] { @plays[@position_at(now + 1)..] }
 pub fn Show.is_from_last_show(self, play: Play) -> Bool { play.start < @start }
 
 // Whether a song is from the last show and doesn't run into this one, so it takes none of its time.
-pub fn Show.has_none_of(self, play: Play) -> Bool { play.end() <= @start }
+pub fn Show.starts_after(self, play: Play) -> Bool { play.end() <= @start }
 
 // A show that's set up early keeps the last one's queued songs, but none that would run into it.
-pub fn Show.is_kept(self, play: Play, now: Time) -> Bool { play.start > now and @has_none_of(play) }
+pub fn Show.is_kept(self, play: Play, now: Time) -> Bool { play.start > now and @starts_after(play) }
 
 // Only a song in this show's own queue can be dragged, held, closed up, protected or swapped out.
 pub fn Show.is_in_own_queue(self, play: Play, now: Time) -> Bool {
