@@ -102,7 +102,9 @@ pub fn Show.is_from_last_show(self, play: Play) -> Bool { play.start < @start }
 pub fn Show.starts_after(self, play: Play) -> Bool { play.end() <= @start }
 
 // A show that's set up early keeps the last one's queued songs, but none that would run into it.
-pub fn Show.is_kept(self, play: Play, now: Time) -> Bool { play.start > now and @starts_after(play) }
+pub fn Show.is_kept(self, play: Play, now: Time) -> Bool {
+  play.start > now and @starts_after(play)
+}
 
 // Only a song in this show's own queue can be dragged, held, closed up, protected or swapped out.
 pub fn Show.is_in_own_queue(self, play: Play, now: Time) -> Bool {
